@@ -1,0 +1,26 @@
+# Notes
+
+## Open questions
+SPEC.md leaves these open. Each says what the program does until the owner decides otherwise.
+
+- **When is a turbine stopped?** While any bit that's declared as a fault is on. No "running" bit is
+  read, so a stop for low wind or for service has to be declared as a fault to count.
+- **Who is blamed once the first cause has cleared, and its consequences are still on?** One of
+  those, by a handover. The report also credits each whole stoppage to its first cause, in a column
+  of its own, so both readings can be had.
+- **Does a more urgent fault take the blame from an unrelated one that came first?** No. Priorities
+  only decide between faults that came on in the same second.
+- **What is a gap?** More than 15 minutes, or `--max-gap`, between two records of a turbine. All of
+  that time is unknown, and not just the excess.
+- **What is the period covered?** From the earliest record to the latest, of any turbine. So a
+  turbine whose logger died is unknown from then on.
+
+## Rules that must always hold
+1. A turbine's running, stopped and unknown seconds add up exactly to the period covered. No second
+   is lost or counted twice.
+2. Every stopped second is blamed on exactly one fault, which was on during that second.
+3. A consequence is never blamed while its declared cause is active.
+4. The fault that began the trouble keeps the blame until it clears or its own cause comes on.
+5. A gap in the records counts as unknown, and never as running or stopped.
+6. Memory doesn't grow with the number of records.
+7. Input that can't be understood is refused, with its line. It never gives a report.
