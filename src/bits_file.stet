@@ -1,0 +1,96 @@
+// Reads the operator's description of the bits. Each line declares one, and # starts a comment:
+//
+//   NUMBER  NAME  PRIORITY  CONSEQUENCE...
+//
+// The priority is - for a bit that isn't a fault. A consequence is a name, which may be declared
+// later, or a mask that starts with 0x or 0b.
+import ./legend { Conflict, Declaration, Legend, Priority }
+import ./words { Bit }
+
+pub data Invalid { line: Int, reason: Text }
+
+// A declaration whose consequences haven't been looked up yet.
+type Entry { line: Int, bit: Bit, name: Str, priority: Priority?, consequences: List<Str> }
+
+pub fn parse(text: Str) -> Legend {
+  var entries = List<Entry>()
+  for index, line in text.trim_prefix("\u{feff}").lines() {
+    fields = line.cut('#').0.words().list()
+    if fields.is_empty() { continue }
+    entry = parse_entry(index + 1, fields)
+    if entries.first_where(other => other.bit == entry.bit or other.name == entry.name)
+        is some(first) {
+      what = if first.bit == entry.bit { "bit {entry.bit}" } else { "the name {entry.name}" }
+      fail Invalid { line: entry.line, reason: "{what} was already declared on line {first.line}" }
+    }
+
+    entries.push(entry)
+  }
+
+  declarations = entries.map(entry => Declaration {
+    bit: entry.bit,
+    name: entry.name,
+    priority: entry.priority,
+    consequences: consequence_mask(entry, entries),
+  })
+
+  Legend(declarations) catch conflict { fail explain(conflict, entries) }
+}
+
+fn parse_entry(line: Int, fields: [Str]) -> Entry {
+  [number, name, rank, ..] = fields
+    else fail Invalid { line, reason: "expected a bit's number, its name and its priority" }
+
+  bit = parse_bit(number) else fail Invalid { line, reason: "a bit's number is from 0 to 63" }
+  if is_mask(name) or name.chars.any(c => c.is_unsafe_to_print()) {
+    fail Invalid { line, reason: "a name can't start with a digit or hold a control character" }
+  }
+
+  var priority: Priority? = none
+  if rank != "-" {
+    priority = rank.parse_digits(10) else fail Invalid {
+      line,
+      reason: "a priority is a whole number, or - if the bit isn't a fault",
+    }
+  }
+
+  Entry { line, bit, name, priority, consequences: copy fields[3..] }
+}
+
+fn parse_bit(text: Str) -> Bit? { Bit.of(try text.parse_digits(10)) }
+
+fn is_mask(field: Str) -> Bool { field.get(0) is some(first) and first.is_digit() }
+
+fn consequence_mask(entry: Entry, entries: [Entry]) -> u64 {
+  var mask = u64(0)
+  for field in entry.consequences {
+    mask |= if is_mask(field) {
+      parse_mask(field)
+        else fail Invalid { line: entry.line, reason: "a mask is up to 64 bits after 0x or 0b" }
+    } else {
+      named = entries.first_where(other => other.name == field)
+        else fail Invalid { line: entry.line, reason: "no bit is named {field}" }
+
+      words.only(named.bit)
+    }
+  }
+
+  mask
+}
+
+// A decimal is refused, since 6 could mean bit 6 as well as bits 1 and 2.
+fn parse_mask(field: Str) -> u64? {
+  if field.bytes.all(byte => byte.is_digit()) { none } else { words.parse(field) }
+}
+
+fn explain(conflict: Conflict, entries: [Entry]) -> Invalid {
+  (bit, problem) = match conflict {
+    :status_has_consequences(bit) => (bit, "isn't a fault, so it can't have consequences")
+    :consequence_is_no_fault(bit, other) =>
+      (bit, "has bit {other} as a consequence, which isn't a fault")
+    :own_consequence(bit) => (bit, "is its own consequence, directly or through other faults")
+  }
+
+  entry = entries.first_where(each => each.bit == bit) else panic("the bit was declared")
+  Invalid { line: entry.line, reason: "{entry.name} {problem}" }
+}
