@@ -1,0 +1,149 @@
+// Follows one turbine through its records, in a fixed amount of memory.
+import ./blame { OnSince }
+import ./ledger { Ledger, Stoppage }
+import ./legend { Legend }
+import ./seconds { Second }
+import ./words { Bit, bit_count, has }
+
+pub type Step =
+  | stopped(Bit)
+  | found_stopped(Bit)   // It was already stopped in its first record, or the first after a gap.
+  | corrected(Bit, Bit)  // The first fault's own cause was reported later in the same second.
+  | handover(Bit, Bit)
+  | restarted(Stoppage)
+  | lost(Stoppage)  // The records broke off while it was stopped.
+
+pub data Event { time: Second, step: Step }
+
+pub type Turbine {
+  pub readonly legend: Frozen<Legend>,
+  // The latest record's word. Its time is the ledger's end.
+  pub readonly word: u64 = 0,
+  on_since: OnSince = [0; bit_count],
+  pub readonly stoppage: Stoppage? = none,
+  pub readonly ledger: Ledger,
+  // For each fault, how many finished stoppages it began, and how often it was handed the blame.
+  pub readonly began: [Int; bit_count] = [0; bit_count],
+  pub readonly took_over: [Int; bit_count] = [0; bit_count],
+}
+  claim (@stoppage is none) == (@word & @legend.faults == 0)
+  claim if @stoppage is some(stoppage) { blame.is_fair(@legend, @word, stoppage.holder) }
+
+// Starts from the turbine's first record.
+pub fn Turbine.new(
+  legend: Frozen<Legend>,
+  time: Second,
+  word: u64,
+  edit events: List<Event>,
+) -> Turbine {
+  claim result.word == word and result.ledger.start == time and result.ledger.end == time
+
+  var turbine = Turbine { legend, ledger: Ledger(time) }
+  turbine.change_word(word, was_watched: false, edit events)
+  turbine
+}
+
+// Takes the next record. The last one's word held until now, unless that's more than max_gap ago.
+pub inline fn Turbine.observe(
+  edit self,
+  time: Second,
+  word: u64,
+  max_gap: Int,
+  edit events: List<Event>,
+) {
+  require time >= @ledger.end
+  spec elapsed = time - old @ledger.end
+  spec is_gap = elapsed > max_gap
+  spec was_stopped = old (@word & @legend.faults) != 0
+  claim identical(@legend, old @legend)
+  claim @word == word and @ledger.start == old @ledger.start and @ledger.end == time
+  claim @ledger.unknown == old @ledger.unknown + if is_gap { elapsed } else { 0 }
+  claim @ledger.stopped
+    == old @ledger.stopped + if was_stopped and not is_gap { elapsed } else { 0 }
+
+  // No fault's total changes unless it was on, and none of its declared causes was.
+  claim every bit in 0..bit_count {
+    @ledger.by_holder[bit] == old @ledger.by_holder[bit] or blame.is_fair(@legend, old @word, bit)
+  }
+
+  // A holder that's still on, with none of its causes, keeps the blame.
+  claim if not is_gap
+      and old @stoppage is some(before)
+      and blame.is_root(@legend, word, before.holder) {
+    @stoppage == before
+  }
+
+  if time - @ledger.end > max_gap {
+    @lose_track(edit events)
+    @ledger.extend(time, :unknown)
+    @change_word(word, was_watched: false, edit events)
+    return
+  }
+
+  @ledger.extend(time, if @stoppage is some(stoppage) { :stopped(stoppage) } else { :running })
+  if word != @word { @change_word(word, was_watched: true, edit events) }
+}
+
+// Ends the records, and counts the rest of the period as unknown.
+pub fn Turbine.close(edit self, start: Second, end: Second, edit events: List<Event>) {
+  require start <= @ledger.start, end >= @ledger.end
+  claim @ledger.start == start and @ledger.end == end
+  claim @ledger.running == old @ledger.running and @ledger.by_holder == old @ledger.by_holder
+
+  @lose_track(edit events)
+  @ledger.widen(start, end)
+}
+
+// Anything may happen in a gap, so nothing is carried across one.
+fn Turbine.lose_track(edit self, edit events: List<Event>) {
+  if @stoppage is some(stoppage) {
+    @began[stoppage.first_cause] += 1
+    events.push(Event { time: @ledger.end, step: :lost(stoppage) })
+  }
+
+  @stoppage = none
+  @word = 0
+}
+
+fn Turbine.change_word(edit self, word: u64, was_watched: Bool, edit events: List<Event>) {
+  time = @ledger.end
+  words.each_bit(words.edges(@word, word).rising, bit => { @on_since[bit] = time })
+  @word = word
+
+  if word & @legend.faults == 0 {
+    ended = @stoppage else return
+    @stoppage = none
+    @began[ended.first_cause] += 1
+    events.push(Event { time, step: :restarted(ended) })
+    return
+  }
+
+  holder = blame.choose(@legend, word, @on_since, @stoppage?.holder)
+  fresh = Stoppage { since: time, first_cause: holder, holder }
+  match @stoppage {
+    none => {
+      @stoppage = fresh
+      events.push(Event {
+        time,
+        step: if was_watched { :stopped(holder) } else { :found_stopped(holder) },
+      })
+    }
+    some(before) if before.holder == holder => {}
+    some(before) if is_correction(@legend, before, time, holder) => {
+      @stoppage = fresh
+      events.push(Event { time, step: :corrected(before.holder, holder) })
+    }
+    some(before) => {
+      @stoppage = Stoppage { ..before, holder }
+      @took_over[holder] += 1
+      events.push(Event { time, step: :handover(before.holder, holder) })
+    }
+  }
+}
+
+// A logger that writes a record for each changed bit may put a consequence ahead of its cause.
+fn is_correction(legend: Legend, stoppage: Stoppage, time: Second, holder: Bit) -> Bool {
+  time == stoppage.since
+    and stoppage.holder == stoppage.first_cause
+    and has(legend.causes[stoppage.holder], holder)
+}

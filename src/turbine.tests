@@ -1,0 +1,65 @@
+import ./bits_file
+
+const grid = 0
+const brake = 1
+const max_gap = 60
+
+// Follows these times and words to their end. Bit 3 is a status.
+fn follow(records: [(Int, Int)]) -> (Turbine, List<(Int, Step)>) {
+  legend = Frozen.of(bits_file.parse("0 grid 2 brake\n1 brake 1\n2 ice 3\n3 yawing -"))
+  var events = List<Event>()
+  var turbine = Turbine(legend, records[0].0, u64(records[0].1), edit events)
+  for (time, word) in records[1..] { turbine.observe(time, u64(word), max_gap, edit events) }
+  turbine.close(turbine.ledger.start, turbine.ledger.end, edit events)
+  (turbine, events.map(event => (Int(event.time), event.step)))
+}
+
+fn totals(turbine: Turbine) -> (Int, Int, Int) {
+  (turbine.ledger.running, turbine.ledger.stopped, turbine.ledger.unknown)
+}
+
+test "a trip, a handover and a restart" {
+  (turbine, steps) = follow([(0, 0b1000), (10, 0b11), (15, 0b10), (40, 0b1000), (50, 0)])
+  expect steps == [
+    (10, :stopped(grid)),
+    (15, :handover(grid, brake)),
+    (40, :restarted(Stoppage { since: 10, first_cause: grid, holder: brake })),
+  ]
+  expect totals(turbine) == (20, 30, 0)
+  expect turbine.ledger.by_holder[..2] == [5, 25] and turbine.ledger.by_first_cause[..2] == [30, 0]
+  expect turbine.began[..2] == [1, 0] and turbine.took_over[..2] == [0, 1]
+}
+
+test "a gap begins one second past the limit, and all of it is unknown" {
+  expect totals(follow([(0, 0), (60, 0)]).0) == (60, 0, 0)
+  expect totals(follow([(0, 0), (61, 0)]).0) == (0, 0, 61)
+  expect totals(follow([(0, 1), (61, 1)]).0) == (0, 0, 61)
+}
+
+test "a stoppage isn't carried across a gap" {
+  (turbine, steps) = follow([(0, 0b100), (10, 0b101), (100, 0b101), (105, 0b101)])
+  expect steps == [
+    (0, :found_stopped(2)),
+    (10, :lost(Stoppage { since: 0, first_cause: 2, holder: 2 })),
+    (100, :found_stopped(grid)),
+    (105, :lost(Stoppage { since: 100, first_cause: grid, holder: grid })),
+  ]
+  expect totals(turbine) == (0, 15, 90)
+}
+
+test "a cause that's reported in the same second is the first cause" {
+  (turbine, steps) = follow([(0, 0), (10, 0b10), (10, 0b11), (20, 0)])
+  expect steps[1] == (10, :corrected(brake, grid))
+  expect turbine.began[..2] == [1, 0] and turbine.took_over[..2] == [0, 0]
+}
+
+test "a cause that's reported in a later second takes over" {
+  (turbine, steps) = follow([(0, 0), (10, 0b10), (11, 0b11), (20, 0)])
+  expect steps[1] == (11, :handover(brake, grid))
+  expect turbine.ledger.by_holder[..2] == [9, 1] and turbine.began[..2] == [0, 1]
+}
+
+test "a fault that lasts less than a second can begin a stoppage" {
+  (turbine, _) = follow([(0, 0), (10, 0b11), (10, 0b10), (20, 0)])
+  expect turbine.ledger.by_holder[..2] == [0, 10] and turbine.ledger.by_first_cause[..2] == [10, 0]
+}
