@@ -1,0 +1,30 @@
+// Reads the lines of a log. Each is `time,turbine,word`.
+import ./seconds { Second }
+import ./words
+
+pub data Record { time: Second, turbine: [u8], word: u64 }
+
+pub table Problem | message: Str {
+  bad_fields      | "expected three fields: time,turbine,word"
+  bad_time        | "expected a time such as 2024-03-01T12:00:00Z, or Unix seconds"
+  bad_word        | "expected a word of up to 64 bits, such as 0x1f, 0b11111 or 31"
+}
+
+// Returns none for a blank line, a comment or the header. A header may come anywhere, so that logs
+// can be joined end to end.
+pub fn parse(line: [u8]) -> Record? {
+  content = line.trim()
+  if content.is_empty() or content.starts_with("#") { return none }
+  [time, turbine, word] = content.split(',').map(field => field.trim()) else fail Problem.bad_fields
+  if time.equals_no_case_ascii("time")
+      and turbine.equals_no_case_ascii("turbine")
+      and word.equals_no_case_ascii("word") {
+    return none
+  }
+
+  Record {
+    time: seconds.parse(time) else fail Problem.bad_time,
+    turbine,
+    word: words.parse(word) else fail Problem.bad_word,
+  }
+}
