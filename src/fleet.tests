@@ -1,0 +1,31 @@
+import ./bits_file
+
+fn findings_of(log: [(Int, Str, Int)]) -> Findings? {
+  var fleet = Fleet(bits_file.parse("0 grid 1"), 60)
+  for (time, name, word) in log {
+    fleet.add(Record { time, turbine: name.bytes, word: u64(word) }, (_, _) => {})
+  }
+
+  fleet.finish((_, _) => {})
+}
+
+test "turbines are followed apart, over one period" {
+  findings =
+    findings_of([(30, "B", 1), (0, "A", 0), (50, "B", 0), (40, "A", 0b100)]) else panic("none")
+  expect (findings.start, findings.end) == (0, 50) and findings.undeclared == 0b100
+  expect findings.members.map(member => {
+    ledger = member.turbine.ledger
+    "{member.name} {ledger.running} {ledger.stopped} {ledger.unknown}"
+  }) == ["A 40 0 10", "B 0 20 30"]
+}
+
+test "a turbine's time can't go backward" {
+  expect findings_of([(5, "A", 0), (4, "A", 0)]) fails Refusal.out_of_order(5)
+}
+
+test "a name has to be printable" {
+  expect findings_of([(5, each("", "a\u{1b}[2J"), 0)]) fails Refusal.bad_name
+  expect check_name([0xff]) fails :bad_name
+}
+
+test "no records, no findings" { expect findings_of([]) is none }
