@@ -11,7 +11,9 @@ pub fn parse(text: [u8]) -> Second? {
   Second.of(moment.micros().floor_div(1_000_000))
 }
 
-pub fn format(second: Second) -> Text { time.format(Moment.from_seconds(second)) }
+pub fn format(second: Second) -> Text {
+  time.Timestamp.of(Moment.from_seconds(second)).format_fixed(0)
+}
 
 test "both kinds of time are read" {
   expect parse("1709251200") == 1_709_251_200

@@ -1,0 +1,97 @@
+// Writes the findings as tables for a person to read.
+import unicode
+import ./fleet { Findings }
+import ./legend { Legend }
+import ./seconds
+import ./turbine { Turbine }
+import ./words { Bit, bit_count }
+
+// One fault's part in the downtime of some turbines.
+data Downtime { fault: Bit, blamed: Int, took_over: Int, began: Int, began_seconds: Int }
+
+pub fn summary(findings: Findings) -> Text {
+  period = "{seconds.format(findings.start)} to {seconds.format(findings.end)}"
+  var sections: List<Text> = [
+    "Period: {period} ({findings.end - findings.start} s)\n",
+    time_by_turbine(findings),
+    downtime_by_cause(findings),
+  ]
+  if findings.undeclared != 0 { sections.push(undeclared_bits(findings.undeclared)) }
+  sections.join("\n")
+}
+
+fn time_by_turbine(findings: Findings) -> Text {
+  rows = findings.members.map(member => {
+    ledger = member.turbine.ledger
+    numbers = [ledger.running, ledger.stopped, ledger.unknown, member.turbine.began.sum()]
+    [member.name] + numbers.map(number => "{number}")
+  })
+
+  section(
+    "Time by turbine",
+    ["turbine"],
+    ["running_s", "stopped_s", "unknown_s", "stoppages"],
+    rows,
+  )
+}
+
+fn downtime_by_cause(findings: Findings) -> Text {
+  columns: List<Text> = ["blamed_s", "share", "took_over", "began", "began_s"]
+  totals = cause_rows(findings.legend, findings.members.map(member => member.turbine))
+  overall = section("Downtime by cause", ["cause"], columns, totals)
+  if findings.members.size == 1 or totals.is_empty() { return overall }
+
+  rows = findings.members.flat_map(member => {
+    cause_rows(findings.legend, [member.turbine]).map(row => [member.name] + row)
+  })
+
+  overall + "\n" + section("Downtime by turbine and cause", ["turbine", "cause"], columns, rows)
+}
+
+// Returns a row for each fault that ever had the blame in these turbines, the worst first.
+fn cause_rows(legend: Legend, turbines: [Turbine]) -> List<List<Text>> {
+  stopped = turbines.sum(each => each.ledger.stopped)
+  downtimes = List.filled_by(bit_count, fault => Downtime {
+    fault,
+    blamed: turbines.sum(each => each.ledger.by_holder[fault]),
+    took_over: turbines.sum(each => each.took_over[fault]),
+    began: turbines.sum(each => each.began[fault]),
+    began_seconds: turbines.sum(each => each.ledger.by_first_cause[fault]),
+  })
+
+  downtimes
+    .filter(row => row.began > 0 or row.took_over > 0)
+    .sorted_by(row => -row.blamed)
+    .map(row => [
+      "{legend.name(row.fault)}",
+      "{row.blamed}",
+      percent(row.blamed, stopped),
+      "{row.took_over}",
+      "{row.began}",
+      "{row.began_seconds}",
+    ])
+}
+
+fn percent(part: Int, whole: Int) -> Text {
+  tenths = part.mul_div(1000, whole, :half_even) else return "-"
+  "{tenths / 10}.{tenths % 10}%"
+}
+
+fn undeclared_bits(undeclared: u64) -> Text {
+  var numbers = List<Text>()
+  words.each_bit(undeclared, bit => numbers.push("{bit}"))
+  "Bits that were on but aren't declared, and weren't taken as faults: {numbers.join(", ")}\n"
+}
+
+// The columns of labels come first and are aligned left, and those of figures are aligned right.
+fn section(title: Str, labels: [Text], figures: [Text], rows: [List<Text>]) -> Text {
+  if rows.is_empty() { return "{title}: none\n" }
+  alignments = labels.map(_ => unicode.Align.left) + figures.map(_ => unicode.Align.right)
+  "{title}\n{unicode.format_table([labels + figures] + rows, alignments)}"
+}
+
+test "shares are rounded to a tenth" {
+  expect [percent(1, 3), percent(2, 3), percent(3, 3), percent(0, 3)]
+    == ["33.3%", "66.7%", "100.0%", "0.0%"]
+  expect percent(0, 0) == "-"
+}
