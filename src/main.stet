@@ -5,11 +5,12 @@ import cli
 import io
 import system
 import ./bits_file
-import ./fleet { Fleet }
+import ./fleet { Findings, Fleet }
 import ./legend { Legend }
 import ./records
 import ./report
 import ./seconds
+import ./turbine { Event }
 
 type WholeSeconds = Duration
   where it >= 1s and it.micros() % 1_000_000 == 0, "has to be whole seconds, from 1s up"
@@ -19,9 +20,12 @@ data Options {
   bits: cli.File,               // the bits' numbers, names, priorities and consequences
   logs: List<cli.FileOrDash>,   // lines of time,turbine,word (standard input if there's none)
   max_gap: WholeSeconds = 15m,  // more than this between two records is unknown time
+  stoppages: Bool,              // first list each stop, handover and restart
 }
 
-Options is cli.Cli { bits as "BITS", logs as "LOG", max_gap as "--max-gap TIME" }
+Options is cli.Cli {
+  bits as "BITS", logs as "LOG", max_gap as "--max-gap TIME", stoppages as "-s --stoppages"
+}
 
 // The input was read, and something in it is wrong.
 data BadInput { message: Text }
@@ -32,13 +36,16 @@ fn read_legend(file: cli.File) -> Legend {
   }
 }
 
-fn read_log(edit fleet: Fleet, name: Str, take reader: io.Reader) {
+fn read_log(
+  edit fleet: Fleet,
+  name: Str,
+  take reader: io.Reader,
+  tell: fn(Str, Event) fails io.Error,
+) {
   var line_number = 0
   reader.each_line(line => {
     line_number += 1
-    if records.parse(line) is some(record) {
-      fleet.add(record, (_, _) => {})
-    }
+    if records.parse(line) is some(record) { fleet.add(record, tell) }
   }) catch e {
     reason: Text = match e {
       io.Error(error) => fail error
@@ -52,15 +59,30 @@ fn read_log(edit fleet: Fleet, name: Str, take reader: io.Reader) {
   }
 }
 
-fn run(options: Options) {
-  var fleet = Fleet(read_legend(options.bits), options.max_gap.seconds())
-  if options.logs.is_empty() { read_log(edit fleet, "-", io.stdin()) }
+// Calls `tell` with each event as soon as it's known, so that none has to be kept.
+fn investigate(options: Options, legend: Legend, tell: fn(Str, Event) fails io.Error) -> Findings {
+  var fleet = Fleet(legend, options.max_gap.seconds())
+  if options.logs.is_empty() { read_log(edit fleet, "-", io.stdin(), tell) }
   for log in options.logs {
-    read_log(edit fleet, log.text(), io.reader_or_stdin(log.path()))
+    read_log(edit fleet, log.text(), io.reader_or_stdin(log.path()), tell)
   }
 
-  findings = fleet.finish((_, _) => {}) else fail BadInput { message: "there are no records" }
-  io.write_stdout(report.summary(findings))
+  fleet.finish(tell) else fail BadInput { message: "there are no records" }
+}
+
+fn run(options: Options) {
+  legend = read_legend(options.bits)
+  io.with_stdout(print => {
+    var has_listed = false
+    findings = investigate(options, legend, (name, event) => {
+      if not options.stoppages { return }
+      print(report.event_line(legend, name, event))
+      has_listed = true
+    })
+
+    if has_listed { print("\n") }
+    print(report.summary(findings))
+  })
 }
 
 fn main() -> u8 {

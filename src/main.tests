@@ -35,6 +35,23 @@ test "a stoppage is followed from one log into the next" with scenarios {
   })
 }
 
+test "--stoppages lists each kind of step before the report" with scenarios {
+  log = "0,A,0\n1,A,2\n1,A,3\n5,A,2\n9,A,0\n9,B,1\n20,B,1\n"
+  steps = """
+    1970-01-01T00:00:01Z  A  stopped by brake
+    1970-01-01T00:00:01Z  A  first cause corrected from brake to grid
+    1970-01-01T00:00:05Z  A  handover from grid to brake
+    1970-01-01T00:00:09Z  A  restarted after 8 s, first cause grid
+    1970-01-01T00:00:09Z  B  found stopped by grid
+    1970-01-01T00:00:20Z  B  still stopped when the records broke off after 11 s, first cause grid
+    """
+  with_tool(() => {
+    summary = run_command("bits", input: log).stdout
+    expect run_command("bits --stoppages", input: log)
+      == CommandResult { stdout: "{steps}\n\n{summary}" }
+  })
+}
+
 test "--max-gap sets how long a word is trusted" with scenarios {
   with_tool(() => {
     log = "0,A,0\n900,A,0\n1801,A,0\n"
