@@ -1,4 +1,5 @@
 // Hands each record to its turbine, and at the end gives them all the same period.
+import ./chatter { Threshold }
 import ./legend { Legend }
 import ./records { Record }
 import ./seconds { Second }
@@ -11,6 +12,7 @@ pub data Member { name: Text, turbine: Turbine }
 pub type Fleet {
   legend: Frozen<Legend>,
   max_gap: Int,
+  threshold: Threshold,
   members: Map<List<u8>, Member> = Map(),
   // Every bit that has been on in any record.
   seen: u64 = 0,
@@ -31,15 +33,15 @@ pub type Findings {
       == @end - @start
   }
 
-pub fn Fleet.new(take legend: Legend, max_gap: Int) -> Fleet {
-  Fleet { legend: Frozen.of(legend), max_gap }
+pub fn Fleet.new(take legend: Legend, max_gap: Int, threshold: Threshold) -> Fleet {
+  Fleet { legend: Frozen.of(legend), max_gap, threshold }
 }
 
 // Calls `tell` with the turbine's name and each event that the record brings.
 pub inline fn Fleet.add<E>(edit self, record: Record, tell: fn(Str, Event) fails E) {
   edit member = @members.get_or_insert_by(record.turbine, () => Member {
     name: check_name(record.turbine),
-    turbine: Turbine(@legend, record.time, record.word, edit @events),
+    turbine: Turbine(@legend, @threshold, record.time, record.word, edit @events),
   })
 
   latest = member.turbine.ledger.end

@@ -1,7 +1,7 @@
 import ./bits_file
 
 fn findings_of(log: [(Int, Str, Int)]) -> Findings? {
-  var fleet = Fleet(bits_file.parse("0 grid 1"), 60)
+  var fleet = Fleet(bits_file.parse("0 grid 1"), 60, Threshold { rises: 3, window: 60 })
   for (time, name, word) in log {
     fleet.add(Record { time, turbine: name.bytes, word: u64(word) }, (_, _) => {})
   }

@@ -5,6 +5,7 @@ import cli
 import io
 import system
 import ./bits_file
+import ./chatter { RiseCount, Threshold }
 import ./fleet { Findings, Fleet }
 import ./legend { Legend }
 import ./records
@@ -17,14 +18,21 @@ type WholeSeconds = Duration
 
 // Assigns every second that a wind turbine was stopped to the fault that was to blame.
 data Options {
-  bits: cli.File,               // the bits' numbers, names, priorities and consequences
-  logs: List<cli.FileOrDash>,   // lines of time,turbine,word (standard input if there's none)
-  max_gap: WholeSeconds = 15m,  // more than this between two records is unknown time
-  stoppages: Bool,              // first list each stop, handover and restart
+  bits: cli.File,                     // the bits' numbers, names, priorities and consequences
+  logs: List<cli.FileOrDash>,         // lines of time,turbine,word (standard input if there's none)
+  max_gap: WholeSeconds = 15m,        // more than this between two records is unknown time
+  chatter_rises: RiseCount = 3,       // a bit chatters if it rises N times in the window
+  chatter_window: WholeSeconds = 1m,  // the length of that window
+  stoppages: Bool,                    // first list each stop, handover and restart
 }
 
 Options is cli.Cli {
-  bits as "BITS", logs as "LOG", max_gap as "--max-gap TIME", stoppages as "-s --stoppages"
+  bits as "BITS",
+  logs as "LOG",
+  max_gap as "--max-gap TIME",
+  chatter_rises as "--chatter-rises N",
+  chatter_window as "--chatter-window TIME",
+  stoppages as "-s --stoppages"
 }
 
 // The input was read, and something in it is wrong.
@@ -61,7 +69,8 @@ fn read_log(
 
 // Calls `tell` with each event as soon as it's known, so that none has to be kept.
 fn investigate(options: Options, legend: Legend, tell: fn(Str, Event) fails io.Error) -> Findings {
-  var fleet = Fleet(legend, options.max_gap.seconds())
+  threshold = Threshold { rises: options.chatter_rises, window: options.chatter_window.seconds() }
+  var fleet = Fleet(legend, options.max_gap.seconds(), threshold)
   if options.logs.is_empty() { read_log(edit fleet, "-", io.stdin(), tell) }
   for log in options.logs {
     read_log(edit fleet, log.text(), io.reader_or_stdin(log.path()), tell)

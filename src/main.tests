@@ -28,6 +28,8 @@ test "a stoppage is followed from one log into the next" with scenarios {
     brake        15  75.0%          1      0        0
     grid          5  25.0%          0      1       20
 
+    Chattering bits: none
+
     """
   with_tool(() => {
     expect run_command("bits january february") == CommandResult { stdout: expected }
@@ -59,6 +61,22 @@ test "--max-gap sets how long a word is trusted" with scenarios {
     expect run_command("bits --max-gap 1h", input: log).stdout
       .contains("1801          0          0")
     expect run_command("bits --max-gap {each("0s", "1500ms")}", input: log).exit_code == 2
+  })
+}
+
+test "chattering bits are listed, by the options' threshold" with scenarios {
+  log = "0,A,0\n1,A,2\n2,A,0\n30,A,2\n31,A,0\n61,A,2\n"
+  listed = """
+    Chattering bits
+    turbine  bit    first_burst           bursts  rises  falls
+    A        brake  1970-01-01T00:00:01Z       1      3      2
+
+    """
+  with_tool(() => {
+    expect run_command("bits", input: log).stdout.ends_with(listed)
+    stricter = each("--chatter-rises 4", "--chatter-window 59s")
+    expect run_command("bits {stricter}", input: log).stdout.ends_with("Chattering bits: none\n")
+    expect run_command("bits --chatter-rises 1", input: log).exit_code == 2
   })
 }
 

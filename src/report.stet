@@ -35,6 +35,7 @@ pub fn summary(findings: Findings) -> Text {
     "Period: {period} ({findings.end - findings.start} s)\n",
     time_by_turbine(findings),
     downtime_by_cause(findings),
+    chattering_bits(findings),
   ]
   if findings.undeclared != 0 { sections.push(undeclared_bits(findings.undeclared)) }
   sections.join("\n")
@@ -95,6 +96,25 @@ fn cause_rows(legend: Legend, turbines: [Turbine]) -> List<List<Text>> {
 fn percent(part: Int, whole: Int) -> Text {
   tenths = part.mul_div(1000, whole, :half_even) else return "-"
   "{tenths / 10}.{tenths % 10}%"
+}
+
+fn chattering_bits(findings: Findings) -> Text {
+  var rows = List<List<Text>>()
+  for member in findings.members {
+    for bit, activity in member.turbine.chatter.bits {
+      first_burst = activity.first_burst else continue
+      rows.push([
+        member.name,
+        "{findings.legend.name(bit)}",
+        seconds.format(first_burst),
+        "{activity.bursts}",
+        "{activity.rises}",
+        "{activity.falls}",
+      ])
+    }
+  }
+
+  section("Chattering bits", ["turbine", "bit", "first_burst"], ["bursts", "rises", "falls"], rows)
 }
 
 fn undeclared_bits(undeclared: u64) -> Text {

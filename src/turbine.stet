@@ -1,5 +1,6 @@
 // Follows one turbine through its records, in a fixed amount of memory.
 import ./blame { OnSince }
+import ./chatter { Chatter, Threshold }
 import ./ledger { Ledger, Stoppage }
 import ./legend { Legend }
 import ./seconds { Second }
@@ -22,6 +23,7 @@ pub type Turbine {
   on_since: OnSince = [0; bit_count],
   pub readonly stoppage: Stoppage? = none,
   pub readonly ledger: Ledger,
+  pub readonly chatter: Chatter,
   // For each fault, how many finished stoppages it began, and how often it was handed the blame.
   pub readonly began: [Int; bit_count] = [0; bit_count],
   pub readonly took_over: [Int; bit_count] = [0; bit_count],
@@ -32,13 +34,14 @@ pub type Turbine {
 // Starts from the turbine's first record.
 pub fn Turbine.new(
   legend: Frozen<Legend>,
+  threshold: Threshold,
   time: Second,
   word: u64,
   edit events: List<Event>,
 ) -> Turbine {
   claim result.word == word and result.ledger.start == time and result.ledger.end == time
 
-  var turbine = Turbine { legend, ledger: Ledger(time) }
+  var turbine = Turbine { legend, ledger: Ledger(time), chatter: Chatter(threshold) }
   turbine.change_word(word, was_watched: false, edit events)
   turbine
 }
@@ -107,7 +110,9 @@ fn Turbine.lose_track(edit self, edit events: List<Event>) {
 
 fn Turbine.change_word(edit self, word: u64, was_watched: Bool, edit events: List<Event>) {
   time = @ledger.end
-  words.each_bit(words.edges(@word, word).rising, bit => { @on_since[bit] = time })
+  edges = words.edges(@word, word)
+  words.each_bit(edges.rising, bit => { @on_since[bit] = time })
+  if was_watched { @chatter.count(time, edges) }
   @word = word
 
   if word & @legend.faults == 0 {

@@ -8,7 +8,13 @@ const max_gap = 60
 fn follow(records: [(Int, Int)]) -> (Turbine, List<(Int, Step)>) {
   legend = Frozen.of(bits_file.parse("0 grid 2 brake\n1 brake 1\n2 ice 3\n3 yawing -"))
   var events = List<Event>()
-  var turbine = Turbine(legend, records[0].0, u64(records[0].1), edit events)
+  var turbine = Turbine(
+    legend,
+    Threshold { rises: 3, window: 60 },
+    records[0].0,
+    u64(records[0].1),
+    edit events,
+  )
   for (time, word) in records[1..] { turbine.observe(time, u64(word), max_gap, edit events) }
   turbine.close(turbine.ledger.start, turbine.ledger.end, edit events)
   (turbine, events.map(event => (Int(event.time), event.step)))
@@ -45,6 +51,11 @@ test "a stoppage isn't carried across a gap" {
     (105, :lost(Stoppage { since: 100, first_cause: grid, holder: grid })),
   ]
   expect totals(turbine) == (0, 15, 90)
+}
+
+test "no edge is seen in the first record, or across a gap" {
+  (turbine, _) = follow([(0, 0b01), (100, 0b10), (101, 0b00)])
+  expect turbine.chatter.bits[..2].map(bit => (bit.rises, bit.falls)) == [(0, 0), (0, 1)]
 }
 
 test "a cause that's reported in the same second is the first cause" {
