@@ -1,5 +1,6 @@
 // These tests run the real main on a simulated machine.
 import server/scenarios { CommandResult, run_command }
+import ./model
 
 fn with_tool(scene: fn()) {
   files = [
@@ -105,5 +106,13 @@ test "a file that can't be read exits with 2" with scenarios {
   with_tool(() => {
     expect run_command(each("x january", "bits january x"))
       == CommandResult { exit_code: 2, stderr: "whostopped: \"x\": no such file or folder\n" }
+  })
+}
+
+test "the whole report matches the model's" (seed: u64) with scenarios {
+  world = model.random_world(seed)
+  scenarios.run(main, autostart: false, files: [("bits", world.bits_file().bytes)], () => {
+    printed = run_command("bits {model.options}", input: world.log()).stdout
+    expect printed.words().list().join(" ") == world.report().words().list().join(" ")
   })
 }
