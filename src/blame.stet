@@ -49,9 +49,19 @@ fn best_root(legend: Legend, word: u64, on_since: OnSince, candidates: u64) -> B
     }
   }
 
-  var best: Bit? = none
-  for bit in 0..bit_count {
-    if not has(candidates, bit) or not is_root(legend, word, bit) { continue }
+  var best: Bit? = none, remaining = candidates & word
+  while remaining != 0 {
+    invariant remaining & ~candidates == 0
+    invariant if best is some(found) { has(candidates, found) and is_root(legend, word, found) }
+    invariant every done in 0..bit_count {
+      if has(candidates, done) and is_root(legend, word, done) and not has(remaining, done) {
+        best is some(found) and not outranks(legend, on_since, done, found)
+      }
+    }
+
+    bit = words.lowest(remaining)
+    remaining = words.without_lowest(remaining)
+    if not is_root(legend, word, bit) { continue }
     if best is some(other) and outranks(legend, on_since, other, bit) { continue }
     best = bit
   }

@@ -13,7 +13,11 @@ pub type Fleet {
   legend: Frozen<Legend>,
   max_gap: Int,
   threshold: Threshold,
-  members: Map<List<u8>, Member> = Map(),
+  members: List<Member> = [],
+  positions: Map<List<u8>, Int> = Map(),
+  // The position of the last record's turbine, and for each turbine, the one that last followed it.
+  last: Int = 0,
+  followers: List<Int> = [],
   // Every bit that has been on in any record.
   seen: u64 = 0,
   // This is empty between calls, and is only kept for its buffer.
@@ -39,11 +43,8 @@ pub fn Fleet.new(take legend: Legend, max_gap: Int, threshold: Threshold) -> Fle
 
 // Calls `tell` with the turbine's name and each event that the record brings.
 pub inline fn Fleet.add<E>(edit self, record: Record, tell: fn(Str, Event) fails E) {
-  edit member = @members.get_or_insert_by(record.turbine, () => Member {
-    name: check_name(record.turbine),
-    turbine: Turbine(@legend, @threshold, record.time, record.word, edit @events),
-  })
-
+  position = @find_or_enroll(record)
+  edit member = @members[position]
   latest = member.turbine.ledger.end
   if record.time < latest { fail Refusal.out_of_order(latest) }
 
@@ -54,12 +55,43 @@ pub inline fn Fleet.add<E>(edit self, record: Record, tell: fn(Str, Event) fails
   @events.clear()
 }
 
+// Logs tend to go through their turbines in the same order each time, or to stay on one, so a guess
+// saves nearly all of the hashing.
+inline fn Fleet.find_or_enroll(edit self, record: Record) -> Int {
+  if @followers.get(@last) is some(guess) and @members[guess].name.bytes == record.turbine {
+    @last = guess
+    return guess
+  }
+
+  position = @positions.get(record.turbine) else @enroll(record)
+  @followers[@last] = position
+  @last = position
+  position
+}
+
+fn Fleet.enroll(edit self, first: Record) -> Int {
+  position = @members.size
+  @members.push(Member {
+    name: check_name(first.turbine),
+    turbine: Turbine(@legend, @threshold, first.time, first.word, edit @events),
+  })
+
+  @positions[first.turbine] = position
+  @followers.push(position)
+  position
+}
+
 // Returns the turbines in order of name, or none if there were no records.
 pub fn Fleet.finish<E>(take self, tell: fn(Str, Event) fails E) -> Findings? {
-  var members = @members.values().sorted_by(member => member.name[..])
+  var members = take @members
+  members.sort_by(member => member.name[..])
   start = try members.map(member => member.turbine.ledger.start).min()
   end = try members.map(member => member.turbine.ledger.end).max()
-  for edit member in members {
+  for at, edit member in members {
+    invariant every done in members[..at] {
+      done.turbine.ledger.start == start and done.turbine.ledger.end == end
+    }
+
     var events = List<Event>()
     member.turbine.close(start, end, edit events)
     for event in events { tell(member.name, event) }

@@ -10,6 +10,7 @@ import ./fleet { Findings, Fleet }
 import ./legend { Legend }
 import ./records
 import ./report
+import ./scanner { Scanner }
 import ./seconds
 import ./turbine { Event }
 
@@ -50,10 +51,10 @@ fn read_log(
   take reader: io.Reader,
   tell: fn(Str, Event) fails io.Error,
 ) {
-  var line_number = 0
+  var line_number = 0, scanner = Scanner.new()
   reader.each_line(line => {
     line_number += 1
-    if records.parse(line) is some(record) { fleet.add(record, tell) }
+    if scanner.parse(line) is some(record) { fleet.add(record, tell) }
   }) catch e {
     reason: Text = match e {
       io.Error(error) => fail error

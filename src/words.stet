@@ -26,12 +26,26 @@ pub inline fn edges(before: u64, after: u64) -> Edges {
   Edges { rising: changed & after, falling: changed & before }
 }
 
+pub inline fn lowest(word: u64) -> Bit {
+  require word != 0
+  claim has(word, result) by bits
+
+  word.trailing_zeros()
+}
+
+pub inline fn without_lowest(word: u64) -> u64 {
+  require word != 0
+  claim every bit in 0..64 { has(result, bit) == (has(word, bit) and bit != lowest(word)) } by bits
+
+  word & (word - 1)
+}
+
 // Visits the bits that are on, lowest first, in as many steps as there are of them.
 pub inline fn each_bit(word: u64, visit: fn(Bit)) {
   var remaining = word
   while remaining != 0 {
-    visit(remaining.trailing_zeros())
-    remaining &= remaining - 1  // This clears the lowest bit that's on.
+    visit(lowest(remaining))
+    remaining = without_lowest(remaining)
   }
 }
 

@@ -1,0 +1,51 @@
+import codec
+
+// Returns all that a caller could tell about how a line was read.
+fn outcome(read: fn() -> Record? fails records.Problem) -> Text {
+  record = (read() catch problem { return problem.name }) else return "skipped"
+  "{record.time} {codec.hex(record.turbine)} {record.word}"
+}
+
+fn expect_same(edit scanner: Scanner, line: [u8]) {
+  expect outcome(() => scanner.parse(line)) == outcome(() => records.parse(line))
+}
+
+const usual_lines: List<Text> = [
+  "2024-02-29T23:59:59Z,T01,0x27f",
+  "2016-12-31T23:59:50Z,T01,0xffffffffFFFFFFFF",
+  "1970-01-01T00:00:00Z,T,18446744073709551615",
+  "9999-12-31T23:59:59Z,T,0",
+  "1709273400,T01,624",
+]
+
+test "the usual lines take the fast path" {
+  var scanner = Scanner.new()
+  for line in usual_lines { expect scanner.parse_usual(line) is not none }
+}
+
+// The original line is read in between, so that its minute is remembered and mustn't be misused.
+test "a line with any one byte changed, added or cut reads as it does in the plain code" {
+  var scanner = Scanner.new()
+  line = usual_lines[each(0..usual_lines.size)].bytes
+  for at in 0..line.size {
+    expect_same(edit scanner, line[..at])
+    expect_same(edit scanner, concat([line[..at], line[at + 1..]]))
+    for byte in 0..256 {
+      expect_same(edit scanner, concat([line[..at], [u8(byte)], line[at + 1..]]))
+      expect_same(edit scanner, line)
+      expect_same(edit scanner, concat([line[..at], [u8(byte)], line[at..]]))
+    }
+  }
+}
+
+test "any series of times and words reads as it does in the plain code" (
+  start: Second,
+  steps: List<(u8, u64)>,
+) {
+  var scanner = Scanner.new()
+  for (offset, word) in steps {
+    time = Second.of(start + offset) else continue
+    expect_same(edit scanner, "{seconds.format(time)},T,0x{word.hex(1)}")
+    expect_same(edit scanner, "{time},T,{word}")
+  }
+}
