@@ -64,6 +64,12 @@ pub inline fn Turbine.observe(
   claim @ledger.stopped
     == old @ledger.stopped + if was_stopped and not is_gap { elapsed } else { 0 }
 
+  // The stopped seconds all go to the fault that held the blame, and no others do.
+  claim every bit in 0..bit_count {
+    @ledger.by_holder[bit] - old @ledger.by_holder[bit]
+      == if not is_gap and (old @stoppage)?.holder == bit { elapsed } else { 0 }
+  }
+
   // No fault's total changes unless it was on, and none of its declared causes was.
   claim every bit in 0..bit_count {
     @ledger.by_holder[bit] == old @ledger.by_holder[bit] or blame.is_fair(@legend, old @word, bit)
