@@ -24,3 +24,22 @@ SPEC.md leaves these open. Each says what the program does until the owner decid
 5. A gap in the records counts as unknown, and never as running or stopped.
 6. Memory doesn't grow with the number of records.
 7. Input that can't be understood is refused, with its line. It never gives a report.
+
+## Other rules
+- A fraction of a second is dropped. Records in the same second are taken in the order given, and
+  all but the last hold for no time, so a stoppage can last 0 s. So does a turbine's last record.
+- If the first cause's own cause is reported in the stoppage's first second, it becomes the first
+  cause. If it's reported later, that's a handover, and the first cause stays as it was.
+- A gap ends a stoppage. If faults are on after it, a new stoppage is "found", with those faults
+  taken to have come on together. The same goes for a turbine's first record.
+- No rise or fall is counted across a gap, or in a turbine's first record.
+- Any bit can chatter, whether it's a fault or not. No rise is part of two bursts. `rises` and
+  `falls` count all of the bit's edges, in a burst or not.
+- A bit that isn't declared stops nothing, and the report names it if it was ever on.
+- A log may have blank lines, lines that start with #, and the header `time,turbine,word`, anywhere.
+  Spaces around a field are ignored. Quotes have no special meaning, and a time needs its zone.
+- Logs that hold no record at all are refused.
+- `--stoppages` prints each step as soon as it's known, so its lines are in order of time for each
+  turbine, but not always between turbines. Those printed before a bad line stay printed.
+- Turbines are listed by name, and causes by blamed seconds and then by bit. With several turbines,
+  downtime is also given for each, with shares of that turbine's own stopped time.
