@@ -52,7 +52,6 @@ fn best_root(legend: Legend, word: u64, on_since: OnSince, candidates: u64) -> B
   var best: Bit? = none, remaining = candidates & word
   while remaining != 0 {
     invariant remaining & ~candidates == 0
-    invariant if best is some(found) { has(candidates, found) and is_root(legend, word, found) }
     invariant every done in 0..bit_count {
       if has(candidates, done) and is_root(legend, word, done) and not has(remaining, done) {
         best is some(found) and not outranks(legend, on_since, done, found)
