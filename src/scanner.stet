@@ -1,20 +1,17 @@
-// A fast way to read the lines that most logs are made of:
-//
-//   2024-03-01T06:10:00Z,NAME,0x270     or     1709273400,NAME,624
-//
-// Any other line goes to records.parse, which defines the format.
+// A fast way to read the lines that hold a record. Any other line goes to records.parse, which
+// defines the format.
+import masks
 import ./records { Record }
 import ./seconds { Second }
+import ./stamps { Pattern }
+import ./words
 
-// Remembers the last minute that it saw, so that most lines need no calendar arithmetic. The
-// minute's 16 bytes of text, such as 2024-03-01T06:10, are held as two words.
-pub type Scanner { minute_text: (u64, u64), minute: Second }
+// Remembers the pattern of a recent time, which most lines fit.
+pub type Scanner { pub readonly pattern: Pattern }
 
-const epoch = "1970-01-01T00:00"
-const not_hex: u8 = 0xff
-const hex_values: List<u8> = List.filled_by(256, byte => u8(u8(byte).to_digit(16) else not_hex))
+const first_pattern = Pattern.of("1970-01-01T00:00:00Z") else panic("it's a usual time")
 
-pub fn Scanner.new() -> Scanner { Scanner { minute_text: minute_text(epoch), minute: 0 } }
+pub fn Scanner.new() -> Scanner { Scanner { pattern: first_pattern } }
 
 // Gives the same answer as records.parse, or fails in the same way.
 pub inline fn Scanner.parse(edit self, line: [u8]) -> Record? {
@@ -22,48 +19,55 @@ pub inline fn Scanner.parse(edit self, line: [u8]) -> Record? {
 }
 
 inline fn Scanner.parse_usual(edit self, line: [u8]) -> Record? {
-  var time: Second = 0, name_start = 0
-  if line.size > 21 and line[16] == ':' and line[19] == 'Z' and line[20] == ',' {
-    time = try @parse_timestamp(line[..20])
-    name_start = 21
-  } else if line.size > 11 and line[10] == ',' {
-    time = try Second.of(try line[..10].parse_digits(10))
-    name_start = 11
-  } else {
-    return none
-  }
-
-  var comma = name_start
-  while comma < line.size and line[comma] > ' ' and line[comma] != ',' { comma += 1 }
-  if comma == line.size or line[comma] != ',' { return none }
-  Record { time, turbine: line[name_start..comma], word: try parse_word(line[comma + 1..]) }
+  if line.size >= stamps.width { return @parse_with_head(line, line) }
+  var padded = [u8(0); stamps.width]
+  padded[..line.size].copy_from(line)
+  @parse_with_head(line, padded)
 }
 
-inline fn Scanner.parse_timestamp(edit self, text: [u8]) -> Second? {
-  require text.size == 20
+inline fn Scanner.parse_with_head(edit self, line: [u8], head: [u8]) -> Record? {
+  from line
+  require head.size >= stamps.width
 
-  // A leap second is left to the plain code.
-  if text[17] is not '0'..='5' or not text[18].is_digit() { return none }
-  second = 10 * Int(text[17] - '0') + Int(text[18] - '0')
-  if minute_text(text) != @minute_text {
-    @minute = (try seconds.parse(text)) - second
-    @minute_text = minute_text(text)
+  if not @pattern.fits(head) {
+    @pattern = try Pattern.of(try line.slice(0, try line.find(',')))
   }
 
-  @minute + second
+  comma = @pattern.size + try line[@pattern.size..].find(',')
+  Record {
+    time: @pattern.time_of(head),
+    turbine: line[@pattern.size..comma].trim(),
+    word: try parse_word(line, comma + 1, line.size),
+  }
 }
 
-inline fn minute_text(text: [u8]) -> (u64, u64) { (text.load_le64(0), text.load_le64(8)) }
+// Reads the word in `text[start..end]`, which may have spaces around it.
+pub inline fn parse_word(text: [u8], start: Int, end: Int) -> u64? {
+  require 0 <= start <= end <= text.size
 
-// Sixteen hexadecimal digits can't overflow, so the loop tests nothing until it ends.
-inline fn parse_word(text: [u8]) -> u64? {
-  if not (3 <= text.size <= 18 and text[0] == '0' and text[1] == 'x') { return text.to_u64() }
-  var word = u64(0), all_values = u8(0)
-  for digit in text[2..] {
-    value = hex_values[digit]
-    all_values |= value
-    word = (word <<% 4) | u64(value)
+  digit_count = end - start - 2
+  if 1 <= digit_count <= 16 and end >= 16 and text[start] == '0' and text[start + 1] == 'x' {
+    if parse_hex(text[end - 16..end], u8(digit_count)) is some(word) { return word }
   }
 
-  if all_values == not_hex { none } else { word }
+  words.parse(text[start..end].trim())
+}
+
+// Reads the last `count` of 16 bytes as hexadecimal digits, all at once.
+inline fn parse_hex(text: [u8], count: u8) -> u64? {
+  require text.size == 16, 1 <= count <= 16
+
+  var digits = [u8(0); 16], values = [u8(0); 16], pairs = [u8(0); 8]
+  for k in 0..16 {
+    digits[k] = if u8(15 - k) < count { text[k] } else { '0' }
+  }
+
+  is_hex = masks.bitmask_x16(k => (digits[k] -% '0' <= 9) | ((digits[k] | 0x20) -% 'a' <= 5))
+  if is_hex != 0xffff { return none }
+  for k in 0..16 {
+    values[k] = (digits[k] & 0xf) + if digits[k] > '9' { 9 } else { 0 }
+  }
+
+  for k in 0..8 { pairs[k] = (values[2 * k] <<% 4) | values[2 * k + 1] }
+  pairs.load_be64(0)
 }

@@ -1,0 +1,114 @@
+// Reads a line's time by its likeness to an earlier one, with no calendar arithmetic.
+//
+//   2024-03-01T06:10:00.250+01:00,   gives the pattern   2024-03-01T0_:__:__.___+01:00,
+//   1709273400,                      gives the pattern   170927____,
+import masks
+import ./seconds { Second }
+
+// The most bytes that a pattern can cover, with its comma.
+pub const width = 32
+
+// Where an RFC 3339 timestamp has the hour's second digit, and where any fraction begins.
+const hour_at = 12
+const point_at = 19
+
+// A text fits if each of its bytes is from `low` to `low + span`. Its time is then `base`, plus
+// what the digits that vary are worth. Those are in the 8 bytes from `digits_at`.
+pub type Pattern {
+  low: [u8; width] = [0; width],
+  span: [u8; width] = [0xff; width],
+  pub readonly size: Int where 0 <= it <= width,
+  base: Second = 0,
+  digits_at: Int where 0 <= it <= width - 8,
+  // The byte where each field of one or two digits ends.
+  field_mask: u64,
+  // A factor that adds up the fields' seconds in the top 16 bits of its product.
+  weights: u64,
+}
+
+// Returns the pattern for this time's text, or none if it's no time or is too unusual to have one.
+pub fn Pattern.of(text: [u8]) -> Pattern? {
+  if not (4 <= text.size < width) { return none }
+  time = try seconds.parse(text)
+  var pattern = try if text.size > point_at and text[hour_at + 1] == ':' {
+    of_timestamp(text)
+  } else {
+    of_count(text)
+  }
+
+  var sample = copy pattern.low, highest = copy pattern.low
+  sample[..text.size].copy_from(text)
+  for k in 0..width { highest[k] += pattern.span[k] }
+
+  // A leap second doesn't fit, and near either end of time, some texts that fit are no time.
+  if not pattern.fits(sample) { return none }
+  pattern.base = try Second.of(time - pattern.time_of(sample))
+  if Second.of(pattern.time_of(highest)) is none { return none }
+  pattern
+}
+
+// The fields are the hour's second digit, the minutes and the seconds: bytes 0, 3 and 6 of h:mm:ss.
+inline fn of_timestamp(text: [u8]) -> Pattern? {
+  require point_at < text.size < width
+
+  var pattern = exactly(text, hour_at, 0x00ff_0000_ff00_00ff, (3600 << 48) | (60 << 24) | 1)
+  pattern.allow_digit(hour_at, if text[hour_at - 1] == '2' { 3 } else { 9 })
+  for tens_at in [hour_at + 2, hour_at + 5] {
+    pattern.allow_digit(tens_at, 5)
+    pattern.allow_digit(tens_at + 1, 9)
+  }
+
+  if text[point_at] == '.' {
+    for at in point_at + 1..text.size {
+      if not text[at].is_digit() { break }
+      pattern.allow_digit(at, 9)
+    }
+  }
+
+  pattern
+}
+
+// The fields are the last two pairs of digits, which end at bytes 1 and 3.
+inline fn of_count(text: [u8]) -> Pattern? {
+  require 4 <= text.size < width
+
+  digits_at = text.size - 4
+  if digits_at > width - 8 { return none }
+  var pattern = exactly(text, digits_at, 0xff00_ff00, (100 << 40) | (1 << 24))
+  for at in digits_at..text.size { pattern.allow_digit(at, 9) }
+  pattern
+}
+
+// Returns a pattern that only this text and a comma fit.
+inline fn exactly(text: [u8], digits_at: Int, field_mask: u64, weights: u64) -> Pattern {
+  require text.size < width, 0 <= digits_at <= width - 8
+
+  var pattern = Pattern { size: text.size + 1, digits_at, field_mask, weights }
+  pattern.low[..text.size].copy_from(text)
+  pattern.low[text.size] = ','
+  pattern.span[..text.size + 1].fill(0)
+  pattern
+}
+
+inline fn Pattern.allow_digit(edit self, at: Int, highest: u8) {
+  @low[at] = '0'
+  @span[at] = highest
+}
+
+// Whether the text starts with a time that fits, and its comma.
+pub inline fn Pattern.fits(self, text: [u8]) -> Bool {
+  require text.size >= width
+
+  masks.bitmask_x32(k => text[k] -% @low[k] <= @span[k]) == 0xffff_ffff
+}
+
+// Returns the time of a text that fits.
+pub inline fn Pattern.time_of(self, text: [u8]) -> Int {
+  require text.size >= width
+
+  // The first product adds ten times each digit to the next. What either product carries out of the
+  // word is no part of the answer.
+  digits = text.load_le64(@digits_at) & 0x0f0f_0f0f_0f0f_0f0f
+  fields = (digits *% 0x0a01) & @field_mask
+  @base + Int((fields *% @weights) >> 48)
+}
