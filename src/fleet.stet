@@ -1,23 +1,30 @@
 // Hands each record to its turbine, and at the end gives them all the same period.
 import ./chatter { Threshold }
+import ./digest { Digest }
 import ./legend { Legend }
 import ./records { Record }
 import ./seconds { Second }
 import ./turbine { Event, Turbine }
 
-pub type Refusal = bad_name | out_of_order(Second)
+pub type Refusal = unreadable(records.Problem) | bad_name | out_of_order(Second)
+
+pub data BadLine { line: Int, refusal: Refusal }
 
 pub data Member { name: Text, turbine: Turbine }
 
 pub type Fleet {
   legend: Frozen<Legend>,
-  max_gap: Int,
+  pub readonly max_gap: Size,
   threshold: Threshold,
   members: List<Member> = [],
   positions: Map<List<u8>, Int> = Map(),
-  // The position of the last record's turbine, and for each turbine, the one that last followed it.
+  // The position of the last turbine that was looked up, and for each turbine, the one that last
+  // followed it.
   last: Int = 0,
   followers: List<Int> = [],
+  // The position of each turbine that the digests have numbered, and the log's lines so far.
+  numbered: List<Int> = [],
+  line_count: Int = 0,
   // Every bit that has been on in any record.
   seen: u64 = 0,
   // This is empty between calls, and is only kept for its buffer.
@@ -37,22 +44,50 @@ pub type Findings {
       == @end - @start
   }
 
-pub fn Fleet.new(take legend: Legend, max_gap: Int, threshold: Threshold) -> Fleet {
-  Fleet { legend: Frozen.of(legend), max_gap, threshold }
+pub fn Fleet.new(take legend: Frozen<Legend>, max_gap: Size, threshold: Threshold) -> Fleet {
+  Fleet { legend, max_gap, threshold }
 }
 
-// Calls `tell` with the turbine's name and each event that the record brings.
-pub inline fn Fleet.add<E>(edit self, record: Record, tell: fn(Str, Event) fails E) {
-  position = @find_or_enroll(record)
-  edit member = @members[position]
-  latest = member.turbine.ledger.end
-  if record.time < latest { fail Refusal.out_of_order(latest) }
+// Lines are counted from 1 again after this.
+pub fn Fleet.begin_log(edit self) { @line_count = 0 }
 
-  // A new turbine sees its first record again here, which changes nothing.
-  member.turbine.observe(record.time, record.word, @max_gap, edit @events)
-  @seen |= record.word
-  for event in @events { tell(member.name, event) }
-  @events.clear()
+// Takes the next digest of a log, and calls `tell` with a turbine's name and each event that the
+// digest brings, up to any bad line.
+pub fn Fleet.add(edit self, digest: Digest, tell: fn(Str, Event)) {
+  @numbered.truncate(digest.known_turbines)
+  var names = digest.names.split(',')
+  for entry in digest.entries {
+    if entry.turbine == @numbered.size {
+      name = names.next() else panic("each new turbine has a name")
+      position = @find_or_enroll(Record {
+        time: entry.time,
+        turbine: name,
+        word: entry.word,
+      }) catch refusal {
+        fail BadLine { line: @line_count + entry.line, refusal }
+      }
+
+      @numbered.push(position)
+    }
+
+    edit member = @members[@numbered[entry.turbine]]
+    latest = member.turbine.ledger.end
+    if entry.time < latest {
+      fail BadLine { line: @line_count + entry.line, refusal: :out_of_order(latest) }
+    }
+
+    // A new turbine sees its first record again here, which changes nothing.
+    max_gap = if entry.line == 0 { Int.max_value() } else { @max_gap }
+    member.turbine.observe(entry.time, entry.word, max_gap, edit @events)
+    @seen |= entry.word
+    for event in @events { tell(member.name, event) }
+    @events.clear()
+  }
+
+  @line_count += digest.line_count
+  if digest.problem is some(problem) {
+    fail BadLine { line: @line_count, refusal: :unreadable(problem) }
+  }
 }
 
 // Logs tend to go through their turbines in the same order each time, or to stay on one, so a guess
@@ -82,7 +117,7 @@ fn Fleet.enroll(edit self, first: Record) -> Int {
 }
 
 // Returns the turbines in order of name, or none if there were no records.
-pub fn Fleet.finish<E>(take self, tell: fn(Str, Event) fails E) -> Findings? {
+pub fn Fleet.finish(take self, tell: fn(Str, Event)) -> Findings? {
   var members = take @members
   members.sort_by(member => member.name[..])
   start = try members.map(member => member.turbine.ledger.start).min()

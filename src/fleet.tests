@@ -1,11 +1,10 @@
 import ./bits_file
 
 fn findings_of(log: [(Int, Str, Int)]) -> Findings? {
-  var fleet = Fleet(bits_file.parse("0 grid 1"), 60, Threshold { rises: 3, window: 60 })
-  for (time, name, word) in log {
-    fleet.add(Record { time, turbine: name.bytes, word: u64(word) }, (_, _) => {})
-  }
-
+  var fleet = Fleet(Frozen.of(bits_file.parse("0 grid 1")), 60, Threshold { rises: 3, window: 60 })
+  var digester = digest.Digester(60)
+  for (time, name, word) in log { digester.add("{time},{name},{word}\n") }
+  fleet.add(digester.finish(), (_, _) => {})
   fleet.finish((_, _) => {})
 }
 
@@ -20,11 +19,14 @@ test "turbines are followed apart, over one period" {
 }
 
 test "a turbine's time can't go backward" {
-  expect findings_of([(5, "A", 0), (4, "A", 0)]) fails Refusal.out_of_order(5)
+  expect findings_of([(5, "A", 0), (4, "A", 0)]) fails BadLine {
+    line: 2,
+    refusal: :out_of_order(5),
+  }
 }
 
 test "a name has to be printable" {
-  expect findings_of([(5, each("", "a\u{1b}[2J"), 0)]) fails Refusal.bad_name
+  expect findings_of([(5, each("", "a\u{1b}[2J"), 0)]) fails BadLine { line: 1, refusal: :bad_name }
   expect check_name([0xff]) fails :bad_name
 }
 

@@ -6,13 +6,14 @@ import io
 import system
 import ./bits_file
 import ./chatter { RiseCount, Threshold }
-import ./fleet { Findings, Fleet }
+import ./digest { Digest, Digester }
+import ./fleet { Fleet }
 import ./legend { Legend }
-import ./records
+import ./listing { Listing }
 import ./report
-import ./scanner { Scanner }
 import ./seconds
-import ./turbine { Event }
+
+const byte_order_mark = "\u{feff}"
 
 type WholeSeconds = Duration
   where it >= 1s and it.micros() % 1_000_000 == 0, "has to be whole seconds, from 1s up"
@@ -45,52 +46,78 @@ fn read_legend(file: cli.File) -> Legend {
   }
 }
 
-fn read_log(
-  edit fleet: Fleet,
-  name: Str,
-  take reader: io.Reader,
-  tell: fn(Str, Event) fails io.Error,
-) {
-  var line_number = 0, scanner = Scanner.new()
-  reader.each_line(line => {
-    line_number += 1
-    if scanner.parse(line) is some(record) { fleet.add(record, tell) }
-  }) catch e {
-    reason: Text = match e {
-      io.Error(error) => fail error
-      records.Problem(problem) => problem.message
-      fleet.Refusal(:bad_name) => "a turbine's name has to be printable UTF-8, and not empty"
-      fleet.Refusal(:out_of_order(latest)) =>
+// The logs that have been read so far. Each event is printed as soon as it's known, so that none
+// has to be kept.
+type Inquiry { fleet: Fleet, listing: Listing }
+
+// Prints the events that are waiting, if there are any.
+fn print_listing(edit listing: Listing) {
+  if listing.text.is_empty() { return }
+  io.with_stdout(print => print(listing.text))
+  listing.clear()
+}
+
+fn Inquiry.add(edit self, digest: Digest) {
+  @fleet.add(digest, (name, event) => @listing.add(name, event)) catch bad {
+    print_listing(edit @listing)
+    fail bad
+  }
+
+  print_listing(edit @listing)
+}
+
+// Takes each chunk of the input as it comes.
+fn Inquiry.read_stream(edit self, take reader: io.Reader) {
+  var digester = Digester(@fleet.max_gap), searched = 0
+  _ = reader.fill(byte_order_mark.size)
+  if reader.buffered().starts_with(byte_order_mark) { reader.skip(byte_order_mark.size) }
+  while reader.fill(searched + 1) > searched {
+    if reader.buffered()[searched..].find_last('\n') is some(newline) {
+      size = searched + newline + 1
+      digester.add(reader.buffered()[..size])
+      reader.skip(size)
+      @add(digester.drain())
+    }
+
+    searched = reader.buffered().size
+  }
+
+  digester.add(reader.buffered())
+  @add(digester.finish())
+}
+
+fn Inquiry.read_log(edit self, name: Str, path: Path?) {
+  @fleet.begin_log()
+  @read_stream(io.reader_or_stdin(path)) catch fleet.BadLine(bad) {
+    reason: Text = match bad.refusal {
+      :unreadable(problem) => problem.message
+      :bad_name => "a turbine's name has to be printable UTF-8, and not empty"
+      :out_of_order(latest) =>
         "this turbine already has a later record, at {seconds.format(latest)}"
     }
 
-    fail BadInput { message: "{name}:{line_number}: {reason}" }
+    fail BadInput { message: "{name}:{bad.line}: {reason}" }
   }
-}
-
-// Calls `tell` with each event as soon as it's known, so that none has to be kept.
-fn investigate(options: Options, legend: Legend, tell: fn(Str, Event) fails io.Error) -> Findings {
-  threshold = Threshold { rises: options.chatter_rises, window: options.chatter_window.seconds() }
-  var fleet = Fleet(legend, options.max_gap.seconds(), threshold)
-  if options.logs.is_empty() { read_log(edit fleet, "-", io.stdin(), tell) }
-  for log in options.logs {
-    read_log(edit fleet, log.text(), io.reader_or_stdin(log.path()), tell)
-  }
-
-  fleet.finish(tell) else fail BadInput { message: "there are no records" }
 }
 
 fn run(options: Options) {
-  legend = read_legend(options.bits)
-  io.with_stdout(print => {
-    var has_listed = false
-    findings = investigate(options, legend, (name, event) => {
-      if not options.stoppages { return }
-      print(report.event_line(legend, name, event))
-      has_listed = true
-    })
+  legend = Frozen.of(read_legend(options.bits))
+  threshold = Threshold { rises: options.chatter_rises, window: options.chatter_window.seconds() }
+  var inquiry = Inquiry {
+    fleet: Fleet(legend, options.max_gap.seconds(), threshold),
+    listing: Listing(legend, is_wanted: options.stoppages),
+  }
 
-    if has_listed { print("\n") }
+  if options.logs.is_empty() { inquiry.read_log("-", none) }
+  for log in options.logs { inquiry.read_log(log.text(), log.path()) }
+
+  var listing = take inquiry.listing
+  findings = (take inquiry.fleet).finish((name, event) => listing.add(name, event))
+    else fail BadInput { message: "there are no records" }
+
+  print_listing(edit listing)
+  io.with_stdout(print => {
+    if listing.has_listed { print("\n") }
     print(report.summary(findings))
   })
 }

@@ -102,6 +102,22 @@ test "bad input is refused with its line, and gives no report" with scenarios {
   })
 }
 
+test "a byte-order mark is dropped at the start of a log, and nowhere else" with scenarios {
+  with_tool(() => {
+    expect run_command("bits", input: "\u{feff}0,A,0\n").exit_code == 0
+    expect run_command("bits", input: "0,A,0\n\u{feff}0,A,0\n").exit_code == 1
+  })
+}
+
+test "the steps before a bad line stay printed" with scenarios {
+  with_tool(() => {
+    expect run_command("bits --stoppages", input: "0,A,1\n1,A\n2,A,0\n") == CommandResult {
+      ..refused("-:2: expected three fields: time,turbine,word"),
+      stdout: "1970-01-01T00:00:00Z  A  found stopped by grid\n",
+    }
+  })
+}
+
 test "a file that can't be read exits with 2" with scenarios {
   with_tool(() => {
     expect run_command(each("x january", "bits january x"))

@@ -1,0 +1,76 @@
+// Remembers each turbine's latest line, so that its next one can be compared and not parsed.
+import masks
+import ./scanner
+
+// How many bytes of a line's tail, which is all that follows its time, are compared at once.
+pub const tail_width = 32
+
+// No tail matches under this mask, since every set of differences has the bit past its last byte.
+const matches_nothing: u64 = 1 << tail_width
+
+pub type Track {
+  pub readonly tail: [u8; tail_width] = [0; tail_width],
+  // A bit for each byte of the tail, up to the comma after the name, and up to the newline.
+  pub readonly name_mask: u64 = matches_nothing,
+  pub readonly line_mask: u64 = matches_nothing,
+  pub readonly word_at: u8 = 0,
+  pub readonly tail_size: u8 = 0,
+  // The turbine that last came next. Logs tend to keep one order, or to stay on one turbine.
+  pub follower: u32,
+  pub time: Int,
+  pub word: u64,
+}
+
+pub fn Track.new(follower: u32, time: Int, word: u64) -> Track { Track { follower, time, word } }
+
+// Remembers the tail of a line that was parsed, which is given without its newline.
+pub fn Track.remember(edit self, tail: [u8]) {
+  if tail.size >= tail_width {
+    (@name_mask, @line_mask) = (matches_nothing, matches_nothing)
+    return
+  }
+
+  @tail[..tail.size].copy_from(tail)
+  @tail[tail.size] = '\n'
+  @word_at = u8(tail.find_or_end(',') + 1)
+  @tail_size = u8(tail.size + 1)
+  @name_mask = first_bits(@word_at)
+  @line_mask = first_bits(@tail_size)
+}
+
+// Returns a bit for each byte that isn't the one remembered.
+pub inline fn Track.differences(self, tail: [u8]) -> u64 {
+  require tail.size == tail_width
+
+  ~u64(masks.bitmask_x32(k => tail[k] == @tail[k]))
+}
+
+// Takes the word of a line whose name matches. Returns false, having changed nothing, if the line
+// is too long or its word is wrong.
+pub inline fn Track.read_word(edit self, line: [u8], tail_at: Size) -> Bool {
+  require tail_at + tail_width <= line.size
+
+  tail = line[tail_at..tail_at + tail_width]
+  size = masks.bitmask_x32(k => tail[k] == '\n').trailing_zeros()
+  if size == tail_width { return false }
+  @word = scanner.parse_word(line, tail_at + @word_at, tail_at + size) else return false
+  @tail.copy_from(tail)
+  @tail_size = u8(size + 1)
+  @line_mask = first_bits(size + 1)
+  true
+}
+
+inline fn first_bits(count: Int) -> u64 {
+  require 0 <= count <= tail_width
+
+  (u64(1) << count) - 1
+}
+
+// Hashes the last eight bytes of a tail's name, which is where names usually differ.
+pub inline fn name_hash(tail: [u8]) -> u64 {
+  require tail.size == tail_width
+
+  size = masks.bitmask_x32(k => tail[k] == ',').trailing_zeros()
+  ending = if size >= 8 { tail.load_le64(size - 8) } else { tail.load_le64(0) <<% (56 - 8 * size) }
+  ending *% 0x9e37_79b9_7f4a_7c15
+}
