@@ -2,6 +2,7 @@
 //
 // The command line, the files and the exit codes. No other module uses a port.
 import cli
+import cores
 import io
 import system
 import ./bits_file
@@ -10,10 +11,15 @@ import ./digest { Digest, Digester }
 import ./fleet { Fleet }
 import ./legend { Legend }
 import ./listing { Listing }
+import ./pieces { Cutter }
+import ./records { byte_order_mark }
 import ./report
 import ./seconds
 
-const byte_order_mark = "\u{feff}"
+// A piece is long enough that getting to know its turbines takes little of its time, and is read
+// through a buffer that stays in the processor's cache.
+const buffer_size = (128 << 10) + pieces.overlap
+const piece_size = 1 << 20
 
 type WholeSeconds = Duration
   where it >= 1s and it.micros() % 1_000_000 == 0, "has to be whole seconds, from 1s up"
@@ -86,9 +92,37 @@ fn Inquiry.read_stream(edit self, take reader: io.Reader) {
   @add(digester.finish())
 }
 
-fn Inquiry.read_log(edit self, name: Str, path: Path?) {
-  @fleet.begin_log()
-  @read_stream(io.reader_or_stdin(path)) catch fleet.BadLine(bad) {
+// Digests a file's pieces on all cores, and takes the digests in order.
+fn read_in_pieces(take inquiry: Inquiry, file: io.File, size: Size) -> Inquiry {
+  max_gap = inquiry.fleet.max_gap
+  (result, _) = cores.fold_stream(
+    Cutter(size, piece_size),
+    Cutter.next,
+    :in_order,
+    inquiry,
+    piece => piece.digest(max_gap, buffer_size, (at, edit buffer) => {
+      if file.read_at(at, edit buffer) < buffer.size { fail file.error(:busy) }
+    }),
+    (edit so_far, take digest) => so_far.add(digest),
+  )
+
+  result
+}
+
+// A file that grows meanwhile is read up to the size that it has now.
+fn read_input(take inquiry: Inquiry, path: Path?) -> Inquiry {
+  opened = if path is some(named) { io.open(named) } else { io.open_stdin() }
+  if opened is some(file) and file.stat().kind is :file and file.size() > piece_size {
+    return read_in_pieces(inquiry, file, file.size())
+  }
+
+  inquiry.read_stream(if take opened is some(file) { file.into_reader() } else { io.stdin() })
+  inquiry
+}
+
+fn read_log(take inquiry: Inquiry, name: Str, path: Path?) -> Inquiry {
+  inquiry.fleet.begin_log()
+  read_input(inquiry, path) catch fleet.BadLine(bad) {
     reason: Text = match bad.refusal {
       :unreadable(problem) => problem.message
       :bad_name => "a turbine's name has to be printable UTF-8, and not empty"
@@ -108,8 +142,8 @@ fn run(options: Options) {
     listing: Listing(legend, is_wanted: options.stoppages),
   }
 
-  if options.logs.is_empty() { inquiry.read_log("-", none) }
-  for log in options.logs { inquiry.read_log(log.text(), log.path()) }
+  if options.logs.is_empty() { inquiry = read_log(inquiry, "-", none) }
+  for log in options.logs { inquiry = read_log(inquiry, log.text(), log.path()) }
 
   var listing = take inquiry.listing
   findings = (take inquiry.fleet).finish((name, event) => listing.add(name, event))

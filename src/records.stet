@@ -2,6 +2,9 @@
 import ./seconds { Second }
 import ./words
 
+// A log may start with this, which is no part of its first line.
+pub const byte_order_mark = "\u{feff}"
+
 pub data Record { time: Second, turbine: [u8], word: u64 }
 
 pub table Problem | message: Str {

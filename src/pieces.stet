@@ -1,0 +1,74 @@
+// Cuts a log's file into pieces, which can be digested in any order, on any core.
+import ./digest { Digest, Digester }
+import ./records { byte_order_mark }
+
+pub type ByteCount = Size where it >= 1
+
+// A piece has the lines that begin from `start` up to `end`, wherever they end.
+pub data Piece { start: Size, end: Size, file_size: Size }
+
+// The pieces that haven't been handed out.
+pub type Cutter { at: Size = 0, file_size: Size, piece_size: ByteCount }
+
+// How far past its end a piece is read at first, in the hope of finishing its last line.
+pub const overlap = 512
+
+pub fn Cutter.new(file_size: Size, piece_size: ByteCount) -> Cutter {
+  Cutter { file_size, piece_size }
+}
+
+pub fn Cutter.next(edit self) -> Piece? {
+  if @at == @file_size { return none }
+  start = @at
+  @at = min(start + @piece_size, @file_size)
+  Piece { start, end: @at, file_size: @file_size }
+}
+
+// Reads the piece through a buffer, which grows if a line is longer. `read` has to fill its second
+// argument from the offset in its first.
+pub fn Piece.digest<E>(
+  self,
+  max_gap: Size,
+  buffer_size: ByteCount,
+  read: fn(Int, edit [u8]) fails E,
+) -> Digest {
+  var digester = Digester(max_gap), buffer = List.filled(buffer_size, u8(0)), reach = overlap
+
+  // Only the byte before the piece can tell whether a line begins at its start.
+  var at = max(@start - 1, 0), is_in_earlier_line = @start > 0
+  while at < @end {
+    size = min(buffer.size, min(@end + reach, @file_size) - at)
+    read(at, edit buffer[..size])
+    text = buffer[..size]
+    var first = 0
+    if is_in_earlier_line {
+      newline = text.find('\n')
+      is_in_earlier_line = newline is none
+      first = (newline else size - 1) + 1
+      if at + first >= @end { break }
+    }
+
+    end = max(first, @whole_lines_size(text, at))
+    lines = text[first..end]
+    is_marked = at + first == 0 and lines.starts_with(byte_order_mark)
+    digester.add(if is_marked { lines[byte_order_mark.size..] } else { lines })
+    at += end
+    if end == 0 {
+      buffer.grow_by(size, 0)
+      reach = buffer.size
+    }
+  }
+
+  digester.finish()
+}
+
+// Returns where the last of the piece's lines that are whole in this text ends, or 0.
+fn Piece.whole_lines_size(self, text: [u8], at: Size) -> Size {
+  last_byte = @end - 1 - at
+  if last_byte < text.size and text[last_byte..].find('\n') is some(newline) {
+    return last_byte + newline + 1
+  }
+
+  if at + text.size == @file_size { return text.size }
+  (text.find_last('\n') else -1) + 1
+}

@@ -1,0 +1,40 @@
+import ./plain
+
+fn digests(
+  log: [u8],
+  max_gap: Size,
+  piece_size: ByteCount,
+  buffer_size: ByteCount,
+) -> List<Digest> {
+  var cutter = Cutter(log.size, piece_size), found = List<Digest>()
+  while cutter.next() is some(piece) {
+    found.push(
+      piece.digest(max_gap, buffer_size, (at, edit into) => into.copy_from(log[at..at + into.size]))
+    )
+  }
+
+  found
+}
+
+test "each line is read once, wherever the pieces and the buffers end" {
+  log = "0,A,1\n\n# {"long ".repeat(4)}\r\n5,A,0\n5,B,2\n9,A,1{each("", "\n", "\nwrong")}"
+  expected = plain.outcome(plain.digests(log), 60)
+  marked = each("", byte_order_mark) + log
+  for piece_size in 1..marked.size + 2 {
+    for buffer_size in [1, 3, 7, 100] {
+      expect plain.outcome(digests(marked, 60, piece_size, buffer_size), 60) == expected
+    }
+  }
+}
+
+test "a line may be longer than the overlap, and than a piece" {
+  log = "0,A,1\n5,{" ".repeat(5 * overlap)}A,0\n9,A,1\n"
+  expect plain.outcome(digests(log, 60, each(10, 1000), each(16, 10_000)), 60)
+    == plain.outcome(plain.digests(log), 60)
+}
+
+test "any log gives the plain outcome, in pieces of any size" (seed: u64, piece: u16, buffer: u16) {
+  plain.Sample { log, max_gap } = plain.random_sample(seed)
+  expect plain.outcome(digests(log, max_gap, 200 + Int(piece), 1 + Int(buffer)), max_gap)
+    == plain.outcome(plain.digests(log), max_gap)
+}
