@@ -1,9 +1,10 @@
 import ./plain
 
 fn whole(log: [u8], max_gap: Size) -> Digest {
-  var digester = Digester(max_gap)
-  digester.add(log)
-  digester.finish()
+  var digester = Digester(0, max_gap), digest = Digest {}
+  digester.add(log, edit digest)
+  digester.finish(edit digest)
+  digest
 }
 
 fn expect_plain_outcome(log: [u8], max_gap: Size) {
@@ -22,10 +23,10 @@ test "a record is kept if it's a turbine's first or last, has a new word or bord
 }
 
 test "known turbines' lines are skimmed, in any order and with any word" {
-  var digester = Digester(60)
-  digester.add(padded(["00:00Z,A,0", "00:00Z,B,0", "00:00Z,C,0"]))
+  var digester = Digester(0, 60), digest = Digest {}
+  digester.add(padded(["00:00Z,A,0", "00:00Z,B,0", "00:00Z,C,0"]), edit digest)
   log = padded(["00:10Z,A,0", "00:10Z,C,0x10", "00:11Z,B,0", "00:12Z,B,0"])
-  expect digester.skim(log, 0) == log.size - window
+  expect digester.skim(log, 0, edit digest) == log.size - window
 }
 
 test "a line that's too long to compare matches no later line" {
@@ -49,23 +50,23 @@ test "any log gives the plain outcome" (seed: u64) {
   expect_plain_outcome(sample.log, sample.max_gap)
 }
 
-test "so does a log that's drained or begun afresh between any lines" (seed: u64, cuts: List<u16>) {
+test "so does a log that's cut anywhere, for two digesters to share" (seed: u64, cuts: List<u16>) {
   plain.Sample { log, max_gap } = plain.random_sample(seed)
-  var digester = Digester(max_gap), digests = List<Digest>(), rest = log[..]
+  var digesters = [Digester(0, max_gap), Digester(1, max_gap)], turn = 0
+  var digests = List<Digest>(), rest = log[..]
   for cut in cuts {
     size = (rest.first_items(cut).find_last('\n') else continue) + 1
-    digester.add(rest[..size])
+    var digest = Digest {}
+    digesters[turn].add(rest[..size], edit digest)
     rest = rest[size..]
-    digests.push(
-      if cut % 2 == 0 {
-        digester.drain()
-      } else {
-        replace(edit digester, Digester(max_gap)).finish()
-      }
-    )
+    if cut % 3 > 0 { digesters[turn].finish(edit digest) }
+    if cut % 3 > 1 { turn = 1 - turn }
+    digests.push(digest)
   }
 
-  digester.add(rest)
-  digests.push(digester.finish())
+  var digest = Digest {}
+  digesters[turn].add(rest, edit digest)
+  digesters[turn].finish(edit digest)
+  digests.push(digest)
   expect plain.outcome(digests, max_gap) == plain.outcome(plain.digests(log), max_gap)
 }

@@ -22,8 +22,8 @@ pub type Fleet {
   // followed it.
   last: Int = 0,
   followers: List<Int> = [],
-  // The position of each turbine that the digests have numbered, and the log's lines so far.
-  numbered: List<Int> = [],
+  // For each of this log's digesters, the positions of the turbines that it has numbered.
+  numberings: List<List<Int>> = [],
   line_count: Int = 0,
   // Every bit that has been on in any record.
   seen: u64 = 0,
@@ -48,16 +48,19 @@ pub fn Fleet.new(take legend: Frozen<Legend>, max_gap: Size, threshold: Threshol
   Fleet { legend, max_gap, threshold }
 }
 
-// Lines are counted from 1 again after this.
-pub fn Fleet.begin_log(edit self) { @line_count = 0 }
+// Each log has its own lines and its own digesters.
+pub fn Fleet.begin_log(edit self) {
+  @line_count = 0
+  @numberings.clear()
+}
 
 // Takes the next digest of a log, and calls `tell` with a turbine's name and each event that the
 // digest brings, up to any bad line.
 pub fn Fleet.add(edit self, digest: Digest, tell: fn(Str, Event)) {
-  @numbered.truncate(digest.known_turbines)
+  @numberings.grow_to(digest.source + 1, [])
   var names = digest.names.split(',')
   for entry in digest.entries {
-    if entry.turbine == @numbered.size {
+    if entry.turbine == @numberings[digest.source].size {
       name = names.next() else panic("each new turbine has a name")
       position = @find_or_enroll(Record {
         time: entry.time,
@@ -67,10 +70,10 @@ pub fn Fleet.add(edit self, digest: Digest, tell: fn(Str, Event)) {
         fail BadLine { line: @line_count + entry.line, refusal }
       }
 
-      @numbered.push(position)
+      @numberings[digest.source].push(position)
     }
 
-    edit member = @members[@numbered[entry.turbine]]
+    edit member = @members[@numberings[digest.source][entry.turbine]]
     latest = member.turbine.ledger.end
     if entry.time < latest {
       fail BadLine { line: @line_count + entry.line, refusal: :out_of_order(latest) }

@@ -2,9 +2,10 @@ import ./bits_file
 
 fn findings_of(log: [(Int, Str, Int)]) -> Findings? {
   var fleet = Fleet(Frozen.of(bits_file.parse("0 grid 1")), 60, Threshold { rises: 3, window: 60 })
-  var digester = digest.Digester(60)
-  for (time, name, word) in log { digester.add("{time},{name},{word}\n") }
-  fleet.add(digester.finish(), (_, _) => {})
+  var digester = digest.Digester(0, 60), whole = Digest {}
+  for (time, name, word) in log { digester.add("{time},{name},{word}\n", edit whole) }
+  digester.finish(edit whole)
+  fleet.add(whole, (_, _) => {})
   fleet.finish((_, _) => {})
 }
 

@@ -7,6 +7,7 @@ import io
 import system
 import ./bits_file
 import ./chatter { RiseCount, Threshold }
+import ./crew
 import ./digest { Digest, Digester }
 import ./fleet { Fleet }
 import ./legend { Legend }
@@ -16,10 +17,13 @@ import ./records { byte_order_mark }
 import ./report
 import ./seconds
 
-// A piece is long enough that getting to know its turbines takes little of its time, and is read
-// through a buffer that stays in the processor's cache.
+// Each piece costs a little for each of its turbines, and is read through a buffer that's small
+// enough to stay in the processor's cache.
 const buffer_size = (128 << 10) + pieces.overlap
-const piece_size = 1 << 20
+const piece_size = 512 << 10
+
+// One core collects what the others digest, and can't keep up with more than this.
+const max_cores = 8
 
 type WholeSeconds = Duration
   where it >= 1s and it.micros() % 1_000_000 == 0, "has to be whole seconds, from 1s up"
@@ -74,39 +78,42 @@ fn Inquiry.add(edit self, digest: Digest) {
 
 // Takes each chunk of the input as it comes.
 fn Inquiry.read_stream(edit self, take reader: io.Reader) {
-  var digester = Digester(@fleet.max_gap), searched = 0
+  var digester = Digester(0, @fleet.max_gap), digest = Digest {}, searched = 0
   _ = reader.fill(byte_order_mark.size)
   if reader.buffered().starts_with(byte_order_mark) { reader.skip(byte_order_mark.size) }
   while reader.fill(searched + 1) > searched {
     if reader.buffered()[searched..].find_last('\n') is some(newline) {
       size = searched + newline + 1
-      digester.add(reader.buffered()[..size])
+      digester.add(reader.buffered()[..size], edit digest)
       reader.skip(size)
-      @add(digester.drain())
+      @add(digest)
+      digest.clear()
     }
 
     searched = reader.buffered().size
   }
 
-  digester.add(reader.buffered())
-  @add(digester.finish())
+  digester.add(reader.buffered(), edit digest)
+  digester.finish(edit digest)
+  @add(digest)
 }
 
-// Digests a file's pieces on all cores, and takes the digests in order.
+locked port Desk = crew.Desk<Inquiry>
+
 fn read_in_pieces(take inquiry: Inquiry, file: io.File, size: Size) -> Inquiry {
   max_gap = inquiry.fleet.max_gap
-  (result, _) = cores.fold_stream(
-    Cutter(size, piece_size),
-    Cutter.next,
-    :in_order,
-    inquiry,
-    piece => piece.digest(max_gap, buffer_size, (at, edit buffer) => {
-      if file.read_at(at, edit buffer) < buffer.size { fail file.error(:busy) }
-    }),
-    (edit so_far, take digest) => so_far.add(digest),
-  )
-
-  result
+  with Desk = crew.new_desk(inquiry, Cutter(size, piece_size)) {
+    crew.digest_pieces(
+      Desk,
+      min(cores.count(), max_cores),
+      max_gap,
+      buffer_size,
+      (at, edit buffer) => {
+        if file.read_at(at, edit buffer) < buffer.size { fail file.error(:busy) }
+      },
+      (edit so_far, digest) => so_far.add(digest),
+    )
+  }
 }
 
 // A file that grows meanwhile is read up to the size that it has now.

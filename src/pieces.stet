@@ -17,25 +17,30 @@ pub fn Cutter.new(file_size: Size, piece_size: ByteCount) -> Cutter {
   Cutter { file_size, piece_size }
 }
 
+pub fn Cutter.is_done(self) -> Bool { @at == @file_size }
+
 pub fn Cutter.next(edit self) -> Piece? {
-  if @at == @file_size { return none }
+  if @is_done() { return none }
   start = @at
   @at = min(start + @piece_size, @file_size)
   Piece { start, end: @at, file_size: @file_size }
 }
 
-// Reads the piece through a buffer, which grows if a line is longer. `read` has to fill its second
-// argument from the offset in its first.
+// Replaces the digest with this piece's, which is read through a buffer that grows if a line is
+// longer. `read` has to fill its second argument from the offset in its first.
 pub fn Piece.digest<E>(
   self,
-  max_gap: Size,
-  buffer_size: ByteCount,
+  edit digester: Digester,
+  edit digest: Digest,
+  edit buffer: List<u8>,
   read: fn(Int, edit [u8]) fails E,
-) -> Digest {
-  var digester = Digester(max_gap), buffer = List.filled(buffer_size, u8(0)), reach = overlap
+) {
+  require not buffer.is_empty()
+
+  digest.clear()
 
   // Only the byte before the piece can tell whether a line begins at its start.
-  var at = max(@start - 1, 0), is_in_earlier_line = @start > 0
+  var at = max(@start - 1, 0), is_in_earlier_line = @start > 0, reach = overlap
   while at < @end {
     size = min(buffer.size, min(@end + reach, @file_size) - at)
     read(at, edit buffer[..size])
@@ -51,7 +56,7 @@ pub fn Piece.digest<E>(
     end = max(first, @whole_lines_size(text, at))
     lines = text[first..end]
     is_marked = at + first == 0 and lines.starts_with(byte_order_mark)
-    digester.add(if is_marked { lines[byte_order_mark.size..] } else { lines })
+    digester.add(if is_marked { lines[byte_order_mark.size..] } else { lines }, edit digest)
     at += end
     if end == 0 {
       buffer.grow_by(size, 0)
@@ -59,7 +64,7 @@ pub fn Piece.digest<E>(
     }
   }
 
-  digester.finish()
+  digester.finish(edit digest)
 }
 
 // Returns where the last of the piece's lines that are whole in this text ends, or 0.

@@ -7,10 +7,14 @@ fn digests(
   buffer_size: ByteCount,
 ) -> List<Digest> {
   var cutter = Cutter(log.size, piece_size), found = List<Digest>()
+  var digester = Digester(0, max_gap), digest = Digest {}
   while cutter.next() is some(piece) {
-    found.push(
-      piece.digest(max_gap, buffer_size, (at, edit into) => into.copy_from(log[at..at + into.size]))
-    )
+    var buffer = List.filled(buffer_size, u8(0))
+    piece.digest(edit digester, edit digest, edit buffer, (at, edit into) => {
+      into.copy_from(log[at..at + into.size])
+    })
+
+    found.push(digest)
   }
 
   found

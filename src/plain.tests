@@ -29,10 +29,12 @@ pub fn outcome(digests: [Digest], max_gap: Size) -> Text {
 
 // Returns a digest for each line, which leaves nothing out.
 pub fn digests(log: [u8]) -> List<Digest> {
-  log.lines().map(line => {
-    parsed = records.parse(line) catch problem { return Digest { line_count: 1, problem } }
+  lines = log.lines()
+  List.filled_by(lines.size, source => {
+    parsed = records.parse(lines[source]) catch problem { return Digest { line_count: 1, problem } }
     record = parsed else return Digest { line_count: 1 }
     Digest {
+      source,
       entries: [Entry { time: record.time, word: record.word, turbine: 0, line: 1 }],
       names: concat([record.turbine, ","]),
       line_count: 1,

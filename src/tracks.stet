@@ -18,10 +18,10 @@ pub type Track {
   // The turbine that last came next. Logs tend to keep one order, or to stay on one turbine.
   pub follower: u32,
   pub time: Int,
-  pub word: u64,
+  pub word: u64 = 0,
 }
 
-pub fn Track.new(follower: u32, time: Int, word: u64) -> Track { Track { follower, time, word } }
+pub fn Track.new(follower: u32, time: Int) -> Track { Track { follower, time } }
 
 // Remembers the tail of a line that was parsed, which is given without its newline.
 pub fn Track.remember(edit self, tail: [u8]) {
