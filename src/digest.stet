@@ -5,10 +5,10 @@
 // which they are takes nothing from outside the stretch.
 import hint
 import ./records { Record }
+import ./rounds { Rota }
 import ./scanner { Scanner }
 import ./seconds { Second }
-import ./stamps
-import ./tracks { Track, tail_width }
+import ./tracks { Track, absent, tail_width, window }
 
 // A record of the turbine with this number. Each digester numbers the turbines as it meets them.
 //
@@ -37,11 +37,8 @@ pub fn Digest.clear(edit self) {
 
 const hint_bits = 11
 
-// How much text has to be left for a line to be compared.
-const window = stamps.width + tail_width
-
-// The time of a track that has had no record in this stretch. No record follows on from it.
-const absent = Int.max_value()
+// The least text that's skimmed between two looks for a round.
+const min_pause = 256
 
 pub type Digester {
   source: Size,
@@ -54,6 +51,10 @@ pub type Digester {
   // The turbines that have had a record in this stretch, and the latest of them.
   present: List<u32> = [],
   last: u32 = 0,
+  rota: Rota = Rota.new(),
+  // How many bytes are left to skim before the next look for a round, and how many there were.
+  wait: Int = min_pause,
+  pause: Int = min_pause,
 }
 
 // Each of a log's digesters has to be a different source.
@@ -65,12 +66,43 @@ pub fn Digester.add(edit self, text: [u8], edit digest: Digest) {
   digest.source = @source
   var at = 0
   while at < text.size and digest.problem is none {
-    if not @tracks.is_empty() { at = @skim(text, at, edit digest) }
-    if at == text.size { return }
-    size = text[at..].find_or_end('\n')
-    @add_line(text[at..at + size], edit digest)
-    at += size + 1
+    if @wait <= 0 { at += @take_rounds(text[at..], edit digest) }
+    start = at
+    if not @tracks.is_empty() {
+      at = @skim(text.first_items(at + @wait + window), at, edit digest)
+    }
+
+    if at < text.size and at - start <= @wait {
+      size = text[at..].find_or_end('\n')
+      @add_line(text[at..at + size], edit digest)
+      at += size + 1
+    }
+
+    @wait -= at - start
   }
+}
+
+// Returns how many bytes it took. After a round that's out of the usual order, it takes the next to
+// put the followers right. If there was no round at all, the log may have none, so it waits longer.
+fn Digester.take_rounds(edit self, text: [u8], edit digest: Digest) -> Size {
+  var size = 0
+  if not @tracks.is_empty() {
+    taken = @rota.take_rounds(
+      text,
+      @scanner.pattern,
+      edit @tracks,
+      @last,
+      @max_gap,
+      (turbine, time, word) => { digest.entries.push(Entry { time, word, turbine, line: 0 }) },
+    )
+
+    digest.line_count += taken.line_count
+    (size, @last) = (taken.size, taken.last)
+  }
+
+  @pause = max(min_pause, 2 * if size > 0 { @rota.size } else { min(@pause, text.size) })
+  @wait = min(@pause, text.size - size)
+  size
 }
 
 // Brings each turbine up to its latest record. The next stretch may be from anywhere later.
@@ -82,6 +114,7 @@ pub fn Digester.finish(edit self, edit digest: Digest) {
   }
 
   @present.clear()
+  @wait = @rota.size
 }
 
 inline fn latest_entry(track: Track, turbine: u32) -> Entry {
@@ -127,7 +160,7 @@ fn Digester.add_line(edit self, line: [u8], edit digest: Digest) {
 fn Digester.enroll(edit self, name: [u8], edit digest: Digest) -> u32 {
   turbine = u32(@tracks.size)
   @numbers[name] = turbine
-  @tracks.push(Track(follower: turbine, time: absent))
+  @tracks.push(Track(follower: turbine))
   digest.names.extend(name)
   digest.names.push(',')
   turbine
@@ -135,7 +168,7 @@ fn Digester.enroll(edit self, name: [u8], edit digest: Digest) -> u32 {
 
 // Makes ready for a record that doesn't follow on from its turbine's last.
 inline fn Digest.break_off(edit self, track: Track, turbine: u32, edit present: List<u32>) {
-  if track.time == absent {
+  if track.is_absent() {
     present.push(turbine)
   } else {
     @entries.push(latest_entry(track, turbine))

@@ -1,4 +1,5 @@
 import ./plain
+import ./seconds
 
 fn whole(log: [u8], max_gap: Size) -> Digest {
   var digester = Digester(0, max_gap), digest = Digest {}
@@ -41,6 +42,51 @@ test "a line with any one byte changed gives the plain outcome" {
       var changed = copy log
       changed[at] = byte
       expect_plain_outcome(changed, 60)
+    }
+  }
+}
+
+// Nine turbines are polled every 30 s, a second apart. Each one's word changes in its own round.
+fn rounds_log(numbers: [Int], word_text: fn(Int) -> Text) -> Text {
+  numbers
+    .flat_map(round => List.filled_by(9, turbine => {
+      time = seconds.format(1_709_272_800 + 30 * round + turbine)
+      "{time},T{turbine},{word_text(if round >= turbine { 3 } else { 0 })}\n"
+    }))
+    .join("")
+}
+
+test "regular rounds are taken whole, however their words are written" {
+  prefix = each("", "0x", "0x000000000000000")
+  ending = each("", "\r")
+  var digester = Digester(0, 900), digest = Digest {}
+  digester.add(rounds_log([0, 1], word => "{prefix}{word}{ending}"), edit digest)
+  digest.clear()
+  rounds = rounds_log([2, 3, 4], word => "{prefix}{word}{ending}")
+  expect digester.take_rounds(rounds + "#".repeat(window), edit digest) == rounds.size
+  expect digest.line_count == 27
+  expect digest.entries.map(entry => Int(entry.turbine)) == [2, 3, 4]
+}
+
+test "a gap or a step back is found in any round" {
+  jump = each(-2, -1, 0, 1, 2, 3, 4)
+  at = each(3..6)
+  numbers = List.filled_by(8, round => if round < at { round } else { round + jump })
+  expect_plain_outcome(rounds_log(numbers, word => "0x{word.hex(16)}"), each(90, 119, 120))
+}
+
+// The fourth round is taken whole. Its lines 0, 3 and 8 are its first, a new word and its last.
+test "a round with any one byte changed gives the plain outcome" {
+  set_time_limit(120s)
+  width = each(1, 16)
+  log = rounds_log([0, 1, 2, 3, 4, 5], word => "0x{word.hex(width)}").into_bytes()
+  line_size = log.size / 54
+  start = (27 + each(0, 3, 8)) * line_size
+  for at in start..start + line_size {
+    for byte in "029f, \n".bytes {
+      var changed = copy log
+      changed[at] = byte
+      expect_plain_outcome(changed, 900)
     }
   }
 }

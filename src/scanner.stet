@@ -54,7 +54,7 @@ pub inline fn parse_word(text: [u8], start: Int, end: Int) -> u64? {
 }
 
 // Reads the last `count` of 16 bytes as hexadecimal digits, all at once.
-inline fn parse_hex(text: [u8], count: u8) -> u64? {
+pub inline fn parse_hex(text: [u8], count: u8) -> u64? {
   require text.size == 16, 1 <= count <= 16
 
   var digits = [u8(0); 16], values = [u8(0); 16], pairs = [u8(0); 8]

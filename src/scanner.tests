@@ -19,7 +19,7 @@ const usual_lines: List<Text> = [
   "2024-03-01 06:10:07.250+05:30, T 1 , 0x270\r",
   "0000-01-01T00:00:00Z,T,0b1",
   "253402299999,T,0x1",
-  "0000,T,0",
+  "00000000,T,0",
 ]
 
 test "the usual lines take the fast path" {

@@ -20,6 +20,8 @@ pub type Pattern {
   pub readonly size: Int where 0 <= it <= width,
   base: Second = 0,
   digits_at: Int where 0 <= it <= width - 8,
+  // The 8 bytes from here end with the last of those digits.
+  key_at: Int where 0 <= it <= width - 8,
   // The byte where each field of one or two digits ends.
   field_mask: u64,
   // A factor that adds up the fields' seconds in the top 16 bits of its product.
@@ -28,7 +30,7 @@ pub type Pattern {
 
 // Returns the pattern for this time's text, or none if it's no time or is too unusual to have one.
 pub fn Pattern.of(text: [u8]) -> Pattern? {
-  if not (4 <= text.size < width) { return none }
+  if not (8 <= text.size < width) { return none }
   time = try seconds.parse(text)
   var pattern = try if text.size > point_at and text[hour_at + 1] == ':' {
     of_timestamp(text)
@@ -51,7 +53,8 @@ pub fn Pattern.of(text: [u8]) -> Pattern? {
 inline fn of_timestamp(text: [u8]) -> Pattern? {
   require point_at < text.size < width
 
-  var pattern = exactly(text, hour_at, 0x00ff_0000_ff00_00ff, (3600 << 48) | (60 << 24) | 1)
+  var pattern =
+    exactly(text, hour_at, hour_at - 1, 0x00ff_0000_ff00_00ff, (3600 << 48) | (60 << 24) | 1)
   pattern.allow_digit(hour_at, if text[hour_at - 1] == '2' { 3 } else { 9 })
   for tens_at in [hour_at + 2, hour_at + 5] {
     pattern.allow_digit(tens_at, 5)
@@ -70,20 +73,26 @@ inline fn of_timestamp(text: [u8]) -> Pattern? {
 
 // The fields are the last two pairs of digits, which end at bytes 1 and 3.
 inline fn of_count(text: [u8]) -> Pattern? {
-  require 4 <= text.size < width
+  require 8 <= text.size < width
 
   digits_at = text.size - 4
   if digits_at > width - 8 { return none }
-  var pattern = exactly(text, digits_at, 0xff00_ff00, (100 << 40) | (1 << 24))
+  var pattern = exactly(text, digits_at, text.size - 8, 0xff00_ff00, (100 << 40) | (1 << 24))
   for at in digits_at..text.size { pattern.allow_digit(at, 9) }
   pattern
 }
 
 // Returns a pattern that only this text and a comma fit.
-inline fn exactly(text: [u8], digits_at: Int, field_mask: u64, weights: u64) -> Pattern {
-  require text.size < width, 0 <= digits_at <= width - 8
+inline fn exactly(
+  text: [u8],
+  digits_at: Int,
+  key_at: Int,
+  field_mask: u64,
+  weights: u64,
+) -> Pattern {
+  require text.size < width, 0 <= key_at <= digits_at <= width - 8
 
-  var pattern = Pattern { size: text.size + 1, digits_at, field_mask, weights }
+  var pattern = Pattern { size: text.size + 1, digits_at, key_at, field_mask, weights }
   pattern.low[..text.size].copy_from(text)
   pattern.low[text.size] = ','
   pattern.span[..text.size + 1].fill(0)
@@ -111,4 +120,23 @@ pub inline fn Pattern.time_of(self, text: [u8]) -> Int {
   digits = text.load_le64(@digits_at) & 0x0f0f_0f0f_0f0f_0f0f
   fields = (digits *% 0x0a01) & @field_mask
   @base + Int((fields *% @weights) >> 48)
+}
+
+// To test many texts with no branch, gather each into an `excess` that starts as zeros, and then
+// ask `all_fit`.
+pub inline fn Pattern.gather(self, text: [u8], edit excess: [u8; width]) {
+  require text.size >= width
+
+  for k in 0..width { excess[k] = max(excess[k], text[k] -% @low[k]) }
+}
+
+pub inline fn Pattern.all_fit(self, excess: [u8; width]) -> Bool {
+  masks.bitmask_x32(k => excess[k] <= @span[k]) == 0xffff_ffff
+}
+
+// The keys of texts that fit are in the same order as their times, and are cheaper to get.
+pub inline fn Pattern.order_key(self, text: [u8]) -> u64 {
+  require text.size >= width
+
+  text.load_be64(@key_at)
 }

@@ -1,9 +1,17 @@
 // Remembers each turbine's latest line, so that its next one can be compared and not parsed.
+import hint
 import masks
 import ./scanner
+import ./stamps
 
 // How many bytes of a line's tail, which is all that follows its time, are compared at once.
 pub const tail_width = 32
+
+// How much text has to be left for a line to be compared.
+pub const window = stamps.width + tail_width
+
+// The time of a track that has had no record in this stretch. No record follows on from it.
+pub const absent = Int.max_value()
 
 // No tail matches under this mask, since every set of differences has the bit past its last byte.
 const matches_nothing: u64 = 1 << tail_width
@@ -17,11 +25,15 @@ pub type Track {
   pub readonly tail_size: u8 = 0,
   // The turbine that last came next. Logs tend to keep one order, or to stay on one turbine.
   pub follower: u32,
-  pub time: Int,
+  pub time: Int = absent,
   pub word: u64 = 0,
 }
 
-pub fn Track.new(follower: u32, time: Int) -> Track { Track { follower, time } }
+pub fn Track.new(follower: u32) -> Track { Track { follower } }
+
+pub inline fn Track.is_absent(self) -> Bool { @time == absent }
+
+pub inline fn Track.can_match(self) -> Bool { @line_mask != matches_nothing }
 
 // Remembers the tail of a line that was parsed, which is given without its newline.
 pub fn Track.remember(edit self, tail: [u8]) {
@@ -45,13 +57,42 @@ pub inline fn Track.differences(self, tail: [u8]) -> u64 {
   ~u64(masks.bitmask_x32(k => tail[k] == @tail[k]))
 }
 
+// Returns a bit for each of the word's digits, if it's written as 0x and 16 bytes, or else 0.
+pub inline fn Track.digit_mask(self) -> u32 {
+  (first, end) = (Int(@word_at) + 2, Int(@word_at) + 18)
+  if end >= @tail_size or @tail[first - 2] != '0' or @tail[first - 1] != 'x' { return 0 }
+  if @tail[end] is '\r' | '\n' { u32(0xffff) << first } else { 0 }
+}
+
+// Returns the word of a line that has this track's name and size, if the track has no digit mask.
+pub fn Track.other_word(self, line: [u8], tail_at: Size) -> u64? {
+  require tail_at + tail_width <= line.size
+
+  hint.no_inline()
+  tail = line[tail_at..tail_at + tail_width]
+  if @digit_mask() != 0 or @differences(tail) & @name_mask != 0 { return none }
+  if newline_in(tail) + 1 != @tail_size { return none }
+  scanner.parse_word(line, tail_at + @word_at, tail_at + @tail_size - 1)
+}
+
+// Takes a tail of the same name and size, and its word.
+pub inline fn Track.set_word(edit self, word: u64, tail: [u8; tail_width]) {
+  (@word, @tail) = (word, tail)
+}
+
+inline fn newline_in(tail: [u8]) -> Int {
+  require tail.size == tail_width
+
+  masks.bitmask_x32(k => tail[k] == '\n').trailing_zeros()
+}
+
 // Takes the word of a line whose name matches. Returns false, having changed nothing, if the line
 // is too long or its word is wrong.
 pub inline fn Track.read_word(edit self, line: [u8], tail_at: Size) -> Bool {
   require tail_at + tail_width <= line.size
 
   tail = line[tail_at..tail_at + tail_width]
-  size = masks.bitmask_x32(k => tail[k] == '\n').trailing_zeros()
+  size = newline_in(tail)
   if size == tail_width { return false }
   @word = scanner.parse_word(line, tail_at + @word_at, tail_at + size) else return false
   @tail.copy_from(tail)
