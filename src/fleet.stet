@@ -1,6 +1,6 @@
 // Hands each record to its turbine, and at the end gives them all the same period.
 import ./chatter { Threshold }
-import ./digest { Digest }
+import ./digest { Digest, Entry }
 import ./legend { Legend }
 import ./records { Record }
 import ./seconds { Second }
@@ -58,8 +58,11 @@ pub fn Fleet.begin_log(edit self) {
 // digest brings, up to any bad line.
 pub fn Fleet.add(edit self, digest: Digest, tell: fn(Str, Event)) {
   @numberings.grow_to(digest.source + 1, [])
-  var names = digest.names.split(',')
-  for entry in digest.entries {
+  var names = digest.names.split(','), at = 0
+  loop {
+    at += @change_statuses(digest.source, digest.entries[at..])
+    entry = digest.entries.get(at) else break
+    at += 1
     if entry.turbine == @numberings[digest.source].size {
       name = names.next() else panic("each new turbine has a name")
       position = @find_or_enroll(Record {
@@ -73,24 +76,48 @@ pub fn Fleet.add(edit self, digest: Digest, tell: fn(Str, Event)) {
       @numberings[digest.source].push(position)
     }
 
-    edit member = @members[@numberings[digest.source][entry.turbine]]
-    latest = member.turbine.ledger.end
-    if entry.time < latest {
-      fail BadLine { line: @line_count + entry.line, refusal: :out_of_order(latest) }
-    }
-
-    // A new turbine sees its first record again here, which changes nothing.
-    max_gap = if entry.line == 0 { Int.max_value() } else { @max_gap }
-    member.turbine.observe(entry.time, entry.word, max_gap, edit @events)
-    @seen |= entry.word
-    for event in @events { tell(member.name, event) }
-    @events.clear()
+    @observe(@numberings[digest.source][entry.turbine], entry, tell)
   }
 
   @line_count += digest.line_count
   if digest.problem is some(problem) {
     fail BadLine { line: @line_count, refusal: :unreadable(problem) }
   }
+}
+
+// Takes entries for as long as they change statuses and nothing else, as most do. Returns how many
+// it took. A digester ends each run of such entries with one that only moves the time on.
+simd fn Fleet.change_statuses(edit self, source: Size, entries: [Entry]) -> Size {
+  positions = @numberings[source][..]
+  edit members = @members[..]
+  faults = @legend.faults
+  var seen = @seen, count = 0
+  for entry in entries {
+    if entry.line != 0 { break }
+    edit turbine = members[positions[entry.turbine]].turbine
+    if entry.word == turbine.word or entry.word & faults != turbine.word & faults { break }
+    turbine.change_statuses(entry.time, entry.word)
+    seen |= entry.word
+    count += 1
+  }
+
+  @seen = seen
+  count
+}
+
+inline fn Fleet.observe(edit self, position: Int, entry: Entry, tell: fn(Str, Event)) {
+  edit member = @members[position]
+  latest = member.turbine.ledger.end
+  if entry.time < latest {
+    fail BadLine { line: @line_count + entry.line, refusal: :out_of_order(latest) }
+  }
+
+  // A new turbine sees its first record again here, which changes nothing.
+  max_gap = if entry.line == 0 { Int.max_value() } else { @max_gap }
+  member.turbine.observe(entry.time, entry.word, max_gap, edit @events)
+  @seen |= entry.word
+  for event in @events { tell(member.name, event) }
+  @events.clear()
 }
 
 // Logs tend to go through their turbines in the same order each time, or to stay on one, so a guess

@@ -101,15 +101,16 @@ fn percent(part: Int, whole: Int) -> Text {
 fn chattering_bits(findings: Findings) -> Text {
   var rows = List<List<Text>>()
   for member in findings.members {
-    for bit, activity in member.turbine.chatter.bits {
-      first_burst = activity.first_burst else continue
+    for bit, tally in member.turbine.chatter.bits {
+      flurry = member.turbine.chatter.flurry(bit) else continue
+      first_burst = flurry.first_burst else continue
       rows.push([
         member.name,
         "{findings.legend.name(bit)}",
         seconds.format(first_burst),
-        "{activity.bursts}",
-        "{activity.rises}",
-        "{activity.falls}",
+        "{flurry.bursts}",
+        "{tally.rises}",
+        "{tally.falls}",
       ])
     }
   }

@@ -18,7 +18,7 @@ pub data Event { time: Second, step: Step }
 
 pub type Turbine {
   pub readonly legend: Frozen<Legend>,
-  // The latest record's word. Its time is the ledger's end.
+  // The latest record's word. Its faults have been on since the ledger's end, or earlier.
   pub readonly word: u64 = 0,
   on_since: OnSince = [0; bit_count],
   pub readonly stoppage: Stoppage? = none,
@@ -91,6 +91,15 @@ pub inline fn Turbine.observe(
 
   @ledger.extend(time, if @stoppage is some(stoppage) { :stopped(stoppage) } else { :running })
   if word != @word { @change_word(word, was_watched: true, edit events) }
+}
+
+// Takes a record that changes no fault, and has no gap before it. That leaves the blame where it
+// is, so the ledger can wait for the next call of `observe`.
+pub inline fn Turbine.change_statuses(edit self, time: Second, word: u64) {
+  require word & @legend.faults == @word & @legend.faults
+
+  @chatter.count(time, words.edges(@word, word))
+  @word = word
 }
 
 // Ends the records, and counts the rest of the period as unknown.
