@@ -1,33 +1,13 @@
-// Writes the stoppages and the findings for a person to read.
+// Writes the findings for a person to read.
 import unicode
 import ./fleet { Findings }
-import ./ledger { Stoppage }
 import ./legend { Legend }
-import ./seconds { Second }
-import ./turbine { Event, Turbine }
+import ./seconds
+import ./turbine { Turbine }
 import ./words { Bit, bit_count }
 
 // One fault's part in the downtime of some turbines.
 data Downtime { fault: Bit, blamed: Int, took_over: Int, began: Int, began_seconds: Int }
-
-// Returns a line of the log of stoppages.
-pub fn event_line(legend: Legend, turbine_name: Str, event: Event) -> Text {
-  what = match event.step {
-    :stopped(cause) => "stopped by {legend.name(cause)}"
-    :found_stopped(cause) => "found stopped by {legend.name(cause)}"
-    :corrected(from, to) => "first cause corrected from {legend.name(from)} to {legend.name(to)}"
-    :handover(from, to) => "handover from {legend.name(from)} to {legend.name(to)}"
-    :restarted(stoppage) => "restarted {outcome(legend, stoppage, event.time)}"
-    :lost(stoppage) =>
-      "still stopped when the records broke off {outcome(legend, stoppage, event.time)}"
-  }
-
-  "{seconds.format(event.time)}  {turbine_name}  {what}\n"
-}
-
-fn outcome(legend: Legend, stoppage: Stoppage, end: Second) -> Text {
-  "after {end - stoppage.since} s, first cause {legend.name(stoppage.first_cause)}"
-}
 
 pub fn summary(findings: Findings) -> Text {
   period = "{seconds.format(findings.start)} to {seconds.format(findings.end)}"
