@@ -139,17 +139,15 @@ inline fn Rota.lay_out(edit self, known: [Track], last: u32, time_size: Size, ro
 inline fn Rota.check(edit self, round: [u8], pattern: Pattern, max_gap: Size) -> Bool {
   var excess = [u8(0); stamps.width], key = u64(0)
   for edit bench in @benches[..@bench_count] {
-    for group in 0..bench.seat_count.ceil_div(stride) {
-      for step in 0..stride {
-        seat = stride * group + step
-        offset = Int(bench.offsets[seat])
-        line = round[offset..offset + window]
-        pattern.gather(line, edit excess)
-        next_key = pattern.order_key(line)
-        if next_key < key { return false }
-        key = next_key
-        bench.same[seat] = masks.bitmask_x32(k => line[pattern.size + k] == bench.tails[seat][k])
-      }
+    for seat in 0..bench_size {
+      if seat % stride == 0 and seat >= bench.seat_count { break }
+      offset = Int(bench.offsets[seat])
+      line = round[offset..offset + window]
+      pattern.gather(line, edit excess)
+      next_key = pattern.order_key(line)
+      if next_key < key { return false }
+      key = next_key
+      bench.same[seat] = masks.bitmask_x32(k => line[pattern.size + k] == bench.tails[seat][k])
     }
 
     bench.changed = masks.bitmask_x64(seat => ~bench.same[seat] & bench.line_masks[seat] != 0)
