@@ -68,7 +68,7 @@ pub fn Digester.add(edit self, text: [u8], edit digest: Digest) {
   while at < text.size and digest.problem is none {
     if @wait <= 0 { at += @take_rounds(text[at..], edit digest) }
     start = at
-    if not @tracks.is_empty() {
+    if @expects_short_line() {
       at = @skim(text.first_items(at + @wait + window), at, edit digest)
     }
 
@@ -80,6 +80,10 @@ pub fn Digester.add(edit self, text: [u8], edit digest: Digest) {
 
     @wait -= at - start
   }
+}
+
+inline fn Digester.expects_short_line(self) -> Bool {
+  @tracks.get(@last) is some(track) and @tracks[track.follower].can_match()
 }
 
 // Returns how many bytes it took. After a round that's out of the usual order, it takes the next to
@@ -141,7 +145,7 @@ fn Digester.add_line(edit self, line: [u8], edit digest: Digest) {
   }
 
   Record { time, turbine: name, word } = parsed else return
-  turbine = @numbers.get(name) else @enroll(name, edit digest)
+  turbine = @find(name) else @enroll(name, edit digest)
   @tracks[@last].follower = turbine
   @last = turbine
   edit track = @tracks[turbine]
@@ -154,7 +158,13 @@ fn Digester.add_line(edit self, line: [u8], edit digest: Digest) {
 
   (track.time, track.word) = (time, word)
   track.remember(line.cut(',').1 else panic("a record has three fields"))
-  @hints[hint_slot(track.tail)] = turbine
+  if track.can_match() { @hints[hint_slot(track.tail)] = turbine }
+}
+
+// The map is in order of number, so a guess can be checked without hashing.
+inline fn Digester.find(self, name: [u8]) -> u32? {
+  guess = (try @tracks.get(@last)).follower
+  if @numbers.key_at(guess) == name { guess } else { @numbers.get(name) }
 }
 
 fn Digester.enroll(edit self, name: [u8], edit digest: Digest) -> u32 {
