@@ -10,7 +10,8 @@ pub type Refusal = unreadable(records.Problem) | bad_name | out_of_order(Second)
 
 pub data BadLine { line: Int, refusal: Refusal }
 
-pub data Member { name: Text, turbine: Turbine }
+// A turbine takes 4 KB, so it's boxed, and isn't moved when the list grows or is sorted.
+pub data Member { name: Text, turbine: Box<Turbine> }
 
 pub type Fleet {
   legend: Frozen<Legend>,
@@ -138,7 +139,7 @@ fn Fleet.enroll(edit self, first: Record) -> Int {
   position = @members.size
   @members.push(Member {
     name: check_name(first.turbine),
-    turbine: Turbine(@legend, @threshold, first.time, first.word, edit @events),
+    turbine: Box.of(Turbine(@legend, @threshold, first.time, first.word, edit @events)),
   })
 
   @positions[first.turbine] = position

@@ -1,9 +1,8 @@
 // Writes the findings for a person to read.
 import unicode
-import ./fleet { Findings }
+import ./fleet { Findings, Member }
 import ./legend { Legend }
 import ./seconds
-import ./turbine { Turbine }
 import ./words { Bit, bit_count }
 
 // One fault's part in the downtime of some turbines.
@@ -38,26 +37,26 @@ fn time_by_turbine(findings: Findings) -> Text {
 
 fn downtime_by_cause(findings: Findings) -> Text {
   columns: List<Text> = ["blamed_s", "share", "took_over", "began", "began_s"]
-  totals = cause_rows(findings.legend, findings.members.map(member => member.turbine))
+  totals = cause_rows(findings.legend, findings.members)
   overall = section("Downtime by cause", ["cause"], columns, totals)
   if findings.members.size == 1 or totals.is_empty() { return overall }
 
-  rows = findings.members.flat_map(member => {
-    cause_rows(findings.legend, [member.turbine]).map(row => [member.name] + row)
+  rows = findings.members.chunks(1).list().flat_map(one => {
+    cause_rows(findings.legend, one).map(row => [one[0].name] + row)
   })
 
   overall + "\n" + section("Downtime by turbine and cause", ["turbine", "cause"], columns, rows)
 }
 
 // Returns a row for each fault that ever had the blame in these turbines, the worst first.
-fn cause_rows(legend: Legend, turbines: [Turbine]) -> List<List<Text>> {
-  stopped = turbines.sum(each => each.ledger.stopped)
+fn cause_rows(legend: Legend, members: [Member]) -> List<List<Text>> {
+  stopped = members.sum(each => each.turbine.ledger.stopped)
   downtimes = List.filled_by(bit_count, fault => Downtime {
     fault,
-    blamed: turbines.sum(each => each.ledger.by_holder[fault]),
-    took_over: turbines.sum(each => each.took_over[fault]),
-    began: turbines.sum(each => each.began[fault]),
-    began_seconds: turbines.sum(each => each.ledger.by_first_cause[fault]),
+    blamed: members.sum(each => each.turbine.ledger.by_holder[fault]),
+    took_over: members.sum(each => each.turbine.took_over[fault]),
+    began: members.sum(each => each.turbine.began[fault]),
+    began_seconds: members.sum(each => each.turbine.ledger.by_first_cause[fault]),
   })
 
   downtimes
