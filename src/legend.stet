@@ -18,6 +18,7 @@ pub type Legend {
   pub readonly causes: [u64; bit_count],
 }
   claim is_covered(@masks, @causes)
+  claim only_faults_cause(@faults, @masks)
 
 // Each case has the bit whose declaration is at fault, and then any other bit that it's about.
 pub type Conflict =
@@ -34,11 +35,26 @@ pub spec fn is_covered(masks: [u64; bit_count], causes: [u64; bit_count]) -> Boo
   }
 }
 
+// Whether no status has a consequence, so that none can affect the blame.
+pub spec fn only_faults_cause(faults: u64, masks: [u64; bit_count]) -> Bool {
+  every bit in 0..bit_count { has(faults, bit) or masks[bit] == 0 }
+}
+
+spec fn statuses_cause_nothing(declarations: [Declaration], count: Int) -> Bool {
+  require 0 <= count <= declarations.size
+
+  every at in 0..count {
+    declarations[at].priority is not none or declarations[at].consequences == 0
+  }
+}
+
 // It refuses any masks that could leave a stopped turbine with no fault that may be blamed.
 pub fn Legend.new(declarations: [Declaration]) -> Legend {
   var names = List.filled_by(bit_count, bit => "bit {bit}"), declared = u64(0), faults = u64(0)
   var priorities: [Priority; bit_count] = [0; bit_count], masks = [u64(0); bit_count]
-  for each in declarations {
+  for at, each in declarations {
+    invariant if statuses_cause_nothing(declarations, at) { only_faults_cause(faults, masks) }
+
     if has(declared, each.bit) { panic("a bit is declared only once") }
     declared |= only(each.bit)
     names[each.bit] = each.name
@@ -50,7 +66,9 @@ pub fn Legend.new(declarations: [Declaration]) -> Legend {
   }
 
   causes = find_causes(masks)
-  for each in declarations {
+  for at, each in declarations {
+    invariant statuses_cause_nothing(declarations, at)
+
     if each.priority is none and each.consequences != 0 {
       fail Conflict.status_has_consequences(each.bit)
     }

@@ -97,6 +97,7 @@ pub inline fn Turbine.observe(
 // is, so the ledger can wait for the next call of `observe`.
 pub inline fn Turbine.change_statuses(edit self, time: Second, word: u64) {
   require word & @legend.faults == @word & @legend.faults
+  claim @word == word and @stoppage == old @stoppage and @ledger == old @ledger
 
   @chatter.count(time, words.edges(@word, word))
   @word = word
