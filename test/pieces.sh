@@ -1,0 +1,54 @@
+#!/bin/sh
+# Checks that $PROGRAM says the same of a large file, which it reads in pieces on several cores, as
+# it does of the same bytes in a pipe.
+set -eu
+export STET_CORES=4
+
+# A week of 50 turbines, a million lines. One is silent for 100 polls in every 1000.
+printf '0 grid 1 brake\n1 brake 2\n2 yawing -\n' > bits
+printf '\357\273\277' > log
+awk 'BEGIN {
+  for (poll = 0; poll < 7 * 2880; poll++) {
+    for (turbine = 0; turbine < 50; turbine++) {
+      if (poll % 1000 < 100 && turbine == int(poll / 1000)) continue
+      if (rand() < 0.1) yawing[turbine] = 4 - yawing[turbine]
+      phase = (poll + 29 * turbine) % 1440
+      printf "2024-03-%02dT%02d:%02d:%02dZ,T%d,0x%016x\n", 1 + poll / 2880, poll / 120 % 24,
+        poll / 2 % 60, poll % 2 * 30 + turbine / 2, turbine,
+        yawing[turbine] + (phase < 10 ? 3 : phase < 30 ? 2 : 0)
+    }
+  }
+}' >> log
+
+# Runs the program with these arguments, and prints all that it says.
+run() {
+  code=0
+  "$PROGRAM" bits --stoppages "$@" 2>&1 || code=$?
+  echo "exit code $code"
+}
+
+expect_text() {
+  grep -qF -- "$1" piped || { echo "expected '$1', but got: $(tail -5 piped)"; exit 1; }
+}
+
+expect_same_either_way() {
+  cat "$1" | run > piped
+  run < "$1" | cmp - piped
+  run "$1" | sed "s/^whostopped: $1:/whostopped: -:/" | cmp - piped
+}
+
+expect_same_either_way log
+expect_text 'handover from grid to brake'
+expect_text 'exit code 0'
+
+sed '700000s/0x0/0xg/' log > unreadable
+expect_same_either_way unreadable
+expect_text 'whostopped: -:700000: expected a word'
+
+sed '800000s/^2024/2023/' log > backward
+expect_same_either_way backward
+expect_text 'whostopped: -:800000: this turbine already has a later record'
+
+# Each log's lines are counted from 1, and its turbines are the last one's.
+run log log > piped
+expect_text 'whostopped: log:1: this turbine already has a later record'
