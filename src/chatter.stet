@@ -1,5 +1,4 @@
 // Counts the edges of one turbine's bits, and finds the bits that chatter.
-import hint
 import ./seconds { Second }
 import ./words { Bit, Edges, bit_count }
 
@@ -56,7 +55,6 @@ pub inline fn Chatter.count(edit self, time: Second, edges: Edges) {
 
 // Takes a rise that's within a window of the bit's latest.
 fn Chatter.rise_again(edit self, bit: Bit, time: Second) {
-  hint.no_inline()
   position = @flurry_position(bit)
   if not words.has(@flurried, bit) {
     @flurried |= words.only(bit)

@@ -3,7 +3,6 @@
 // Most records repeat their turbine's last word, soon enough that there's no gap. Such a record
 // only moves the turbine's time on, which its next one does too, so it can be left out. Telling
 // which they are takes nothing from outside the stretch.
-import hint
 import ./records { Record }
 import ./rounds { Rota }
 import ./scanner { Scanner }
@@ -210,7 +209,6 @@ simd fn Digester.skim(edit self, text: [u8], start: Size, edit digest: Digest) -
     edit track = known[turbine]
     is_new = differences & track.line_mask != 0
     if not follows_on(track, time, max_gap) {
-      hint.cold_path()
       before = copy track
       if is_new and not track.read_word(line, pattern.size) { break }
       digest.break_off(before, turbine, edit @present)

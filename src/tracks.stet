@@ -1,5 +1,4 @@
 // Remembers each turbine's latest line, so that its next one can be compared and not parsed.
-import hint
 import masks
 import ./scanner
 import ./stamps
@@ -68,7 +67,6 @@ pub inline fn Track.digit_mask(self) -> u32 {
 pub fn Track.other_word(self, line: [u8], tail_at: Size) -> u64? {
   require tail_at + tail_width <= line.size
 
-  hint.no_inline()
   tail = line[tail_at..tail_at + tail_width]
   if @digit_mask() != 0 or @differences(tail) & @name_mask != 0 { return none }
   if newline_in(tail) + 1 != @tail_size { return none }
