@@ -66,11 +66,14 @@ and takes over.
 
 ## What's proved, and what's tested
 
-Proved, for the totals that the report is printed from:
+The program first boils a log down to the records that tell something new. It leaves out those that
+repeat their turbine's word with no gap before them, and marks the rest if they need no test for a
+gap. That step is only tested. These are proved, for the totals that the report is printed from:
 
 - Each turbine's running, stopped and unknown seconds add up exactly to the period.
-- The time between two records is all unknown if it's over the limit. Otherwise it's stopped if a
-  fault was on, and running if none was. Time outside a turbine's records is unknown.
+- The time between two records that are tested for a gap is all unknown if it's over the limit. Any
+  other time between records is stopped if a fault was on, and running if none was. Time outside a
+  turbine's records is unknown.
 - Each stopped second is blamed on exactly one fault, which was on, and none of whose directly
   declared causes was.
 - Between gaps, a fault keeps the blame while it's on and none of the causes found for it is.
@@ -79,9 +82,30 @@ Proved, for the totals that the report is printed from:
 That some fault can always be blamed is checked on every choice, and tested on every way for four
 faults to cause one another.
 
-Only tested: reading both kinds of file, following chains of causes, the order of preference, first
-causes, chatter and printing. The whole report is compared with a second-by-second model on generated
-logs, and the fast line reader with the plain one.
+Only tested: reading both kinds of file, choosing the records to leave out or to test for a gap,
+sharing a file among cores, following chains of causes, the order of preference, first causes,
+chatter and printing. The whole report is compared with a second-by-second model on generated logs.
+The fast ways to read a log, find bursts and list stoppages are each compared with a plain one.
 
-Measured by hand: it reads about 30 million records a second, or 14 million if nearly every word
-differs from the last. With 50 turbines it took under 2 MB, for a thousand records or 300 million.
+## Speed
+
+A file of over 512 KB is read on up to eight cores, or as many as `STET_CORES` says if that's fewer.
+A pipe is read on one. It's fastest when turbines are polled in a fixed order, and the part of a line
+after its time is under 32 bytes.
+
+This times it on a year of 50 turbines that are polled every 30 seconds, which is 52 million lines:
+
+    stet build bench/farm_log.stet -o tmp/farm_log
+    tmp/farm_log > tmp/year.csv
+    time tmp/whostopped bench/bits.txt tmp/year.csv
+
+Measured by hand, on four shared cores with the file in memory, that took 0.17 to 0.33 s as the
+machine's load varied, with or without `--stoppages`. About half of it goes on copying the file's
+2.4 GB from the kernel. It takes about twice as long if the turbines' order keeps changing, and
+nearly three times if every word is new.
+
+It took under 5 MB, for that year or for a fifth of it. A log in which most records are new, or
+follow a gap, took up to 18 MB, and 100,000 turbines took 6 KB each.
+
+src/main.counts has the branch counts that the build uses. After a change to the busiest code, take
+them again with `stet build --profile`, on one core, where counting is far quicker.
