@@ -66,9 +66,7 @@ pub fn Legend.new(declarations: [Declaration]) -> Legend {
   }
 
   causes = find_causes(masks)
-  for at, each in declarations {
-    invariant statuses_cause_nothing(declarations, at)
-
+  for each in declarations {
     if each.priority is none and each.consequences != 0 {
       fail Conflict.status_has_consequences(each.bit)
     }
