@@ -99,12 +99,12 @@ This times it on a year of 50 turbines that are polled every 30 seconds, which i
     tmp/farm_log > tmp/year.csv
     time tmp/whostopped bench/bits.txt tmp/year.csv
 
-Measured by hand, on four shared cores with the file in memory, that took 0.17 to 0.33 s as the
+Measured by hand, on four shared cores with the file in memory, that took 0.17 to 0.35 s as the
 machine's load varied, with or without `--stoppages`. About half of it goes on copying the file's
 2.4 GB from the kernel. It takes about twice as long if the turbines' order keeps changing, and
 nearly three times if every word is new.
 
-It took under 5 MB, for that year or for a fifth of it. A log in which most records are new, or
+It took about 5 MB, for that year or for a fifth of it. A log in which most records are new, or
 follow a gap, took up to 18 MB, and 100,000 turbines took 6 KB each.
 
 src/main.counts has the branch counts that the build uses. After a change to the busiest code, take
