@@ -17,8 +17,11 @@ pub type Legend {
   // For each fault, the faults that it's a consequence of, directly or through a chain.
   pub readonly causes: [u64; bit_count],
 }
-  claim is_covered(@masks, @causes)
+  claim is_covered(@masks, @causes) and follows_chains(@causes)
+  claim adds_nothing(@masks, @causes)
   claim only_faults_cause(@faults, @masks)
+  claim every bit in 0..bit_count { @causes[bit] & ~@faults == 0 }
+  claim every bit in 0..bit_count { not has(@causes[bit], bit) }
 
 // Each case has the bit whose declaration is at fault, and then any other bit that it's about.
 pub type Conflict =
@@ -31,6 +34,26 @@ pub spec fn is_covered(masks: [u64; bit_count], causes: [u64; bit_count]) -> Boo
   every cause in 0..bit_count {
     every effect in 0..bit_count {
       if has(masks[cause], effect) { has(causes[effect], cause) }
+    }
+  }
+}
+
+// Whether the causes of a bit's causes are among its own.
+pub spec fn follows_chains(causes: [u64; bit_count]) -> Bool {
+  every effect in 0..bit_count {
+    every middle in 0..bit_count { inherits(causes, effect, middle) }
+  }
+}
+
+pub spec fn inherits(causes: [u64; bit_count], effect: Bit, middle: Bit) -> Bool {
+  not has(causes[effect], middle) or causes[middle] & ~causes[effect] == 0
+}
+
+// Whether each of the `causes` has to be there, as it's declared or is at the end of a chain.
+pub spec fn adds_nothing(masks: [u64; bit_count], causes: [u64; bit_count]) -> Bool {
+  every other: [u64; bit_count] {
+    if is_covered(masks, other) and follows_chains(other) {
+      every bit in 0..bit_count { causes[bit] & ~other[bit] == 0 }
     }
   }
 }
@@ -54,6 +77,9 @@ pub fn Legend.new(declarations: [Declaration]) -> Legend {
   var priorities: [Priority; bit_count] = [0; bit_count], masks = [u64(0); bit_count]
   for at, each in declarations {
     invariant if statuses_cause_nothing(declarations, at) { only_faults_cause(faults, masks) }
+    invariant every bit in 0..bit_count {
+      masks[bit] == 0 or any done in 0..at { declarations[done].bit == bit }
+    }
 
     if has(declared, each.bit) { panic("a bit is declared only once") }
     declared |= only(each.bit)
@@ -66,7 +92,11 @@ pub fn Legend.new(declarations: [Declaration]) -> Legend {
   }
 
   causes = find_causes(masks)
-  for each in declarations {
+  for at, each in declarations {
+    invariant every done in 0..at {
+      not has(causes[declarations[done].bit], declarations[done].bit)
+    }
+
     if each.priority is none and each.consequences != 0 {
       fail Conflict.status_has_consequences(each.bit)
     }
@@ -88,16 +118,78 @@ pub fn Legend.name(self, bit: Bit) -> Str { @names[bit] }
 // Turns the masks around, and follows their chains by Warshall's algorithm.
 fn find_causes(masks: [u64; bit_count]) -> [u64; bit_count] {
   claim is_covered(masks, result)
+  claim follows_chains(result)
+  claim adds_nothing(masks, result)
+  claim every effect in 0..bit_count {
+    every cause in 0..bit_count {
+      if has(result[effect], cause) { masks[cause] != 0 }
+    }
+  }
 
   var causes = [u64(0); bit_count]
   for effect in 0..bit_count { causes[effect] = direct_causes(masks, effect) }
   for middle in 0..bit_count {
-    for effect in 0..bit_count {
-      if has(causes[effect], middle) { causes[effect] |= causes[middle] }
+    invariant is_covered(masks, causes) and adds_nothing(masks, causes)
+    invariant every bit in 0..bit_count {
+      every done in 0..middle { inherits(causes, bit, done) }
+    }
+
+    spec before = causes
+    causes = pass_through(causes, middle)
+    prove every bit in 0..bit_count {
+      every done in 0..middle + 1 { inherits(causes, bit, done) }
+    } by {
+      still_inherits(before, causes, middle, bit, done)
     }
   }
 
   causes
+}
+
+// Gives the causes of `middle` to each bit that it causes.
+fn pass_through(causes: [u64; bit_count], middle: Bit) -> [u64; bit_count] {
+  claim every bit in 0..bit_count { result[bit] == through(causes, middle, bit) }
+
+  var passed = copy causes
+  for effect in 0..bit_count {
+    invariant every bit in 0..bit_count {
+      passed[bit] == if bit < effect { through(causes, middle, bit) } else { causes[bit] }
+    }
+
+    if has(causes[effect], middle) { passed[effect] |= causes[middle] }
+  }
+
+  passed
+}
+
+spec fn through(causes: [u64; bit_count], middle: Bit, bit: Bit) -> u64 {
+  if has(causes[bit], middle) { causes[bit] | causes[middle] } else { causes[bit] }
+}
+
+proof fn still_inherits(
+  before: [u64; bit_count],
+  after: [u64; bit_count],
+  middle: Bit,
+  bit: Bit,
+  done: Bit,
+) {
+  require after[bit] == through(before, middle, bit), after[done] == through(before, middle, done)
+  require done == middle or (inherits(before, bit, done) and inherits(before, middle, done))
+  claim inherits(after, bit, done)
+
+  unions_inherit(before[bit], before[done], before[middle], done, middle)
+}
+
+// The same, for the three words of causes that it's about.
+proof fn unions_inherit(of_bit: u64, of_done: u64, of_middle: u64, done: Bit, middle: Bit) {
+  spec new_bit = if has(of_bit, middle) { of_bit | of_middle } else { of_bit }
+  spec new_done = if has(of_done, middle) { of_done | of_middle } else { of_done }
+
+  require (done == middle and of_done == of_middle)
+    or ((not has(of_bit, done) or of_done & ~of_bit == 0)
+      and (not has(of_middle, done) or of_done & ~of_middle == 0))
+
+  claim not has(new_bit, done) or new_done & ~new_bit == 0 by bits
 }
 
 fn direct_causes(masks: [u64; bit_count], effect: Bit) -> u64 {
