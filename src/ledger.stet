@@ -50,6 +50,7 @@ pub fn Ledger.widen(edit self, start: Second, end: Second) {
   require start <= @start, end >= @end
   claim @start == start and @end == end
   claim @running == old @running and @by_holder == old @by_holder
+  claim @by_first_cause == old @by_first_cause
 
   @unknown += (@start - start) + (end - @end)
   @start = start

@@ -31,6 +31,20 @@ pub type Turbine {
   claim (@stoppage is none) == (@word & @legend.faults == 0)
   claim if @stoppage is some(stoppage) { blame.is_fair(@legend, @word, stoppage.holder) }
 
+// Whether this stoppage begins with this record. Its faults all came on together, so its first
+// cause is the most urgent of those that nothing on has caused, and then the lowest bit.
+pub spec fn begins_with(legend: Legend, stoppage: Stoppage, time: Second, word: u64) -> Bool {
+  first = stoppage.first_cause
+  stoppage.since == time
+    and stoppage.holder == first
+    and blame.is_root(legend, word, first)
+    and every other in 0..bit_count {
+      if blame.is_root(legend, word, other) {
+        (legend.priorities[first], first) <= (legend.priorities[other], other)
+      }
+    }
+}
+
 // Starts from the turbine's first record.
 pub fn Turbine.new(
   legend: Frozen<Legend>,
@@ -40,6 +54,8 @@ pub fn Turbine.new(
   edit events: List<Event>,
 ) -> Turbine {
   claim result.word == word and result.ledger.start == time and result.ledger.end == time
+  claim identical(result.legend, legend)
+  claim if result.stoppage is some(found) { begins_with(legend, found, time, word) }
 
   var turbine = Turbine { legend, ledger: Ledger(time), chatter: Chatter(threshold) }
   turbine.change_word(word, was_watched: false, edit events)
@@ -82,6 +98,37 @@ pub inline fn Turbine.observe(
     @stoppage == before
   }
 
+  // A holder that's still on can only lose it to one of its own causes.
+  claim if not is_gap and old @stoppage is some(before) and has(word, before.holder) {
+    @stoppage is some(now)
+      and (now.holder == before.holder or has(@legend.causes[before.holder], now.holder))
+  }
+
+  // A stoppage's first cause is chosen as it begins, or is found after a gap.
+  claim if (is_gap or not was_stopped) and @stoppage is some(now) {
+    begins_with(@legend, now, time, word)
+  }
+
+  // It stays put, unless one of its own causes is reported in the stoppage's first second.
+  claim if not is_gap and old @stoppage is some(before) and @stoppage is some(now) {
+    now.since == before.since
+      and (now.first_cause == before.first_cause
+        or (time == before.since
+          and has(@legend.causes[before.first_cause], now.first_cause)
+          and has(word, now.first_cause)))
+  }
+
+  // All of the stoppage's seconds go to it, and so does the stoppage itself when it ends.
+  claim every bit in 0..bit_count {
+    @ledger.by_first_cause[bit] - old @ledger.by_first_cause[bit]
+      == if not is_gap and (old @stoppage)?.first_cause == bit { elapsed } else { 0 }
+  }
+
+  claim every bit in 0..bit_count {
+    @began[bit] - old @began[bit]
+      == if (is_gap or @stoppage is none) and (old @stoppage)?.first_cause == bit { 1 } else { 0 }
+  }
+
   if time - @ledger.end > max_gap {
     @lose_track(edit events)
     @ledger.extend(time, :unknown)
@@ -108,6 +155,10 @@ pub fn Turbine.close(edit self, start: Second, end: Second, edit events: List<Ev
   require start <= @ledger.start, end >= @ledger.end
   claim @ledger.start == start and @ledger.end == end
   claim @ledger.running == old @ledger.running and @ledger.by_holder == old @ledger.by_holder
+  claim @ledger.by_first_cause == old @ledger.by_first_cause
+  claim every bit in 0..bit_count {
+    @began[bit] - old @began[bit] == if (old @stoppage)?.first_cause == bit { 1 } else { 0 }
+  }
 
   @lose_track(edit events)
   @ledger.widen(start, end)
@@ -127,7 +178,7 @@ fn Turbine.lose_track(edit self, edit events: List<Event>) {
 fn Turbine.change_word(edit self, word: u64, was_watched: Bool, edit events: List<Event>) {
   time = @ledger.end
   edges = words.edges(@word, word)
-  words.each_bit(edges.rising, bit => { @on_since[bit] = time })
+  note_rises(edit @on_since, edges.rising, time)
   if was_watched { @chatter.count(time, edges) }
   @word = word
 
@@ -159,6 +210,24 @@ fn Turbine.change_word(edit self, word: u64, was_watched: Bool, edit events: Lis
       @took_over[holder] += 1
       events.push(Event { time, step: :handover(before.holder, holder) })
     }
+  }
+}
+
+inline fn note_rises(edit on_since: OnSince, rising: u64, time: Second) {
+  claim every bit in 0..bit_count {
+    on_since[bit] == if has(rising, bit) { time } else { old on_since[bit] }
+  }
+
+  var remaining = rising
+  while remaining != 0 {
+    invariant remaining & ~rising == 0
+    invariant every bit in 0..bit_count {
+      on_since[bit]
+        == if has(rising, bit) and not has(remaining, bit) { time } else { old on_since[bit] }
+    }
+
+    on_since[words.lowest(remaining)] = time
+    remaining = words.without_lowest(remaining)
   }
 }
 
