@@ -8,6 +8,7 @@ import ./words
 
 // Remembers the pattern of a recent time, which most lines fit.
 pub type Scanner { pub readonly pattern: Pattern }
+  claim @pattern.is_orderly()
 
 const first_pattern = Pattern.of("1970-01-01T00:00:00Z") else panic("it's a usual time")
 

@@ -2,6 +2,8 @@
 //
 //   2024-03-01T06:10:00.250+01:00,   gives the pattern   2024-03-01T0_:__:__.___+01:00,
 //   1709273400,                      gives the pattern   170927____,
+part proofs/stamps
+
 import masks
 import ./seconds { Second }
 
@@ -28,8 +30,22 @@ pub type Pattern {
   weights: u64,
 }
 
+// Whether the text starts with a time that fits the pattern.
+pub spec fn Pattern.admits(self, text: [u8]) -> Bool {
+  text.size >= width and every k in 0..width { text[k] -% @low[k] <= @span[k] }
+}
+
+// Whether the only bytes of a key that vary are digits of the time, the weightiest first.
+pub spec fn Pattern.is_orderly(self) -> Bool {
+  opaque
+
+  @is_for_timestamps() or @is_for_counts()
+}
+
 // Returns the pattern for this time's text, or none if it's no time or is too unusual to have one.
 pub fn Pattern.of(text: [u8]) -> Pattern? {
+  claim if result is some(made) { made.is_orderly() }
+
   if not (8 <= text.size < width) { return none }
   time = try seconds.parse(text)
   var pattern = try if text.size > point_at and text[hour_at + 1] == ':' {
@@ -52,6 +68,7 @@ pub fn Pattern.of(text: [u8]) -> Pattern? {
 // The fields are the hour's second digit, the minutes and the seconds: bytes 0, 3 and 6 of h:mm:ss.
 inline fn of_timestamp(text: [u8]) -> Pattern? {
   require point_at < text.size < width
+  claim if result is some(made) { made.is_for_timestamps() }
 
   var pattern =
     exactly(text, hour_at, hour_at - 1, 0x00ff_0000_ff00_00ff, (3600 << 48) | (60 << 24) | 1)
@@ -63,6 +80,8 @@ inline fn of_timestamp(text: [u8]) -> Pattern? {
 
   if text[point_at] == '.' {
     for at in point_at + 1..text.size {
+      invariant pattern.is_for_timestamps()
+
       if not text[at].is_digit() { break }
       pattern.allow_digit(at, 9)
     }
@@ -74,6 +93,7 @@ inline fn of_timestamp(text: [u8]) -> Pattern? {
 // The fields are the last two pairs of digits, which end at bytes 1 and 3.
 inline fn of_count(text: [u8]) -> Pattern? {
   require 8 <= text.size < width
+  claim if result is some(made) { made.is_for_counts() }
 
   digits_at = text.size - 4
   if digits_at > width - 8 { return none }
@@ -107,6 +127,7 @@ inline fn Pattern.allow_digit(edit self, at: Int, highest: u8) {
 // Whether the text starts with a time that fits, and its comma.
 pub inline fn Pattern.fits(self, text: [u8]) -> Bool {
   require text.size >= width
+  claim if result { @admits(text) }
 
   masks.bitmask_x32(k => text[k] -% @low[k] <= @span[k]) == 0xffff_ffff
 }
@@ -126,11 +147,18 @@ pub inline fn Pattern.time_of(self, text: [u8]) -> Int {
 // ask `all_fit`.
 pub inline fn Pattern.gather(self, text: [u8], edit excess: [u8; width]) {
   require text.size >= width
+  claim if @allows(excess) { @allows(old excess) and @admits(text) }
 
   for k in 0..width { excess[k] = max(excess[k], text[k] -% @low[k]) }
 }
 
+pub spec fn Pattern.allows(self, excess: [u8; width]) -> Bool {
+  every k in 0..width { excess[k] <= @span[k] }
+}
+
 pub inline fn Pattern.all_fit(self, excess: [u8; width]) -> Bool {
+  claim if result { @allows(excess) }
+
   masks.bitmask_x32(k => excess[k] <= @span[k]) == 0xffff_ffff
 }
 
@@ -139,4 +167,16 @@ pub inline fn Pattern.order_key(self, text: [u8]) -> u64 {
   require text.size >= width
 
   text.load_be64(@key_at)
+}
+
+pub proof fn keys_are_in_order(pattern: Pattern, a: [u8], b: [u8]) {
+  require pattern.is_orderly(), pattern.admits(a), pattern.admits(b)
+  claim if pattern.order_key(a) <= pattern.order_key(b) { pattern.time_of(a) <= pattern.time_of(b) }
+
+  unfold pattern.is_orderly()
+  time_is_its_digits(pattern, a)
+  time_is_its_digits(pattern, b)
+  key_is_its_bytes(pattern, a)
+  key_is_its_bytes(pattern, b)
+  cases pattern.is_for_timestamps()
 }
