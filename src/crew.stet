@@ -64,6 +64,7 @@ internal fn Desk.next_job(edit self, is_collector: Bool) -> Job? {
 
 // What one core keeps from piece to piece.
 type Worker { digester: Digester, buffer: List<u8> }
+  claim @digester.is_idle()
 
 // Does jobs until one is to collect a digest, and returns that. Returns none once there's no more
 // for this core to do, or another has failed.
@@ -79,6 +80,7 @@ fn Worker.work<S: Owned>(
       :digest(number, piece, spare) => {
         var digest = spare
         piece.digest(edit @digester, edit digest, edit @buffer, read) catch error {
+          @digester.finish(edit digest)
           desk.hand_in(number, :unreadable(error))
           continue
         }

@@ -6,14 +6,8 @@
 import ./records { Record }
 import ./rounds { Rota }
 import ./scanner { Scanner }
-import ./seconds { Second }
+import ./stories { Entry, Trail }
 import ./tracks { Track, absent, tail_width, window }
-
-// A record of the turbine with this number. Each digester numbers the turbines as it meets them.
-//
-// `line` is 0 if the turbine's records are known to be in order, with no gap, since its last entry.
-// Otherwise no record was left out since then, and `line` is this one's, counting from 1.
-pub data Entry { time: Second, word: u64, turbine: u32, line: u32 }
 
 pub data Digest {
   // The digester that it came from.
@@ -24,10 +18,31 @@ pub data Digest {
   line_count: Int = 0,
   // If there's a problem, it's in the last line that was counted.
   problem: records.Problem? = none,
+  trail: ProofOnly<Trail> = proof_only(Trail {}),
 }
 
-// Empties it, and keeps its memory.
+pub spec fn Digest.is_blank(self) -> Bool {
+  @entries.size == 0 and @line_count == 0 and @trail == Trail {}
+}
+
+// Empties it for a new stretch, and keeps its memory.
+pub fn Digest.reset(edit self) {
+  claim @is_blank()
+
+  @clear()
+  @trail = proof_only(Trail {})
+}
+
+// Empties it for the rest of the same stretch.
 pub fn Digest.clear(edit self) {
+  claim @trail.records == old @trail.records and @trail.used == old (@trail.used + @entries)
+  claim every turbine: Int {
+    @trail.told(@entries, turbine) == (old @trail).told(old @entries, turbine)
+  } by {
+    stories.entries_join(stories.Story {}, old @trail.used, old @entries, turbine)
+  }
+
+  @trail = proof_only(Trail { ..@trail, used: @trail.used + @entries })
   @entries.clear()
   @names.clear()
   @line_count = 0
@@ -41,7 +56,7 @@ const min_pause = 256
 
 pub type Digester {
   source: Size,
-  max_gap: Size,
+  pub readonly max_gap: Size,
   scanner: Scanner = Scanner.new(),
   tracks: List<Track> = [],
   numbers: Map<List<u8>, u32> = Map(),
@@ -55,6 +70,27 @@ pub type Digester {
   wait: Int = min_pause,
   pause: Int = min_pause,
 }
+  claim @tracks.size <= 1 << 32
+
+// Whether it's partway through the stretch that this digest is of. Then an entry's `line` is 0 only
+// if there was no gap or step back before it, and only repeats have been left out.
+pub spec fn Digester.is_in_step(self, digest: Digest) -> Bool {
+  digest.line_count >= 0
+    and digest.trail.is_told_by(digest.entries, @max_gap)
+    and tracks.are_up_to_date(@tracks, digest.trail, @max_gap)
+    and are_listed(@tracks, @present)
+}
+
+spec fn are_listed(known: [Track], present: [u32]) -> Bool {
+  every turbine: u32 {
+    turbine >= known.size or known[turbine].is_absent() or present.has(turbine)
+  }
+}
+
+// Whether it's between two stretches.
+pub spec fn Digester.is_idle(self) -> Bool {
+  every track in @tracks { track.is_absent() }
+}
 
 // Each of a log's digesters has to be a different source.
 pub fn Digester.new(source: Size, max_gap: Size) -> Digester { Digester { source, max_gap } }
@@ -62,9 +98,15 @@ pub fn Digester.new(source: Size, max_gap: Size) -> Digester { Digester { source
 // Takes the stretch's next lines, and stops at a problem. Only the last of a log may lack its
 // newline. The digest may be used and cleared between calls.
 pub fn Digester.add(edit self, text: [u8], edit digest: Digest) {
+  proved require @is_in_step(digest)
+  claim @is_in_step(digest)
+  claim digest.trail.used == old digest.trail.used
+
   digest.source = @source
   var at = 0
   while at < text.size and digest.problem is none {
+    invariant @is_in_step(digest) and digest.trail.used == old digest.trail.used
+
     if @wait <= 0 { at += @take_rounds(text[at..], edit digest) }
     start = at
     if @expects_short_line() {
@@ -88,6 +130,10 @@ inline fn Digester.expects_short_line(self) -> Bool {
 // Returns how many bytes it took. After a round that's out of the usual order, it takes the next to
 // put the followers right. If there was no round at all, the log may have none, so it waits longer.
 fn Digester.take_rounds(edit self, text: [u8], edit digest: Digest) -> Size {
+  proved require @is_in_step(digest)
+  claim @is_in_step(digest)
+  claim digest.trail.used == old digest.trail.used
+
   var size = 0
   if not @tracks.is_empty() {
     taken = @rota.take_rounds(
@@ -96,7 +142,8 @@ fn Digester.take_rounds(edit self, text: [u8], edit digest: Digest) -> Size {
       edit @tracks,
       @last,
       @max_gap,
-      (turbine, time, word) => { digest.entries.push(Entry { time, word, turbine, line: 0 }) },
+      edit digest.entries,
+      edit digest.trail,
     )
 
     digest.line_count += taken.line_count
@@ -110,9 +157,24 @@ fn Digester.take_rounds(edit self, text: [u8], edit digest: Digest) -> Size {
 
 // Brings each turbine up to its latest record. The next stretch may be from anywhere later.
 pub fn Digester.finish(edit self, edit digest: Digest) {
+  proved require @is_in_step(digest)
+  claim digest.trail.is_all_told_by(digest.entries, @max_gap)
+  claim digest.trail == old digest.trail
+  claim @is_idle()
+
   digest.source = @source
-  for turbine in @present {
-    digest.entries.push(latest_entry(@tracks[turbine], turbine))
+  for at, turbine in @present {
+    invariant digest.trail == old digest.trail and digest.trail.is_told_by(digest.entries, @max_gap)
+    invariant every other: u32 {
+      heard = digest.trail.heard(other, @max_gap)
+      if other < @tracks.size and not @tracks[other].is_absent() {
+        @tracks[other].is_at(heard) and any later in at..@present.size { @present[later] == other }
+      } else {
+        digest.trail.told(digest.entries, other) == heard
+      }
+    }
+
+    digest.catch_up(@tracks[turbine], turbine, proof_only(@max_gap))
     @tracks[turbine].time = absent
   }
 
@@ -120,12 +182,56 @@ pub fn Digester.finish(edit self, edit digest: Digest) {
   @wait = @rota.size
 }
 
-inline fn latest_entry(track: Track, turbine: u32) -> Entry {
-  Entry { time: track.time, word: track.word, turbine, line: 0 }
+// The digester's max_gap, where only a proof needs it.
+type GapLimit = ProofOnly<Int>
+
+// Each record that's read is either kept or left out.
+inline fn Digest.keep(edit self, entry: Entry, limit: GapLimit) {
+  spec heard = old @trail.heard(entry.turbine, limit)
+  proved require @trail.is_told_by(@entries, limit)
+  proved require (entry.line == 0) == heard.is_followed_at(entry.time, limit)
+  proved require entry.line == 0 or @trail.told(@entries, entry.turbine) == heard
+  claim @trail.is_told_by(@entries, limit)
+  claim @trail.is_next(old @trail, entry.turbine, entry.time, entry.word, limit)
+
+  proof stories.may_keep(@trail, @entries, entry, limit)
+  proof stories.may_leave_out(@trail, @entries, entry.turbine, entry.time, entry.word, limit)
+  @entries.push(entry)
+  @trail = proof_only(@trail.noting(entry.turbine, entry.time, entry.word))
+}
+
+inline fn Digest.leave_out(edit self, turbine: u32, time: Int, word: u64, limit: GapLimit) {
+  spec heard = old @trail.heard(turbine, limit)
+  proved require @trail.is_told_by(@entries, limit)
+  proved require heard.is_followed_at(time, limit), word == heard.word
+  claim @trail.is_told_by(@entries, limit)
+  claim @trail.is_next(old @trail, turbine, time, word, limit)
+
+  proof stories.may_leave_out(@trail, @entries, turbine, time, word, limit)
+  @trail = proof_only(@trail.noting(turbine, time, word))
+}
+
+// Repeats the turbine's latest record, which brings its ledger up to that time.
+inline fn Digest.catch_up(edit self, track: Track, turbine: u32, limit: GapLimit) {
+  proved require @trail.is_told_by(@entries, limit)
+  proved require track.is_absent() or track.is_at(@trail.heard(turbine, limit))
+  claim @trail.is_told_by(@entries, limit)
+  claim @trail.told(@entries, turbine) == @trail.heard(turbine, limit)
+  claim every other: Int {
+    other == turbine or @trail.told(@entries, other) == @trail.told(old @entries, other)
+  }
+
+  entry = Entry { time: track.time, word: track.word, turbine, line: 0 }
+  proof stories.may_repeat(@trail, @entries, entry, limit)
+  @entries.push(entry)
 }
 
 // One comparison rules out both a gap and a step back in time.
 inline fn follows_on(track: Track, time: Int, max_gap: Size) -> Bool {
+  claim if -(1 << 40) < time < 1 << 40 and track.time > -(1 << 40) {
+    result == (0 <= time - track.time <= max_gap)
+  }
+
   u64.wrap(time -% track.time) <= u64(max_gap)
 }
 
@@ -137,6 +243,10 @@ inline fn hint_slot(tail: [u8]) -> Int {
 
 // Parses any line.
 fn Digester.add_line(edit self, line: [u8], edit digest: Digest) {
+  proved require @is_in_step(digest)
+  claim @is_in_step(digest)
+  claim digest.trail.used == old digest.trail.used
+
   digest.line_count += 1
   parsed = @scanner.parse(line) catch problem {
     digest.problem = problem
@@ -147,12 +257,15 @@ fn Digester.add_line(edit self, line: [u8], edit digest: Digest) {
   turbine = @find(name) else @enroll(name, edit digest)
   @tracks[@last].follower = turbine
   @last = turbine
+  limit: GapLimit = proof_only(@max_gap)
   edit track = @tracks[turbine]
   if not follows_on(track, time, @max_gap) {
-    digest.break_off(track, turbine, edit @present)
-    digest.entries.push(Entry { time, word, turbine, line: u32(digest.line_count) })
+    digest.break_off(track, turbine, edit @present, limit)
+    digest.keep(Entry { time, word, turbine, line: u32(digest.line_count) }, limit)
   } else if word != track.word {
-    digest.entries.push(Entry { time, word, turbine, line: 0 })
+    digest.keep(Entry { time, word, turbine, line: 0 }, limit)
+  } else {
+    digest.leave_out(turbine, time, word, limit)
   }
 
   (track.time, track.word) = (time, word)
@@ -176,22 +289,42 @@ fn Digester.enroll(edit self, name: [u8], edit digest: Digest) -> u32 {
 }
 
 // Makes ready for a record that doesn't follow on from its turbine's last.
-inline fn Digest.break_off(edit self, track: Track, turbine: u32, edit present: List<u32>) {
-  if track.is_absent() {
-    present.push(turbine)
-  } else {
-    @entries.push(latest_entry(track, turbine))
-  }
+inline fn Digest.break_off(
+  edit self,
+  track: Track,
+  turbine: u32,
+  edit present: List<u32>,
+  limit: GapLimit,
+) {
+  proved require @trail.is_told_by(@entries, limit), track.is_at(@trail.heard(turbine, limit))
+  claim @trail.is_told_by(@entries, limit)
+  claim @trail.told(@entries, turbine) == @trail.heard(turbine, limit)
+
+  if track.is_absent() { present.push(turbine) } else { @catch_up(track, turbine, limit) }
 }
 
 // Takes lines for as long as each has a time that fits the pattern, a name that's guessed and a
 // tail that's short enough. Returns where it stopped.
 simd fn Digester.skim(edit self, text: [u8], start: Size, edit digest: Digest) -> Size {
+  proved require @is_in_step(digest)
+  claim @is_in_step(digest)
+  claim digest.trail.used == old digest.trail.used
+  claim digest.trail.records.size - digest.line_count
+    == old (digest.trail.records.size - digest.line_count)
+
   pattern = copy @scanner.pattern
   max_gap = @max_gap
+  limit: GapLimit = proof_only(max_gap)
   edit known = @tracks[..]
   var at = start, last = Int(@last), line_count = digest.line_count
   while at + window <= text.size {
+    invariant digest.trail.is_told_by(digest.entries, max_gap)
+    invariant tracks.are_up_to_date(known, digest.trail, max_gap)
+    invariant are_listed(known, @present)
+    invariant line_count >= 0 and digest.trail.used == old digest.trail.used
+    invariant digest.trail.records.size - line_count
+      == old (digest.trail.records.size - digest.line_count)
+
     line = text[at..at + window]
     if not pattern.fits(line) { break }
     time = pattern.time_of(line)
@@ -211,11 +344,13 @@ simd fn Digester.skim(edit self, text: [u8], start: Size, edit digest: Digest) -
     if not follows_on(track, time, max_gap) {
       before = copy track
       if is_new and not track.read_word(line, pattern.size) { break }
-      digest.break_off(before, turbine, edit @present)
-      digest.entries.push(Entry { time, word: track.word, turbine, line: u32(line_count + 1) })
+      digest.break_off(before, turbine, edit @present, limit)
+      digest.keep(Entry { time, word: track.word, turbine, line: u32(line_count + 1) }, limit)
     } else if is_new {
       if not track.read_word(line, pattern.size) { break }
-      digest.entries.push(Entry { time, word: track.word, turbine, line: 0 })
+      digest.keep(Entry { time, word: track.word, turbine, line: 0 }, limit)
+    } else {
+      digest.leave_out(turbine, time, track.word, limit)
     }
 
     track.time = time

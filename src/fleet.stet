@@ -1,6 +1,7 @@
 // Hands each record to its turbine, and at the end gives them all the same period.
 import ./chatter { Threshold }
-import ./digest { Digest, Entry }
+import ./digest { Digest }
+import ./stories { Entry }
 import ./legend { Legend }
 import ./records { Record }
 import ./seconds { Second }

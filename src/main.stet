@@ -82,6 +82,8 @@ fn Inquiry.read_stream(edit self, take reader: io.Reader) {
   _ = reader.fill(byte_order_mark.size)
   if reader.buffered().starts_with(byte_order_mark) { reader.skip(byte_order_mark.size) }
   while reader.fill(searched + 1) > searched {
+    invariant digester.is_in_step(digest)
+
     if reader.buffered()[searched..].find_last('\n') is some(newline) {
       size = searched + newline + 1
       digester.add(reader.buffered()[..size], edit digest)

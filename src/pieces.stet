@@ -36,12 +36,19 @@ pub fn Piece.digest<E>(
   read: fn(Int, edit [u8]) fails E,
 ) {
   require not buffer.is_empty()
+  proved require digester.is_idle()
+  claim if succeeds { digester.is_idle() } else { digester.is_in_step(digest) }
+  claim if succeeds {
+    digest.trail.used.size == 0 and digest.trail.is_all_told_by(digest.entries, digester.max_gap)
+  }
 
-  digest.clear()
+  digest.reset()
 
   // Only the byte before the piece can tell whether a line begins at its start.
   var at = max(@start - 1, 0), is_in_earlier_line = @start > 0, reach = overlap
   while at < @end {
+    invariant digester.is_in_step(digest) and digest.trail.used.size == 0
+
     size = min(buffer.size, min(@end + reach, @file_size) - at)
     read(at, edit buffer[..size])
     text = buffer[..size]

@@ -4,7 +4,8 @@
 import random
 import ./bits_file
 import ./chatter { Threshold }
-import ./digest { Digest, Entry }
+import ./digest { Digest }
+import ./stories { Entry }
 import ./fleet { BadLine, Fleet }
 import ./records
 import ./report

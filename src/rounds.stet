@@ -3,9 +3,12 @@
 // Each line of such a round is where it was in the last, so none has to be searched for. And if the
 // times never go back, and two rounds together take no longer than a gap, then no turbine can have
 // a gap. So a time is only worked out for a line whose word is new.
+part proofs/rounds
+
 import masks
 import ./scanner
 import ./stamps { Pattern }
+import ./stories { Entry, Trail }
 import ./tracks { Track, tail_width, window }
 import ./words { Bit }
 
@@ -42,6 +45,7 @@ pub type Rota {
   // The earliest and the latest of the turbines' last records.
   earliest: Int = 0,
   latest: Int = 0,
+  row: ProofOnly<Row> = proof_only(Row {}),
 }
 
 pub fn Rota.new() -> Rota { Rota {} }
@@ -50,7 +54,7 @@ pub fn Rota.new() -> Rota { Rota {} }
 pub data Taken { line_count: Size, size: Size, last: u32 }
 
 // Takes the text's first lines, for as long as they go round the turbines that follow `last`, with
-// no gap. It keeps their tracks up to date, and calls `tell` with each one whose word is new.
+// no gap. It keeps their tracks up to date, and adds an entry for each line whose word is new.
 pub simd fn Rota.take_rounds(
   edit self,
   text: [u8],
@@ -58,38 +62,116 @@ pub simd fn Rota.take_rounds(
   edit known: [Track],
   last: u32,
   max_gap: Size,
-  tell: fn(u32, Int, u64),
+  edit entries: List<Entry>,
+  edit trail: ProofOnly<Trail>,
 ) -> Taken {
+  proved require time_pattern.is_orderly()
+  proved require trail.is_told_by(entries, max_gap), tracks.are_up_to_date(known, trail, max_gap)
+  claim trail.is_told_by(entries, max_gap)
+  claim tracks.are_up_to_date(known, trail, max_gap)
+  claim trail.used == old trail.used
+  claim trail.records.size == old trail.records.size + result.line_count
+  claim every i in 0..known.size { known[i].is_absent() == (old known)[i].is_absent() }
+
   // A copy can stay in registers.
   pattern = copy time_pattern
   var taken = Taken { line_count: 0, size: 0, last }
   if not @lay_out(known, last, pattern.size, text.size - window) { return taken }
 
+  spec (turbines, offsets) = (@row.turbines, @row.offsets)
+  spec times = turbines.map(turbine => known.get(turbine)?.time else 0)
+  spec var poll = Poll { start: trail, max_gap, turbines, before: times, now: times }
+  spec var round_count = 0
+  spec var reached = 0
   var at = 0, stop = 0
   while at + @size + window <= text.size {
+    invariant @is_laid_out() and @row.turbines == turbines and @row.offsets == offsets
+    invariant poll.start == old trail and poll.max_gap == max_gap and poll.turbines == turbines
+    invariant poll.has_reached(0, @row.words, trail, entries)
+    invariant are_within(poll.before, @earliest, @latest)
+    invariant stop == 0 and reached == 0 and round_count >= 0 and at == round_count * @size
+    invariant at == 0 or @size <= at <= text.size - window
+    invariant trail.records.size == old trail.records.size + round_count * @seat_count
+    invariant every i in 0..turbines.size {
+      poll.before[i]
+        == if at > 0 { time_at(pattern, text, at - @size + offsets[i]) } else { times[i] }
+    }
+
     round = text[at..at + @size + window]
     if not @check(round, pattern, max_gap) { break }
-    if @read_changes(round, pattern, known, tell) is some(offset) {
+    spec poll = Poll { ..poll, now: times_at(pattern, round, offsets) }
+    prove every i in 0..turbines.size {
+      poll.now[i] == time_at(pattern, text, at + offsets[i])
+    } by {
+      time_is_in_text(pattern, text, at, at + @size + window, offsets[i])
+    }
+
+    spec noted = trail.records.size
+    if @read_changes(round, pattern, known, edit entries, edit trail, proof_only(poll))
+        is some(offset) {
+      spec reached = trail.records.size - noted
       stop = offset
       break
     }
 
+    spec poll = Poll { ..poll, before: poll.now }
+    spec round_count += 1
     at += @size
+  }
+
+  prove @is_laid_out() and @row.turbines == turbines and @row.offsets == offsets
+  prove trail.is_told_by(entries, max_gap) and trail.used == old trail.used
+  prove 0 <= reached < turbines.size
+    and trail.records.size == old trail.records.size + at / @size * @seat_count + reached
+  prove (at == 0 or @size <= at <= text.size - window)
+    and (stop == 0 or at + @size + window <= text.size)
+  prove every i in 0..turbines.size { (offsets[i] < stop) == (i < reached) }
+  prove every i in 0..turbines.size {
+    heard = trail.heard(turbines[i], max_gap)
+    heard.word == @row.words[i]
+      and heard.time
+        == if offsets[i] < stop {
+          time_at(pattern, text, at + offsets[i])
+        } else if at > 0 {
+          time_at(pattern, text, at - @size + offsets[i])
+        } else {
+          known[turbines[i]].time
+        }
+  }
+
+  prove every other: u32 {
+    turbines.has(other) or trail.heard(other, max_gap) == (old trail).heard(other, max_gap)
   }
 
   // Each turbine's last line is in the round that was begun, or else in the one before.
   taken.line_count = at / @size * @seat_count
   taken.size = at + stop
-  for bench in @benches[..@bench_count] {
+  for number, bench in @benches[..@bench_count] {
+    spec first = min(number * bench_size, turbines.size)
+
+    invariant are_written_back(old known, known, turbines, first, trail, max_gap)
+    invariant taken.line_count == at / @size * @seat_count + min(first, reached)
+
     for seat in 0..bench.seat_count {
+      invariant are_written_back(
+        old known,
+        known,
+        turbines,
+        number * bench_size + seat,
+        trail,
+        max_gap,
+      )
+      invariant taken.line_count
+        == at / @size * @seat_count + min(number * bench_size + seat, reached)
+
       (turbine, offset) = (bench.turbines[seat], Int(bench.offsets[seat]))
       known[turbine].set_word(bench.words[seat], bench.tails[seat])
       if offset < stop {
         taken.line_count += 1
         taken.last = turbine
-        known[turbine].time = pattern.time_of(text[at + offset..])
+        known[turbine].time = read_time(pattern, text, at + offset)
       } else if at > 0 {
-        known[turbine].time = pattern.time_of(text[at - @size + offset..])
+        known[turbine].time = read_time(pattern, text, at - @size + offset)
       }
     }
   }
@@ -97,12 +179,34 @@ pub simd fn Rota.take_rounds(
   taken
 }
 
+inline fn read_time(pattern: Pattern, text: [u8], offset: Int) -> Int {
+  claim result == time_at(pattern, text, offset) and -(1 << 40) < result < 1 << 40
+
+  pattern.time_of(text[offset..offset + window])
+}
+
 // Seats the turbines that follow `last`, until it's reached again. Returns false if they make no
 // round that fits the room.
 inline fn Rota.lay_out(edit self, known: [Track], last: u32, time_size: Size, room: Int) -> Bool {
+  proved require time_size > 0
+  claim if result { @is_laid_out() }
+  claim if result { is_distinct(@row.turbines) }
+  claim if result { @row.is_from(known, @earliest, @latest) }
+
+  spec var row = Row {}
   var turbine = last, count = 0, size = 0, offset = 0
   var earliest = Int.max_value(), latest = Int.min_value()
   while count == 0 or turbine != last {
+    invariant row.turbines.size == count and row.offsets.size == count and row.words.size == count
+    invariant count == 0
+      or (row.turbines[count - 1] == turbine and row.offsets[count - 1] == offset)
+    invariant size >= 0 and ascends(row.offsets, size)
+    invariant is_walk(row.turbines, known, last) and row.is_from(known, earliest, latest)
+    invariant count <= @benches.size * bench_size
+    invariant every number in 0..@benches.size {
+      number * bench_size >= count or @benches[number].is_part_of(row, number)
+    }
+
     turbine = known[turbine].follower
     track = known[turbine]
     offset = size
@@ -122,10 +226,23 @@ inline fn Rota.lay_out(edit self, known: [Track], last: u32, time_size: Size, ro
     bench.words[seat] = track.word
     bench.digit_masks[seat] = track.digit_mask()
     (earliest, latest) = (min(earliest, track.time), max(latest, track.time))
+    spec row = Row {
+      turbines: row.turbines + [turbine],
+      offsets: row.offsets + [offset],
+      words: row.words + [track.word],
+    }
+
     count += 1
   }
 
   if count < min_seats { return false }
+  prove every j in 0..count {
+    every i in 0..j { row.turbines[i] != row.turbines[j] }
+  } by {
+    never_returns(row.turbines, known, last, i, j)
+  }
+
+  @row = proof_only(row)
   (@seat_count, @bench_count) = (count, count.ceil_div(bench_size))
   (@size, @last_offset, @earliest, @latest) = (size, offset, earliest, latest)
   edit bench = @benches[@bench_count - 1]
@@ -137,14 +254,49 @@ inline fn Rota.lay_out(edit self, known: [Track], last: u32, time_size: Size, ro
 // Returns whether each seat's line has a time that fits, in order, with no room for a gap. It also
 // finds the tails that are new.
 inline fn Rota.check(edit self, round: [u8], pattern: Pattern, max_gap: Size) -> Bool {
+  proved require @is_laid_out(), pattern.is_orderly(), round.size == @size + window
+  claim @is_laid_out()
+  claim if result {
+    are_within(times_at(pattern, round, @row.offsets), @earliest, @latest)
+  }
+
+  claim if result {
+    @earliest >= old @latest and @latest - old @earliest <= max_gap
+  }
+
+  claim if result { @has_changes_in_seats(@bench_count) }
+
+  spec offsets = @row.offsets
   var excess = [u8(0); stamps.width], key = u64(0)
-  for edit bench in @benches[..@bench_count] {
+  for number, edit bench in @benches[..@bench_count] {
+    invariant @is_laid_out() and @has_changes_in_seats(number)
+    invariant are_checked(
+      pattern,
+      round,
+      offsets,
+      min(number * bench_size, offsets.size),
+      key,
+      excess,
+    )
+
     for seat in 0..bench_size {
+      invariant are_checked(
+        pattern,
+        round,
+        offsets,
+        min(number * bench_size + seat, offsets.size),
+        key,
+        excess,
+      )
+
       if seat % stride == 0 and seat >= bench.seat_count { break }
       offset = Int(bench.offsets[seat])
       line = round[offset..offset + window]
       pattern.gather(line, edit excess)
       next_key = pattern.order_key(line)
+      prove offset == offsets[min(number * bench_size + seat, offsets.size - 1)]
+      prove next_key == key_at(pattern, round, offset)
+      prove if pattern.allows(excess) { fits_at(pattern, round, offset) }
       if next_key < key { return false }
       key = next_key
       bench.same[seat] = masks.bitmask_x32(k => line[pattern.size + k] == bench.tails[seat][k])
@@ -154,7 +306,12 @@ inline fn Rota.check(edit self, round: [u8], pattern: Pattern, max_gap: Size) ->
   }
 
   if not pattern.all_fit(excess) { return false }
-  (first, final) = (pattern.time_of(round), pattern.time_of(round[@last_offset..]))
+  (first, final) = (read_time(pattern, round, 0), read_time(pattern, round, @last_offset))
+  prove every i in 0..offsets.size { first <= time_at(pattern, round, offsets[i]) <= final } by {
+    lines_are_in_order(pattern, round, offsets[0], offsets[i])
+    lines_are_in_order(pattern, round, offsets[i], offsets[offsets.size - 1])
+  }
+
   if first < @latest or final - @earliest > max_gap { return false }
   (@earliest, @latest) = (first, final)
   true
@@ -166,13 +323,52 @@ inline fn Rota.read_changes(
   round: [u8],
   pattern: Pattern,
   known: [Track],
-  tell: fn(u32, Int, u64),
+  edit entries: List<Entry>,
+  edit trail: ProofOnly<Trail>,
+  poll: ProofOnly<Poll>,
 ) -> Size? {
-  for edit bench in @benches[..@bench_count] {
+  proved require @is_laid_out(), @has_changes_in_seats(@bench_count)
+  proved require poll.turbines == @row.turbines, poll.now == times_at(pattern, round, @row.offsets)
+  proved require poll.has_no_gap(), poll.has_reached(0, @row.words, trail, entries)
+  claim @is_laid_out() and @row.turbines == old @row.turbines and @row.offsets == old @row.offsets
+  claim poll.has_reached(trail.records.size - old trail.records.size, @row.words, trail, entries)
+  claim match result {
+    some(offset) => @row.offsets.get(trail.records.size - old trail.records.size) == Int(offset)
+    none => trail.records.size - old trail.records.size == @seat_count
+  }
+
+  // How many of the round's lines are in the trail.
+  spec var reached = 0
+  for number, edit bench in @benches[..@bench_count] {
+    invariant @is_laid_out() and @has_changes_in_seats(@bench_count)
+    invariant @row.turbines == old @row.turbines and @row.offsets == old @row.offsets
+    invariant 0 <= reached <= min(number * bench_size, @seat_count)
+      and trail.records.size == old trail.records.size + reached
+    invariant poll.has_reached(reached, @row.words, trail, entries)
+
+    spec first = number * bench_size
+    spec earlier = @row.words
     var changed = bench.changed
     while changed != 0 {
+      invariant bench.is_part_of(@row, number) and bench.has_only_seats(changed)
+      invariant @row.turbines == old @row.turbines and @row.offsets == old @row.offsets
+      invariant every i in 0..earlier.size {
+        first <= i < first + bench_size or @row.words[i] == earlier[i]
+      }
+
+      invariant 0 <= reached <= min(first + bench_size, @seat_count)
+        and trail.records.size == old trail.records.size + reached
+      invariant every later in 0..bench_size {
+        if words.has(changed, later) { reached <= first + later }
+      }
+
+      invariant poll.has_reached(reached, @row.words, trail, entries)
+
       seat = words.lowest(changed)
       changed = words.without_lowest(changed)
+      proof may_pass_over(poll, @row.words, trail, entries, reached, first + seat)
+      trail = proof_only(poll.noting(trail, @row.words, reached, first + seat))
+
       (turbine, offset) = (bench.turbines[seat], Int(bench.offsets[seat]))
       line = round[offset..offset + window]
       tail = line[pattern.size..pattern.size + tail_width]
@@ -182,10 +378,17 @@ inline fn Rota.read_changes(
 
       bench.words[seat] = word
       bench.tails[seat].copy_from(tail)
-      tell(turbine, pattern.time_of(line), word)
+      entry = Entry { time: read_time(pattern, round, offset), word, turbine, line: 0 }
+      proof may_change(poll, @row.words, trail, entries, first + seat, entry)
+      entries.push(entry)
+      trail = proof_only(trail.noting(turbine, entry.time, word))
+      @row = proof_only(Row { ..@row, words: @row.words.with_item_at(first + seat, word) })
+      spec reached = first + seat + 1
     }
   }
 
+  proof may_pass_over(poll, @row.words, trail, entries, reached, @seat_count)
+  trail = proof_only(poll.noting(trail, @row.words, reached, @seat_count))
   none
 }
 

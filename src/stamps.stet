@@ -39,7 +39,9 @@ pub spec fn Pattern.admits(self, text: [u8]) -> Bool {
 pub spec fn Pattern.is_orderly(self) -> Bool {
   opaque
 
-  @is_for_timestamps() or @is_for_counts()
+  claim if result { @size > 0 }
+
+  @size > 0 and (@is_for_timestamps() or @is_for_counts())
 }
 
 // Returns the pattern for this time's text, or none if it's no time or is too unusual to have one.
@@ -68,7 +70,7 @@ pub fn Pattern.of(text: [u8]) -> Pattern? {
 // The fields are the hour's second digit, the minutes and the seconds: bytes 0, 3 and 6 of h:mm:ss.
 inline fn of_timestamp(text: [u8]) -> Pattern? {
   require point_at < text.size < width
-  claim if result is some(made) { made.is_for_timestamps() }
+  claim if result is some(made) { made.size > 0 and made.is_for_timestamps() }
 
   var pattern =
     exactly(text, hour_at, hour_at - 1, 0x00ff_0000_ff00_00ff, (3600 << 48) | (60 << 24) | 1)
@@ -93,7 +95,7 @@ inline fn of_timestamp(text: [u8]) -> Pattern? {
 // The fields are the last two pairs of digits, which end at bytes 1 and 3.
 inline fn of_count(text: [u8]) -> Pattern? {
   require 8 <= text.size < width
-  claim if result is some(made) { made.is_for_counts() }
+  claim if result is some(made) { made.size > 0 and made.is_for_counts() }
 
   digits_at = text.size - 4
   if digits_at > width - 8 { return none }
@@ -135,6 +137,7 @@ pub inline fn Pattern.fits(self, text: [u8]) -> Bool {
 // Returns the time of a text that fits.
 pub inline fn Pattern.time_of(self, text: [u8]) -> Int {
   require text.size >= width
+  claim -(1 << 40) < result < 1 << 40
 
   // The first product adds ten times each digit to the next. What either product carries out of the
   // word is no part of the answer.

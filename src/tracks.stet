@@ -2,6 +2,7 @@
 import masks
 import ./scanner
 import ./stamps
+import ./stories { Story, Trail }
 
 // How many bytes of a line's tail, which is all that follows its time, are compared at once.
 pub const tail_width = 32
@@ -31,6 +32,22 @@ pub type Track {
 pub fn Track.new(follower: u32) -> Track { Track { follower } }
 
 pub inline fn Track.is_absent(self) -> Bool { @time == absent }
+
+// Whether the track has the time and the word of its turbine's latest record.
+pub spec fn Track.is_at(self, story: Story) -> Bool {
+  if @time == absent {
+    story.time is none
+  } else {
+    story.time == @time and story.word == @word and -(1 << 40) < @time < 1 << 40
+  }
+}
+
+pub spec fn are_up_to_date(known: [Track], trail: Trail, max_gap: Int) -> Bool {
+  every turbine: u32 {
+    heard = trail.heard(turbine, max_gap)
+    if turbine < known.size { known[turbine].is_at(heard) } else { heard.time is none }
+  }
+}
 
 pub inline fn Track.can_match(self) -> Bool { @line_mask != matches_nothing }
 

@@ -29,6 +29,7 @@ pub inline fn edges(before: u64, after: u64) -> Edges {
 pub inline fn lowest(word: u64) -> Bit {
   require word != 0
   claim has(word, result) by bits
+  claim every bit in 0..64 { bit >= result or not has(word, bit) } by bits
 
   word.trailing_zeros()
 }

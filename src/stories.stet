@@ -1,0 +1,181 @@
+// What it means for a digest's entries to stand for all the records of a stretch of a log.
+//
+// A turbine's story is what's left of its records without their repeats. It can be worked out from
+// the records, or from the entries, and a digester has to prove that the two are the same.
+import ./seconds { Second }
+
+// A record of the turbine with this number. Each digester numbers the turbines as it meets them.
+//
+// `line` is 0 if the turbine's records are known to be in order, with no gap, since its last entry.
+// Otherwise no record was left out since then, and `line` is this one's, counting from 1.
+pub data Entry { time: Second, word: u64, turbine: u32, line: u32 }
+
+// Any record that a digester has read, whether or not it made an entry of it.
+pub spec data Reading { turbine: Int, time: Int, word: u64 }
+
+// A record that has a new word, or is a break: the first record, or one after a gap or a step back
+// in time. A break also has the time of the record before it.
+pub spec data Turn { time: Int, word: u64, is_break: Bool = false, previous: Int? = none }
+
+pub spec data Story {
+  turns: List<Turn> = [],
+  word: u64 = 0,
+  // The time that the story has been brought up to, if that's known.
+  time: Int? = none,
+  // This is false if a break was ever told before the story was up to date.
+  is_sound: Bool = true,
+}
+
+pub spec fn Story.is_followed_at(self, time: Int, max_gap: Int) -> Bool {
+  @time is some(latest) and 0 <= time - latest <= max_gap
+}
+
+pub spec fn Story.after_record(self, time: Int, word: u64, max_gap: Int) -> Story {
+  if not @is_followed_at(time, max_gap) {
+    return Story {
+      turns: @turns + [Turn { time, word, is_break: true, previous: @time }],
+      word,
+      time,
+    }
+  }
+
+  Story { turns: if word == @word { @turns } else { @turns + [Turn { time, word }] }, word, time }
+}
+
+// An entry with a new word doesn't count as bringing the story up to date, as the fleet may leave
+// its ledger behind.
+pub spec fn Story.after_entry(self, entry: Entry) -> Story {
+  (time, word) = (Int(entry.time), entry.word)
+  if entry.line != 0 {
+    return Story {
+      turns: @turns + [Turn { time, word, is_break: true, previous: @time }],
+      word,
+      time,
+      is_sound: @is_sound and (@time is not none or @turns.size == 0),
+    }
+  }
+
+  if word == @word { return Story { ..self, time } }
+  Story { ..self, turns: @turns + [Turn { time, word }], word, time: none }
+}
+
+pub spec fn of_records(records: [Reading], turbine: Int, max_gap: Int) -> Story {
+  claim result.is_sound and (result.time is none) == (result.turns.size == 0)
+
+  last = records.last() else return Story {}
+  before = of_records(records[..records.size - 1], turbine, max_gap)
+  if last.turbine == turbine { before.after_record(last.time, last.word, max_gap) } else { before }
+}
+
+pub spec fn of_entries(start: Story, entries: [Entry], turbine: Int) -> Story {
+  last = entries.last() else return start
+  before = of_entries(start, entries[..entries.size - 1], turbine)
+  if last.turbine == turbine { before.after_entry(last) } else { before }
+}
+
+// What a digest keeps of its stretch for the proofs alone: every record, and the entries that have
+// been used and dropped.
+pub spec data Trail { records: List<Reading> = [], used: List<Entry> = [] }
+
+pub spec fn Trail.heard(self, turbine: Int, max_gap: Int) -> Story {
+  of_records(@records, turbine, max_gap)
+}
+
+pub spec fn Trail.told(self, entries: [Entry], turbine: Int) -> Story {
+  of_entries(of_entries(Story {}, @used, turbine), entries, turbine)
+}
+
+pub spec fn Trail.noting(self, turbine: Int, time: Int, word: u64) -> Trail {
+  Trail { ..self, records: @records + [Reading { turbine, time, word }] }
+}
+
+// Whether it has one more record than the trail before, and that's this one.
+pub spec fn Trail.is_next(
+  self,
+  before: Trail,
+  turbine: Int,
+  time: Int,
+  word: u64,
+  max_gap: Int,
+) -> Bool {
+  @used == before.used
+    and @records.size == before.records.size + 1
+    and @heard(turbine, max_gap).time == time
+    and @heard(turbine, max_gap).word == word
+    and every other: Int {
+      other == turbine or @heard(other, max_gap) == before.heard(other, max_gap)
+    }
+}
+
+// Whether the entries tell each turbine's story, though perhaps not up to its latest record.
+pub spec fn Trail.is_told_by(self, entries: [Entry], max_gap: Int) -> Bool {
+  every turbine: Int {
+    told = @told(entries, turbine)
+    heard = @heard(turbine, max_gap)
+    told.is_sound
+      and told.turns == heard.turns
+      and told.word == heard.word
+      and (told.time is none or heard.time is not none)
+  }
+}
+
+// Whether they tell all of it.
+pub spec fn Trail.is_all_told_by(self, entries: [Entry], max_gap: Int) -> Bool {
+  every turbine: u32 { @told(entries, turbine) == @heard(turbine, max_gap) }
+}
+
+// A record may be left out if it follows on from its turbine's last, with the same word.
+pub proof fn may_leave_out(
+  trail: Trail,
+  entries: [Entry],
+  turbine: Int,
+  time: Int,
+  word: u64,
+  max_gap: Int,
+) {
+  spec heard = trail.heard(turbine, max_gap)
+  spec next = trail.noting(turbine, time, word)
+
+  require trail.is_told_by(entries, max_gap)
+
+  claim if heard.is_followed_at(time, max_gap) and word == heard.word {
+    next.is_told_by(entries, max_gap)
+  }
+
+  claim next.is_next(trail, turbine, time, word, max_gap)
+}
+
+// Any record may be kept, and its `line` is 0 just if it follows on. If it doesn't, its turbine has
+// to be brought up to date first.
+pub proof fn may_keep(trail: Trail, entries: [Entry], entry: Entry, max_gap: Int) {
+  spec heard = trail.heard(entry.turbine, max_gap)
+
+  require trail.is_told_by(entries, max_gap)
+  require (entry.line == 0) == heard.is_followed_at(entry.time, max_gap)
+  require entry.line == 0 or trail.told(entries, entry.turbine).time == heard.time
+
+  claim trail.noting(entry.turbine, entry.time, entry.word).is_told_by(entries + [entry], max_gap)
+}
+
+// A turbine is brought up to date by repeating its latest record.
+pub proof fn may_repeat(trail: Trail, entries: [Entry], entry: Entry, max_gap: Int) {
+  spec heard = trail.heard(entry.turbine, max_gap)
+
+  require trail.is_told_by(entries, max_gap)
+  require entry.line == 0, heard.time == Int(entry.time), heard.word == entry.word
+
+  claim trail.is_told_by(entries + [entry], max_gap)
+  claim trail.told(entries + [entry], entry.turbine) == heard
+  claim every other: Int {
+    other == entry.turbine or trail.told(entries + [entry], other) == trail.told(entries, other)
+  }
+}
+
+pub proof fn entries_join(start: Story, first: [Entry], second: [Entry], turbine: Int) {
+  claim of_entries(start, first + second, turbine)
+    == of_entries(of_entries(start, first, turbine), second, turbine)
+
+  if second.size > 0 {
+    entries_join(start, first, second[..second.size - 1], turbine)
+  }
+}
