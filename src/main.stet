@@ -13,7 +13,7 @@ import ./fleet { Fleet }
 import ./legend { Legend }
 import ./listing { Listing }
 import ./pieces { Cutter }
-import ./records { byte_order_mark }
+import ./records { byte_order_mark, max_line_size }
 import ./report
 import ./seconds
 
@@ -76,12 +76,12 @@ fn Inquiry.add(edit self, digest: Digest) {
   print_listing(edit @listing)
 }
 
-// Takes each chunk of the input as it comes.
+// Takes each chunk of the input as it comes. It reads no further once a line is too long.
 fn Inquiry.read_stream(edit self, take reader: io.Reader) {
   var digester = Digester(0, @fleet.max_gap), digest = Digest {}, searched = 0
   _ = reader.fill(byte_order_mark.size)
   if reader.buffered().starts_with(byte_order_mark) { reader.skip(byte_order_mark.size) }
-  while reader.fill(searched + 1) > searched {
+  while searched <= max_line_size and reader.fill(searched + 1) > searched {
     invariant digester.is_in_step(digest)
 
     if reader.buffered()[searched..].find_last('\n') is some(newline) {

@@ -109,6 +109,15 @@ test "a byte-order mark is dropped at the start of a log, and nowhere else" with
   })
 }
 
+test "a line of over 1 MiB is refused, even a comment" with scenarios {
+  with_tool(() => {
+    line = each("5,A,0", "#").pad_end(1 << 20)
+    expect run_command("bits", input: "0,A,0\n{line}\n9,A,0\n").exit_code == 0
+    expect run_command("bits", input: "0,A,0\n{line} \n9,A,0\n")
+      == refused("-:2: expected a line feed within 1 MiB")
+  })
+}
+
 test "the steps before a bad line stay printed" with scenarios {
   with_tool(() => {
     expect run_command("bits --stoppages", input: "0,A,1\n1,A\n2,A,0\n") == CommandResult {

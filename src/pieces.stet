@@ -1,6 +1,6 @@
 // Cuts a log's file into pieces, which can be digested in any order, on any core.
 import ./digest { Digest, Digester }
-import ./records { byte_order_mark }
+import ./records { byte_order_mark, max_line_size }
 
 pub type ByteCount = Size where it >= 1
 
@@ -46,7 +46,7 @@ pub fn Piece.digest<E>(
 
   // Only the byte before the piece can tell whether a line begins at its start.
   var at = max(@start - 1, 0), is_in_earlier_line = @start > 0, reach = overlap
-  while at < @end {
+  while at < @end and digest.problem is none {
     invariant digester.is_in_step(digest) and digest.trail.used.size == 0
 
     size = min(buffer.size, min(@end + reach, @file_size) - at)
@@ -74,7 +74,8 @@ pub fn Piece.digest<E>(
   digester.finish(edit digest)
 }
 
-// Returns where the last of the piece's lines that are whole in this text ends, or 0.
+// Returns where the last of the piece's lines that are whole in this text ends, or 0. A line
+// that's sure to be refused for its length counts as whole, so that no more of it is read.
 fn Piece.whole_lines_size(self, text: [u8], at: Size) -> Size {
   last_byte = @end - 1 - at
   if last_byte < text.size and text[last_byte..].find('\n') is some(newline) {
@@ -82,5 +83,6 @@ fn Piece.whole_lines_size(self, text: [u8], at: Size) -> Size {
   }
 
   if at + text.size == @file_size { return text.size }
-  (text.find_last('\n') else -1) + 1
+  if text.find_last('\n') is some(newline) { return newline + 1 }
+  if text.size > byte_order_mark.size + max_line_size { text.size } else { 0 }
 }

@@ -42,3 +42,19 @@ test "any log gives the plain outcome, in pieces of any size" (seed: u64, piece:
   expect plain.outcome(digests(log, max_gap, 200 + Int(piece), 1 + Int(buffer)), max_gap)
     == plain.outcome(plain.digests(log), max_gap)
 }
+
+test "a line may be as long as the limit, and no longer" {
+  excess = each(0, 1)
+  log = "0,A,1".pad_end(max_line_size + excess) + each("", "\n9,A,0\n")
+  told = plain.outcome(digests(each("", byte_order_mark) + log, 60, 1 << 19, max_line_size + 1), 60)
+  expect told == plain.outcome(plain.digests(log), 60)
+  expect told.contains("too_long") == (excess == 1)
+}
+
+test "a line that never ends is refused without being held" {
+  var digester = Digester(0, 60), digest = Digest {}, buffer = List.filled(100, u8(0))
+  piece = Piece { start: 0, end: 1000, file_size: 1 << 40 }
+  piece.digest(edit digester, edit digest, edit buffer, (_, edit into) => into.fill('#'))
+  expect digest.problem == :too_long and digest.line_count == 1
+  expect buffer.size <= 2 * max_line_size
+}

@@ -5,17 +5,22 @@ import ./words
 // A log may start with this, which is no part of its first line.
 pub const byte_order_mark = "\u{feff}"
 
+// The most bytes before a line feed. A line is held whole while it's read, so it needs a limit.
+pub const max_line_size = 1 << 20
+
 pub data Record { time: Second, turbine: [u8], word: u64 }
 
 pub table Problem | message: Str {
   bad_fields      | "expected three fields: time,turbine,word"
   bad_time        | "expected a time such as 2024-03-01T12:00:00Z, or Unix seconds"
   bad_word        | "expected a word of up to 64 bits, such as 0x1f, 0b11111 or 31"
+  too_long        | "expected a line feed within 1 MiB"
 }
 
 // Returns none for a blank line, a comment or the header. A header may come anywhere, so that logs
 // can be joined end to end.
 pub fn parse(line: [u8]) -> Record? {
+  if line.size > max_line_size { fail Problem.too_long }
   content = line.trim()
   if content.is_empty() or content.starts_with("#") { return none }
   [time, turbine, word] = content.split(',').map(field => field.trim()) else fail Problem.bad_fields

@@ -20,6 +20,7 @@ pub inline fn Scanner.parse(edit self, line: [u8]) -> Record? {
 }
 
 inline fn Scanner.parse_usual(edit self, line: [u8]) -> Record? {
+  if line.size > records.max_line_size { return none }
   if line.size >= stamps.width { return @parse_with_head(line, line) }
   var padded = [u8(0); stamps.width]
   padded[..line.size].copy_from(line)

@@ -1,0 +1,53 @@
+#!/bin/sh
+# Checks that $PROGRAM's memory doesn't grow with the number of records, in a file or in a pipe.
+set -eu
+
+if ! env time -f %M true 2> /dev/null; then
+  echo "it needs GNU time" > "$SKIP_FILE"
+  exit 0
+fi
+
+printf '0 grid 1 brake\n1 brake 2\n2 yawing -\n' > bits
+
+# Prints this many polls of ten turbines, which keep stopping, chattering and falling silent.
+polls() {
+  awk -v count="$1" 'BEGIN {
+    for (poll = 0; poll < count; poll++) {
+      time += poll % 100 == 0 ? 1000 : 5
+      word = poll % 2 * 4 + (poll % 50 < 2 ? 3 : poll % 50 < 5 ? 2 : 0)
+      for (turbine = 0; turbine < 10; turbine++) {
+        printf "%d,T%d,0x%x\n", 1500000000 + time, turbine, word
+      }
+    }
+  }'
+}
+
+# Runs the program on this many cores, and prints its peak memory in KB.
+peak() {
+  STET_CORES=$1 env time -o measured -f %M "$PROGRAM" bits --stoppages > out 2>&1 || true
+  tail -1 measured
+}
+
+expect_run() {
+  grep -q -- "$4" out || { echo "$1: expected '$4', but got: $(tail -5 out)"; exit 1; }
+  [ "$2" -le "$3" ] || { echo "$1: expected at most $3 KB, but it took $2"; exit 1; }
+}
+
+# Half a byte for each of the 4.5 million more records would break these first two limits.
+polls 50000 > short
+polls 500000 > long
+all_read='^T9  *yawing .* 250000  *245000$'
+
+limit=$(($(cat short | peak 1) + 2048))
+expect_run 'a pipe' "$(cat long | peak 1)" $limit "$all_read"
+
+limit=$(($(peak 1 < short) + 2048))
+expect_run 'a file' "$(peak 1 < long)" $limit "$all_read"
+
+# How many of their 12 digests the cores fill depends on their timing.
+expect_run 'a file on four cores' "$(peak 4 < long)" 32768 "$all_read"
+
+tr '\n' '\r' < long > endless
+refused='1: expected a line feed within 1 MiB'
+expect_run 'a pipe with no line feeds' "$(cat endless | peak 4)" 16384 "$refused"
+expect_run 'a file with no line feeds' "$(peak 4 < endless)" 16384 "$refused"
