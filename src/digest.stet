@@ -19,10 +19,20 @@ pub data Digest {
   // If there's a problem, it's in the last line that was counted.
   problem: records.Problem? = none,
   trail: ProofOnly<Trail> = proof_only(Trail {}),
+  // All of the stretch that has been added.
+  text: ProofOnly<List<u8>> = proof_only([]),
 }
 
 pub spec fn Digest.is_blank(self) -> Bool {
-  @entries.size == 0 and @line_count == 0 and @trail == Trail {}
+  @entries.size == 0
+    and @line_count == 0
+    and @trail == Trail {}
+    and @text.size == 0
+    and @problem is none
+}
+
+pub spec fn Digest.is_at_line_start(self) -> Bool {
+  @text.size == 0 or @text[@text.size - 1] == '\n'
 }
 
 // Empties it for a new stretch, and keeps its memory.
@@ -31,6 +41,7 @@ pub fn Digest.reset(edit self) {
 
   @clear()
   @trail = proof_only(Trail {})
+  @text = proof_only([])
 }
 
 // Empties it for the rest of the same stretch.
@@ -98,11 +109,14 @@ pub fn Digester.new(source: Size, max_gap: Size) -> Digester { Digester { source
 // Takes the stretch's next lines, and stops at a problem. Only the last of a log may lack its
 // newline. The digest may be used and cleared between calls.
 pub fn Digester.add(edit self, text: [u8], edit digest: Digest) {
+  proved require digest.is_at_line_start()
   proved require @is_in_step(digest)
   claim @is_in_step(digest)
   claim digest.trail.used == old digest.trail.used
+  claim digest.text == old digest.text + text
 
   digest.source = @source
+  digest.text = proof_only(digest.text + text)
   var at = 0
   while at < text.size and digest.problem is none {
     invariant @is_in_step(digest) and digest.trail.used == old digest.trail.used

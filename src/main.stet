@@ -82,7 +82,7 @@ fn Inquiry.read_stream(edit self, take reader: io.Reader) {
   _ = reader.fill(byte_order_mark.size)
   if reader.buffered().starts_with(byte_order_mark) { reader.skip(byte_order_mark.size) }
   while searched <= max_line_size and reader.fill(searched + 1) > searched {
-    invariant digester.is_in_step(digest)
+    invariant digester.is_in_step(digest) and digest.is_at_line_start()
 
     if reader.buffered()[searched..].find_last('\n') is some(newline) {
       size = searched + newline + 1
