@@ -17,20 +17,34 @@ const desk_changed = tasks.Notify.new()
 
 type Outcome = digested(Digest) | unreadable(io.Error)
 
-// Pieces are numbered from 0.
-type Job = digest(number: Int, Piece, Digest) | collect(Outcome) | stop
+// A piece that has been handed out, and its outcome once that's handed in.
+data Slot { piece: Piece, outcome: Outcome? = none }
+
+type Job = digest(Piece, Digest) | collect(Outcome) | stop
 
 // All that the cores share. `state` is what the collector changes, and is away while it works.
 pub port type Desk<S: Owned> {
   state: S?,
   cutter: Cutter,
   spares: List<Digest> = [],
-  // The pieces that have been handed out and not collected, and how many came before them.
-  outcomes: Deque<Outcome?> = Deque(),
-  collected: Int = 0,
+  // Where the pieces that have been collected end, and the rest that have been handed out.
+  collected: Size = 0,
+  slots: List<Slot> = [],
+}
+  claim are_end_to_end(@slots, @collected, @cutter.at)
+
+spec fn are_end_to_end(slots: [Slot], start: Int, end: Int) -> Bool {
+  if slots.size == 0 { return start == end }
+  slots[0].piece.start == start
+    and slots[slots.size - 1].piece.end == end
+    and every at in 1..slots.size { slots[at].piece.start == slots[at - 1].piece.end }
 }
 
-pub fn new_desk<S: Owned>(take state: S, cutter: Cutter) -> Desk<S> { Desk { state, cutter } }
+pub fn new_desk<S: Owned>(take state: S, cutter: Cutter) -> Desk<S> {
+  require cutter.at == 0
+
+  Desk { state, cutter }
+}
 
 internal fn Desk.take_state(edit self) -> S? { @state.take() }
 
@@ -41,25 +55,48 @@ internal fn Desk.add_spare(edit self, take spare: Digest) {
   desk_changed.wake_all()
 }
 
-internal fn Desk.hand_in(edit self, number: Int, take outcome: Outcome) {
-  @outcomes[number - @collected] = outcome
+internal fn Desk.hand_in(edit self, piece: Piece, take outcome: Outcome) {
+  claim @slots.size == old @slots.size
+  claim every at, slot in old @slots {
+    identical(
+      @slots[at],
+      if slot.piece == piece { Slot { piece, outcome: old outcome } } else { slot },
+    )
+  }
+
+  at = @slots.find_where(slot => slot.piece == piece) else panic("the piece was handed out")
+  @slots[at].outcome = outcome
   desk_changed.wake_all()
 }
 
 // Returns none if the core has to wait.
 internal fn Desk.next_job(edit self, is_collector: Bool) -> Job? {
-  if is_collector and @outcomes.first() is some(some(_)) {
-    @collected += 1
-    return :collect(try try @outcomes.pop_front())
+  // Only the collector collects, and always the piece that starts where its last one ended.
+  claim if result is some(:collect(outcome)) {
+    is_collector
+      and (old @slots).first() is some(slot)
+      and identical(slot.outcome, some(outcome))
+      and (slot.piece.start, slot.piece.end) == (old @collected, @collected)
+  } else {
+    @collected == old @collected
+  }
+
+  claim if is_collector and result is some(:stop) { @collected == @cutter.file_size }
+
+  if is_collector and @slots.first() is some(first) and first.outcome is not none {
+    Slot { piece, outcome } = @slots.remove(0)
+    @collected = piece.end
+    return :collect(try outcome)
   }
 
   if @cutter.is_done() {
-    return if is_collector and not @outcomes.is_empty() { none } else { :stop }
+    return if is_collector and not @slots.is_empty() { none } else { :stop }
   }
 
   spare = try @spares.pop()
-  @outcomes.push_back(none)
-  :digest(@collected + @outcomes.size - 1, try @cutter.next(), spare)
+  piece = try @cutter.next()
+  @slots.push(Slot { piece })
+  :digest(piece, spare)
 }
 
 // What one core keeps from piece to piece.
@@ -77,15 +114,15 @@ fn Worker.work<S: Owned>(
   loop {
     :ok(job) = desk_changed.wait_for_item(() => desk.next_job(is_collector)) else return none
     match take job {
-      :digest(number, piece, spare) => {
+      :digest(piece, spare) => {
         var digest = spare
         piece.digest(edit @digester, edit digest, edit @buffer, read) catch error {
           @digester.finish(edit digest)
-          desk.hand_in(number, :unreadable(error))
+          desk.hand_in(piece, :unreadable(error))
           continue
         }
 
-        desk.hand_in(number, :digested(digest))
+        desk.hand_in(piece, :digested(digest))
       }
       :collect(:digested(digest)) => return digest
       :collect(:unreadable(error)) => fail error
