@@ -59,6 +59,8 @@ pub spec fn Account.after_entry(self, entry: Entry, terms: Terms) -> Account {
 }
 
 pub spec fn of_entries(start: Account, entries: [Entry], turbine: Int, terms: Terms) -> Account {
+  claim result == start or any entry in entries { entry.turbine == turbine }
+
   last = entries.last() else return start
   before = of_entries(start, entries[..entries.size - 1], turbine, terms)
   if last.turbine == turbine { before.after_entry(last, terms) } else { before }

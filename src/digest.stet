@@ -13,14 +13,26 @@ pub data Digest {
   // The digester that it came from.
   source: Size = 0,
   entries: List<Entry> = [],
-  // The names of the turbines that its digester first met here, each with a comma after it.
-  names: List<u8> = [],
+  // The turbines that its digester had numbered already, and the names of those it first met here.
+  earlier_count: Size = 0,
+  earlier_names: ProofOnly<List<List<u8>>> = proof_only([]),
+  names: List<List<u8>> = [],
   line_count: Int = 0,
   // If there's a problem, it's in the last line that was counted.
   problem: records.Problem? = none,
   trail: ProofOnly<Trail> = proof_only(Trail {}),
   // All of the stretch that has been added.
   text: ProofOnly<List<u8>> = proof_only([]),
+}
+
+// The name for each number that its entries may have.
+pub spec fn Digest.all_names(self) -> [List<u8>] { @earlier_names + @names }
+
+pub spec fn Digest.has_distinct_names(self) -> Bool {
+  names = @all_names()
+  every j in 0..names.size {
+    names[j].size <= 1 << 48 and every i in 0..j { names[i] != names[j] }
+  }
 }
 
 pub spec fn Digest.is_blank(self) -> Bool {
@@ -115,7 +127,7 @@ pub fn Digester.add(edit self, text: [u8], edit digest: Digest) {
   claim digest.trail.used == old digest.trail.used
   claim digest.text == old digest.text + text
 
-  digest.source = @source
+  @sign(edit digest)
   digest.text = proof_only(digest.text + text)
   var at = 0
   while at < text.size and digest.problem is none {
@@ -135,6 +147,11 @@ pub fn Digester.add(edit self, text: [u8], edit digest: Digest) {
 
     @wait -= at - start
   }
+}
+
+inline fn Digester.sign(self, edit digest: Digest) {
+  digest.source = @source
+  digest.earlier_count = @numbers.size - digest.names.size
 }
 
 inline fn Digester.expects_short_line(self) -> Bool {
@@ -176,7 +193,7 @@ pub fn Digester.finish(edit self, edit digest: Digest) {
   claim digest.trail == old digest.trail
   claim @is_idle()
 
-  digest.source = @source
+  @sign(edit digest)
   for at, turbine in @present {
     invariant digest.trail == old digest.trail and digest.trail.is_told_by(digest.entries, @max_gap)
     invariant every other: u32 {
@@ -297,8 +314,7 @@ fn Digester.enroll(edit self, name: [u8], edit digest: Digest) -> u32 {
   turbine = u32(@tracks.size)
   @numbers[name] = turbine
   @tracks.push(Track(follower: turbine))
-  digest.names.extend(name)
-  digest.names.push(',')
+  digest.names.push(name)
   turbine
 }
 

@@ -1,4 +1,5 @@
 // Hands each record to its turbine, and at the end gives them all the same period.
+import ./accounts { Account, Terms }
 import ./chatter { Threshold }
 import ./digest { Digest }
 import ./stories { Entry }
@@ -32,6 +33,40 @@ pub type Fleet {
   // This is empty between calls, and is only kept for its buffer.
   events: List<Event> = [],
 }
+  claim is_index(@positions, @members)
+  claim every member in @members { member.turbine.legend.faults == @legend.faults }
+  claim every numbering in @numberings {
+    every position in numbering { 0 <= position < @members.size }
+  }
+
+spec fn is_index(positions: Map<List<u8>, Int>, members: [Member]) -> Bool {
+  (every at, member in members { positions.get(member.name.bytes) == at })
+    and every name, at in positions { 0 <= at < members.size and members[at].name.bytes == name }
+}
+
+pub spec fn Fleet.terms(self) -> Terms { Terms { faults: @legend.faults, max_gap: @max_gap } }
+
+// The totals of the turbine with this name.
+pub spec fn Fleet.account(self, name: [u8]) -> Account {
+  position = @positions.get(name) else return Account {}
+  member = @members.get(position) else return Account {}
+  member.turbine.account()
+}
+
+// Whether these are the turbines that it knows a digester to have numbered, in order.
+pub spec fn Fleet.has_numbering(self, source: Int, names: [List<u8>]) -> Bool {
+  numbering = @numberings.get(source) else return names.size == 0
+  numbering.size == names.size
+    and every number in 0..names.size { @positions.get(names[number]) == numbering[number] }
+}
+
+// Whether it's the fleet from before, with each entry given to the turbine that its number names.
+pub spec fn Fleet.has_entered(self, before: Fleet, names: [List<u8>], entries: [Entry]) -> Bool {
+  (every number in 0..names.size {
+    @account(names[number])
+      == accounts.of_entries(before.account(names[number]), entries, number, @terms())
+  }) and every other: List<u8> { names.has(other) or @account(other) == before.account(other) }
+}
 
 // What's known once the last record has been read.
 pub type Findings {
@@ -52,6 +87,8 @@ pub fn Fleet.new(take legend: Frozen<Legend>, max_gap: Size, threshold: Threshol
 
 // Each log has its own lines and its own digesters.
 pub fn Fleet.begin_log(edit self) {
+  claim every source: Size { @has_numbering(source, []) }
+
   @line_count = 0
   @numberings.clear()
 }
@@ -59,14 +96,55 @@ pub fn Fleet.begin_log(edit self) {
 // Takes the next digest of a log, and calls `tell` with a turbine's name and each event that the
 // digest brings, up to any bad line.
 pub fn Fleet.add(edit self, digest: Digest, tell: fn(Str, Event)) {
+  spec names = digest.all_names()
+  spec is_next =
+    (old self).has_numbering(digest.source, digest.earlier_names) and digest.has_distinct_names()
+  claim @terms() == (old self).terms()
+  claim if succeeds and is_next { @has_entered(old self, names, digest.entries) }
+  claim if succeeds and is_next { @has_numbering(digest.source, names) }
+
   @numberings.grow_to(digest.source + 1, [])
-  var names = digest.names.split(','), at = 0
+  if @numberings[digest.source].size != digest.earlier_count {
+    panic("a digester's digests come in order")
+  }
+
+  var met = 0, at = 0
   loop {
+    invariant 0 <= at <= digest.entries.size and 0 <= met <= digest.names.size
+    invariant if is_next {
+      @has_numbering(digest.source, names[..digest.earlier_names.size + met])
+    }
+
+    invariant if is_next { @has_entered(old self, names, digest.entries[..at]) }
+
+    spec (before, start) = (self, at)
     at += @change_statuses(digest.source, digest.entries[at..])
+    prove if is_next { is_one_to_one(@numberings[digest.source]) }
+    prove if is_next { @has_entered(before, names, digest.entries[start..at]) }
+    prove every number in 0..names.size {
+      if is_next {
+        @account(names[number]) == accounts.of_entries(
+          (old self).account(names[number]),
+          digest.entries[..at],
+          number,
+          @terms(),
+        )
+      }
+    } by {
+      accounts.entries_join(
+        (old self).account(names[number]),
+        digest.entries[..start],
+        digest.entries[start..at],
+        number,
+        @terms(),
+      )
+    }
+
     entry = digest.entries.get(at) else break
     at += 1
     if entry.turbine == @numberings[digest.source].size {
-      name = names.next() else panic("each new turbine has a name")
+      name = digest.names.get(met) else panic("each new turbine has a name")
+      met += 1
       position = @find_or_enroll(Record {
         time: entry.time,
         turbine: name,
@@ -81,6 +159,7 @@ pub fn Fleet.add(edit self, digest: Digest, tell: fn(Str, Event)) {
     @observe(@numberings[digest.source][entry.turbine], entry, tell)
   }
 
+  if met != digest.names.size { panic("each new turbine has an entry") }
   @line_count += digest.line_count
   if digest.problem is some(problem) {
     fail BadLine { line: @line_count, refusal: :unreadable(problem) }
@@ -90,11 +169,24 @@ pub fn Fleet.add(edit self, digest: Digest, tell: fn(Str, Event)) {
 // Takes entries for as long as they change statuses and nothing else, as most do. Returns how many
 // it took. A digester ends each run of such entries with one that only moves the time on.
 simd fn Fleet.change_statuses(edit self, source: Size, entries: [Entry]) -> Size {
+  require source < @numberings.size
+  spec numbering = old @numberings[source]
+  spec terms = (old self).terms()
+  claim result <= entries.size
+  claim have_entered(@members, old @members, numbering, entries[..result], terms)
+  claim if entries.get(result) is some(next) and next.line == 0 {
+    next.turbine < numbering.size
+      and not @members[numbering[next.turbine]].turbine.account().only_changes_statuses(next, terms)
+  }
+
   positions = @numberings[source][..]
   edit members = @members[..]
   faults = @legend.faults
   var seen = @seen, count = 0
-  for entry in entries {
+  for at, entry in entries {
+    invariant count == at
+    invariant have_entered(members, old @members, numbering, entries[..at], terms)
+
     if entry.line != 0 { break }
     edit turbine = members[positions[entry.turbine]].turbine
     if entry.word == turbine.word or entry.word & faults != turbine.word & faults { break }
@@ -107,7 +199,46 @@ simd fn Fleet.change_statuses(edit self, source: Size, entries: [Entry]) -> Size
   count
 }
 
+spec fn is_one_to_one(numbering: [Int]) -> Bool {
+  every j in 0..numbering.size {
+    every i in 0..j { numbering[i] != numbering[j] }
+  }
+}
+
+// Like `has_entered`, by position, for entries whose turbines have all been numbered.
+spec fn have_entered(
+  members: [Member],
+  before: [Member],
+  numbering: [Int],
+  entries: [Entry],
+  terms: Terms,
+) -> Bool {
+  members.size == before.size
+    and (every at in 0..members.size {
+      members[at].name == before[at].name
+        and members[at].turbine.legend.faults == before[at].turbine.legend.faults
+        and (numbering.has(at) or members[at].turbine.account() == before[at].turbine.account())
+    })
+    and (every entry in entries { entry.turbine < numbering.size })
+    and (not is_one_to_one(numbering) or every number, at in numbering {
+      0 <= at < members.size
+        and members[at].turbine.account()
+          == accounts.of_entries(before[at].turbine.account(), entries, number, terms)
+    })
+}
+
 inline fn Fleet.observe(edit self, position: Int, entry: Entry, tell: fn(Str, Event)) {
+  require 0 <= position < @members.size
+  spec name = old @members[position].name.bytes
+  spec before = (old self).account(name)
+  claim if succeeds and not before.only_changes_statuses(entry, @terms()) {
+    @account(name) == before.after_entry(entry, @terms())
+  }
+
+  claim every other: List<u8> {
+    other == name or @account(other) == (old self).account(other)
+  }
+
   edit member = @members[position]
   latest = member.turbine.ledger.end
   if entry.time < latest {
@@ -125,6 +256,25 @@ inline fn Fleet.observe(edit self, position: Int, entry: Entry, tell: fn(Str, Ev
 // Logs tend to go through their turbines in the same order each time, or to stay on one, so a guess
 // saves nearly all of the hashing.
 inline fn Fleet.find_or_enroll(edit self, record: Record) -> Int {
+  spec before = (old self).account(record.turbine)
+  claim if succeeds { @positions.get(record.turbine) == result }
+  claim if succeeds {
+    @account(record.turbine)
+      == if before.is_open {
+        before
+      } else {
+        before.after_record(record.time, record.word, @terms())
+      }
+  }
+
+  claim every other: List<u8> {
+    other == record.turbine or @account(other) == (old self).account(other)
+  }
+
+  claim every name: List<u8> {
+    if (old @positions).get(name) is some(at) { @positions.get(name) == at }
+  }
+
   if @followers.get(@last) is some(guess) and @members[guess].name.bytes == record.turbine {
     @last = guess
     return guess
@@ -137,6 +287,8 @@ inline fn Fleet.find_or_enroll(edit self, record: Record) -> Int {
 }
 
 fn Fleet.enroll(edit self, first: Record) -> Int {
+  proved require not @positions.has(first.turbine)
+
   position = @members.size
   @members.push(Member {
     name: check_name(first.turbine),
@@ -148,8 +300,23 @@ fn Fleet.enroll(edit self, first: Record) -> Int {
   position
 }
 
+spec fn Member.is_closing_of(self, account: Account) -> Bool {
+  account.is_open
+    and @turbine.ledger.running == account.running
+    and @turbine.ledger.stopped == account.stopped
+}
+
 // Returns the turbines in order of name, or none if there were no records.
 pub fn Fleet.finish(take self, tell: fn(Str, Event)) -> Findings? {
+  // Each turbine keeps its totals. All the time that's added is unknown.
+  claim if result is some(findings) {
+    findings.members.size == old @members.size and every member in findings.members {
+      member.is_closing_of((old self).account(member.name.bytes))
+    }
+  } else {
+    old @members.size == 0
+  }
+
   var members = take @members
   members.sort_by(member => member.name[..])
   start = try members.map(member => member.turbine.ledger.start).min()
@@ -158,6 +325,8 @@ pub fn Fleet.finish(take self, tell: fn(Str, Event)) -> Findings? {
     invariant every done in members[..at] {
       done.turbine.ledger.start == start and done.turbine.ledger.end == end
     }
+
+    invariant every each in members { each.is_closing_of((old self).account(each.name.bytes)) }
 
     var events = List<Event>()
     member.turbine.close(start, end, edit events)

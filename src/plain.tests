@@ -32,12 +32,15 @@ pub fn outcome(digests: [Digest], max_gap: Size) -> Text {
 pub fn digests(log: [u8]) -> List<Digest> {
   lines = log.lines()
   List.filled_by(lines.size, source => {
-    parsed = records.parse(lines[source]) catch problem { return Digest { line_count: 1, problem } }
-    record = parsed else return Digest { line_count: 1 }
+    parsed = records.parse(lines[source]) catch problem {
+      return Digest { source, line_count: 1, problem }
+    }
+
+    record = parsed else return Digest { source, line_count: 1 }
     Digest {
       source,
       entries: [Entry { time: record.time, word: record.word, turbine: 0, line: 1 }],
-      names: concat([record.turbine, ","]),
+      names: [copy record.turbine],
       line_count: 1,
     }
   })

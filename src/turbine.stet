@@ -1,4 +1,5 @@
 // Follows one turbine through its records, in a fixed amount of memory.
+import ./accounts { Account }
 import ./blame { OnSince }
 import ./chatter { Chatter, Threshold }
 import ./ledger { Ledger, Stoppage }
@@ -30,6 +31,18 @@ pub type Turbine {
 }
   claim (@stoppage is none) == (@word & @legend.faults == 0)
   claim if @stoppage is some(stoppage) { blame.is_fair(@legend, @word, stoppage.holder) }
+
+pub spec fn Turbine.account(self) -> Account {
+  Account {
+    is_open: true,
+    start: @ledger.start,
+    time: @ledger.end,
+    word: @word,
+    running: @ledger.running,
+    stopped: @ledger.stopped,
+    unknown: @ledger.unknown,
+  }
+}
 
 // Whether this stoppage begins with this record. Its faults all came on together, so its first
 // cause is the most urgent of those that nothing on has caused, and then the lowest bit.
