@@ -30,9 +30,14 @@ pub spec fn Digest.all_names(self) -> [List<u8>] { @earlier_names + @names }
 
 pub spec fn Digest.has_distinct_names(self) -> Bool {
   names = @all_names()
-  every j in 0..names.size {
+  names.size <= 1 << 32 and every j in 0..names.size {
     names[j].size <= 1 << 48 and every i in 0..j { names[i] != names[j] }
   }
+}
+
+// Whether it has all the entries of a stretch that's finished.
+pub spec fn Digest.is_whole(self, max_gap: Int) -> Bool {
+  @trail.used.size == 0 and @trail.is_all_told_by(@entries, max_gap)
 }
 
 pub spec fn Digest.is_blank(self) -> Bool {
@@ -78,7 +83,7 @@ const hint_bits = 11
 const min_pause = 256
 
 pub type Digester {
-  source: Size,
+  pub readonly source: Size,
   pub readonly max_gap: Size,
   scanner: Scanner = Scanner.new(),
   tracks: List<Track> = [],
@@ -93,7 +98,8 @@ pub type Digester {
   wait: Int = min_pause,
   pause: Int = min_pause,
 }
-  claim @tracks.size <= 1 << 32
+  claim @tracks.size == @numbers.size
+  claim every number, entry in @numbers.entry_list() { entry.value == number }
 
 // Whether it's partway through the stretch that this digest is of. Then an entry's `line` is 0 only
 // if there was no gap or step back before it, and only repeats have been left out.
@@ -102,12 +108,22 @@ pub spec fn Digester.is_in_step(self, digest: Digest) -> Bool {
     and digest.trail.is_told_by(digest.entries, @max_gap)
     and tracks.are_up_to_date(@tracks, digest.trail, @max_gap)
     and are_listed(@tracks, @present)
+    and digest.names.size <= @numbers.size
+    and digest.names == @names()[@numbers.size - digest.names.size..]
 }
 
 spec fn are_listed(known: [Track], present: [u32]) -> Bool {
   every turbine: u32 {
     turbine >= known.size or known[turbine].is_absent() or present.has(turbine)
   }
+}
+
+// The turbines' names, in order of number.
+pub spec fn Digester.names(self) -> [List<u8>] { @numbers.keys() }
+
+// Whether the digest says who made it, and what that digester's numbers stand for.
+pub spec fn Digester.has_signed(self, digest: Digest) -> Bool {
+  digest.source == @source and digest.all_names() == @names() and digest.has_distinct_names()
 }
 
 // Whether it's between two stretches.
@@ -126,12 +142,15 @@ pub fn Digester.add(edit self, text: [u8], edit digest: Digest) {
   claim @is_in_step(digest)
   claim digest.trail.used == old digest.trail.used
   claim digest.text == old digest.text + text
+  claim @has_signed(digest)
+  claim if old digest.names.size == 0 { digest.earlier_names == (old self).names() }
 
   @sign(edit digest)
   digest.text = proof_only(digest.text + text)
   var at = 0
   while at < text.size and digest.problem is none {
     invariant @is_in_step(digest) and digest.trail.used == old digest.trail.used
+    invariant digest.all_names() == @names()
 
     if @wait <= 0 { at += @take_rounds(text[at..], edit digest) }
     start = at
@@ -152,6 +171,7 @@ pub fn Digester.add(edit self, text: [u8], edit digest: Digest) {
 inline fn Digester.sign(self, edit digest: Digest) {
   digest.source = @source
   digest.earlier_count = @numbers.size - digest.names.size
+  digest.earlier_names = proof_only(@names()[..digest.earlier_count])
 }
 
 inline fn Digester.expects_short_line(self) -> Bool {
@@ -192,6 +212,8 @@ pub fn Digester.finish(edit self, edit digest: Digest) {
   claim digest.trail.is_all_told_by(digest.entries, @max_gap)
   claim digest.trail == old digest.trail
   claim @is_idle()
+  claim @has_signed(digest)
+  claim if (old self).has_signed(old digest) { digest.earlier_names == old digest.earlier_names }
 
   @sign(edit digest)
   for at, turbine in @present {
@@ -277,6 +299,7 @@ fn Digester.add_line(edit self, line: [u8], edit digest: Digest) {
   proved require @is_in_step(digest)
   claim @is_in_step(digest)
   claim digest.trail.used == old digest.trail.used
+  claim if old digest.all_names() == (old self).names() { digest.all_names() == @names() }
 
   digest.line_count += 1
   parsed = @scanner.parse(line) catch problem {
@@ -306,11 +329,18 @@ fn Digester.add_line(edit self, line: [u8], edit digest: Digest) {
 
 // The map is in order of number, so a guess can be checked without hashing.
 inline fn Digester.find(self, name: [u8]) -> u32? {
-  guess = (try @tracks.get(@last)).follower
+  claim result == @numbers.get(name)
+  claim if result is some(number) { @names()[number] == name }
+
+  if @tracks.is_empty() { return none }
+  guess = @tracks[@last].follower
   if @numbers.key_at(guess) == name { guess } else { @numbers.get(name) }
 }
 
 fn Digester.enroll(edit self, name: [u8], edit digest: Digest) -> u32 {
+  proved require not @numbers.has(name)
+  claim @names() == (old self).names() + [name] and result == old @numbers.size
+
   turbine = u32(@tracks.size)
   @numbers[name] = turbine
   @tracks.push(Track(follower: turbine))

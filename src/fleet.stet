@@ -2,7 +2,7 @@
 import ./accounts { Account, Terms }
 import ./chatter { Threshold }
 import ./digest { Digest }
-import ./stories { Entry }
+import ./stories { Entry, Reading }
 import ./legend { Legend }
 import ./records { Record }
 import ./seconds { Second }
@@ -62,10 +62,67 @@ pub spec fn Fleet.has_numbering(self, source: Int, names: [List<u8>]) -> Bool {
 
 // Whether it's the fleet from before, with each entry given to the turbine that its number names.
 pub spec fn Fleet.has_entered(self, before: Fleet, names: [List<u8>], entries: [Entry]) -> Bool {
+  (every entry in entries { entry.turbine < names.size })
+    and (every number in 0..names.size {
+      @account(names[number])
+        == accounts.of_entries(before.account(names[number]), entries, number, @terms())
+    })
+    and every other: List<u8> { names.has(other) or @account(other) == before.account(other) }
+}
+
+// Whether its totals are just what they'd be if every one of these records had been taken in turn.
+pub spec fn Fleet.has_counted(self, before: Fleet, names: [List<u8>], records: [Reading]) -> Bool {
   (every number in 0..names.size {
     @account(names[number])
-      == accounts.of_entries(before.account(names[number]), entries, number, @terms())
+      == accounts.of_records(before.account(names[number]), records, number, @terms())
   }) and every other: List<u8> { names.has(other) or @account(other) == before.account(other) }
+}
+
+pub proof fn entering_counts_all(fleet: Fleet, before: Fleet, digest: Digest) {
+  spec names = digest.all_names()
+
+  require digest.has_distinct_names(), digest.trail.is_all_told_by(digest.entries, fleet.max_gap)
+  require fleet.has_entered(before, names, digest.trail.used + digest.entries)
+
+  claim fleet.has_counted(before, names, digest.trail.records)
+
+  prove every number in 0..names.size {
+    fleet.account(names[number]) == accounts.of_records(
+      before.account(names[number]),
+      digest.trail.records,
+      number,
+      fleet.terms(),
+    )
+  } by {
+    start = before.account(names[number])
+    accounts.entries_join(start, digest.trail.used, digest.entries, number, fleet.terms())
+    accounts.entries_are_enough(start, digest.trail, digest.entries, u32(number), fleet.terms())
+  }
+}
+
+// Two digests in a row are as good as one.
+pub proof fn digests_join(first: Fleet, middle: Fleet, last: Fleet, digest: Digest) {
+  spec names = digest.all_names()
+  spec used = digest.trail.used
+
+  require digest.has_distinct_names(), middle.terms() == last.terms()
+  require middle.has_entered(first, digest.earlier_names, used)
+  require last.has_entered(middle, names, digest.entries)
+
+  claim last.has_entered(first, names, used + digest.entries)
+
+  prove every number in 0..names.size {
+    last.account(names[number]) == accounts.of_entries(
+      first.account(names[number]),
+      used + digest.entries,
+      number,
+      last.terms(),
+    )
+  } by {
+    prove middle.account(names[number])
+      == accounts.of_entries(first.account(names[number]), used, number, last.terms())
+    accounts.entries_join(first.account(names[number]), used, digest.entries, number, last.terms())
+  }
 }
 
 // What's known once the last record has been read.
@@ -102,6 +159,23 @@ pub fn Fleet.add(edit self, digest: Digest, tell: fn(Str, Event)) {
   claim @terms() == (old self).terms()
   claim if succeeds and is_next { @has_entered(old self, names, digest.entries) }
   claim if succeeds and is_next { @has_numbering(digest.source, names) }
+  claim every source: Size {
+    every known: List<List<u8>> {
+      if source != digest.source and (old self).has_numbering(source, known) {
+        @has_numbering(source, known)
+      }
+    }
+  }
+
+  // A digest of a whole stretch, as a piece's is, counts for every record in that stretch.
+  claim if succeeds and is_next and digest.is_whole(@max_gap) {
+    @has_counted(old self, names, digest.trail.records)
+  } by {
+    entering_counts_all(self, old self, digest)
+  }
+
+  // A line that couldn't be read is never passed over.
+  claim if digest.problem is not none { fails }
 
   @numberings.grow_to(digest.source + 1, [])
   if @numberings[digest.source].size != digest.earlier_count {
@@ -116,6 +190,14 @@ pub fn Fleet.add(edit self, digest: Digest, tell: fn(Str, Event)) {
     }
 
     invariant if is_next { @has_entered(old self, names, digest.entries[..at]) }
+    invariant every name: List<u8> {
+      if (old @positions).get(name) is some(position) { @positions.get(name) == position }
+    }
+
+    invariant every source: Size {
+      source == digest.source
+        or (@numberings.get(source) else []) == ((old @numberings).get(source) else [])
+    }
 
     spec (before, start) = (self, at)
     at += @change_statuses(digest.source, digest.entries[at..])

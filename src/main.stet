@@ -78,17 +78,25 @@ fn Inquiry.add(edit self, digest: Digest) {
 
 // Takes each chunk of the input as it comes. It reads no further once a line is too long.
 fn Inquiry.read_stream(edit self, take reader: io.Reader) {
+  proved require @fleet.has_numbering(0, [])
+
+  spec first = @fleet
   var digester = Digester(0, @fleet.max_gap), digest = Digest {}, searched = 0
   _ = reader.fill(byte_order_mark.size)
   if reader.buffered().starts_with(byte_order_mark) { reader.skip(byte_order_mark.size) }
   while searched <= max_line_size and reader.fill(searched + 1) > searched {
     invariant digester.is_in_step(digest) and digest.is_at_line_start()
+    invariant digest.names.size == 0 and @fleet.terms() == first.terms()
+    invariant @fleet.has_numbering(0, digester.names())
+    invariant @fleet.has_entered(first, digester.names(), digest.trail.used)
 
     if reader.buffered()[searched..].find_last('\n') is some(newline) {
       size = searched + newline + 1
       digester.add(reader.buffered()[..size], edit digest)
       reader.skip(size)
+      spec before = @fleet
       @add(digest)
+      proof fleet.digests_join(first, before, @fleet, digest)
       digest.clear()
     }
 
@@ -97,7 +105,18 @@ fn Inquiry.read_stream(edit self, take reader: io.Reader) {
 
   digester.add(reader.buffered(), edit digest)
   digester.finish(edit digest)
+  spec before = @fleet
   @add(digest)
+  proof fleet.digests_join(first, before, @fleet, digest)
+  proof fleet.entering_counts_all(@fleet, first, digest)
+
+  // However the input came in, every record that was read has been counted, for its own turbine.
+  holds(proof_only(@fleet.has_counted(first, digester.names(), digest.trail.records)))
+}
+
+// Claims a fact partway through a function.
+fn holds(fact: ProofOnly<Bool>) {
+  proved require fact
 }
 
 locked port Desk = crew.Desk<Inquiry>
@@ -120,6 +139,8 @@ fn read_in_pieces(take inquiry: Inquiry, file: io.File, size: Size) -> Inquiry {
 
 // A file that grows meanwhile is read up to the size that it has now.
 fn read_input(take inquiry: Inquiry, path: Path?) -> Inquiry {
+  proved require inquiry.fleet.has_numbering(0, [])
+
   opened = if path is some(named) { io.open(named) } else { io.open_stdin() }
   if opened is some(file) and file.stat().kind is :file and file.size() > piece_size {
     return read_in_pieces(inquiry, file, file.size())

@@ -93,10 +93,13 @@ pub fn Piece.digest<E>(
 ) {
   require not buffer.is_empty()
   proved require digester.is_idle()
-  claim if succeeds { digester.is_idle() } else { digester.is_in_step(digest) }
   claim if succeeds {
-    digest.trail.used.size == 0 and digest.trail.is_all_told_by(digest.entries, digester.max_gap)
+    digester.is_idle() and digester.has_signed(digest)
+  } else {
+    digester.is_in_step(digest)
   }
+
+  claim if succeeds { digest.is_whole(digester.max_gap) }
 
   // The digester is given just the piece's lines, unless it finds a problem in one.
   claim every file: List<u8> {
