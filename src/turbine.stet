@@ -1,4 +1,6 @@
 // Follows one turbine through its records, in a fixed amount of memory.
+part proofs/turbine
+
 import ./accounts { Account }
 import ./blame { OnSince }
 import ./chatter { Chatter, Threshold }
@@ -31,6 +33,7 @@ pub type Turbine {
 }
   claim (@stoppage is none) == (@word & @legend.faults == 0)
   claim if @stoppage is some(stoppage) { blame.is_fair(@legend, @word, stoppage.holder) }
+  claim if @stoppage is some(stoppage) { blame.is_root(@legend, @word, stoppage.holder) }
 
 pub spec fn Turbine.account(self) -> Account {
   Account {
