@@ -3,6 +3,7 @@
 // Most records repeat their turbine's last word, soon enough that there's no gap. Such a record
 // only moves the turbine's time on, which its next one does too, so it can be left out. Telling
 // which they are takes nothing from outside the stretch.
+import ./facts { holds }
 import ./records { Record }
 import ./rounds { Rota }
 import ./scanner { Scanner }
@@ -413,6 +414,8 @@ simd fn Digester.skim(edit self, text: [u8], start: Size, edit digest: Digest) -
       digest.leave_out(turbine, time, track.word, limit)
     }
 
+    // The line has this turbine's name, and the very bytes that its word was read from.
+    holds(proof_only(track.owns(tail) and tracks.start_alike(tail, track.tail, track.tail_size)))
     track.time = time
     at += pattern.size + track.tail_size
     line_count += 1

@@ -9,6 +9,7 @@ import ./bits_file
 import ./chatter { RiseCount, Threshold }
 import ./crew
 import ./digest { Digest, Digester }
+import ./facts { holds }
 import ./fleet { Fleet }
 import ./legend { Legend }
 import ./listing { Listing }
@@ -112,11 +113,6 @@ fn Inquiry.read_stream(edit self, take reader: io.Reader) {
 
   // However the input came in, every record that was read has been counted, for its own turbine.
   holds(proof_only(@fleet.has_counted(first, digester.names(), digest.trail.records)))
-}
-
-// Claims a fact partway through a function.
-fn holds(fact: ProofOnly<Bool>) {
-  proved require fact
 }
 
 locked port Desk = crew.Desk<Inquiry>

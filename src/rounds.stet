@@ -86,6 +86,7 @@ pub simd fn Rota.take_rounds(
   var at = 0, stop = 0
   while at + @size + window <= text.size {
     invariant @is_laid_out() and @row.turbines == turbines and @row.offsets == offsets
+    invariant @is_copied_from(known)
     invariant poll.start == old trail and poll.max_gap == max_gap and poll.turbines == turbines
     invariant poll.has_reached(0, @row.words, trail, entries)
     invariant are_within(poll.before, @earliest, @latest)
@@ -120,6 +121,7 @@ pub simd fn Rota.take_rounds(
   }
 
   prove @is_laid_out() and @row.turbines == turbines and @row.offsets == offsets
+  prove @is_copied_from(known)
   prove trail.is_told_by(entries, max_gap) and trail.used == old trail.used
   prove 0 <= reached < turbines.size
     and trail.records.size == old trail.records.size + at / @size * @seat_count + reached
@@ -190,6 +192,7 @@ inline fn read_time(pattern: Pattern, text: [u8], offset: Int) -> Int {
 inline fn Rota.lay_out(edit self, known: [Track], last: u32, time_size: Size, room: Int) -> Bool {
   proved require time_size > 0
   claim if result { @is_laid_out() }
+  claim if result { @is_copied_from(known) }
   claim if result { is_distinct(@row.turbines) }
   claim if result { @row.is_from(known, @earliest, @latest) }
 
@@ -204,7 +207,8 @@ inline fn Rota.lay_out(edit self, known: [Track], last: u32, time_size: Size, ro
     invariant is_walk(row.turbines, known, last) and row.is_from(known, earliest, latest)
     invariant count <= @benches.size * bench_size
     invariant every number in 0..@benches.size {
-      number * bench_size >= count or @benches[number].is_part_of(row, number)
+      number * bench_size >= count
+        or (@benches[number].is_part_of(row, number) and @benches[number].is_copied_from(known))
     }
 
     turbine = known[turbine].follower
@@ -265,11 +269,23 @@ inline fn Rota.check(edit self, round: [u8], pattern: Pattern, max_gap: Size) ->
   }
 
   claim if result { @has_changes_in_seats(@bench_count) }
+  claim if result {
+    every number in 0..@bench_count {
+      @benches[number].is_compared(round, pattern, @benches[number].changed)
+    }
+  }
+
+  claim have_same_tails(@benches, old @benches)
 
   spec offsets = @row.offsets
   var excess = [u8(0); stamps.width], key = u64(0)
   for number, edit bench in @benches[..@bench_count] {
     invariant @is_laid_out() and @has_changes_in_seats(number)
+    invariant have_same_tails(@benches, old @benches)
+    invariant every done in 0..number {
+      @benches[done].is_compared(round, pattern, @benches[done].changed)
+    }
+
     invariant are_checked(
       pattern,
       round,
@@ -280,6 +296,10 @@ inline fn Rota.check(edit self, round: [u8], pattern: Pattern, max_gap: Size) ->
     )
 
     for seat in 0..bench_size {
+      invariant every done in 0..seat {
+        bench.has_same_bytes(done, round, pattern, bench.same[done])
+      }
+
       invariant are_checked(
         pattern,
         round,
@@ -328,6 +348,11 @@ inline fn Rota.read_changes(
   poll: ProofOnly<Poll>,
 ) -> Size? {
   proved require @is_laid_out(), @has_changes_in_seats(@bench_count)
+  proved require @is_copied_from(known)
+  proved require every number in 0..@bench_count {
+    @benches[number].is_compared(round, pattern, @benches[number].changed)
+  }
+
   proved require poll.turbines == @row.turbines, poll.now == times_at(pattern, round, @row.offsets)
   proved require poll.has_no_gap(), poll.has_reached(0, @row.words, trail, entries)
   claim @is_laid_out() and @row.turbines == old @row.turbines and @row.offsets == old @row.offsets
@@ -337,10 +362,28 @@ inline fn Rota.read_changes(
     none => trail.records.size - old trail.records.size == @seat_count
   }
 
+  // Each line that's taken has its turbine's name, and the very bytes that its word was read from.
+  claim @is_copied_from(known)
+  claim every number in 0..@bench_count {
+    bench = @benches[number]
+    every seat in 0..bench.seat_count {
+      number * bench_size + seat >= trail.records.size - old trail.records.size
+        or bench.has_same_bytes(seat, round, pattern, bench.line_masks[seat])
+    }
+  }
+
   // How many of the round's lines are in the trail.
   spec var reached = 0
   for number, edit bench in @benches[..@bench_count] {
-    invariant @is_laid_out() and @has_changes_in_seats(@bench_count)
+    invariant @is_laid_out() and @has_changes_in_seats(@bench_count) and @is_copied_from(known)
+    invariant every other in 0..@bench_count {
+      @benches[other].is_compared(
+        round,
+        pattern,
+        if other < number { 0 } else { @benches[other].changed },
+      )
+    }
+
     invariant @row.turbines == old @row.turbines and @row.offsets == old @row.offsets
     invariant 0 <= reached <= min(number * bench_size, @seat_count)
       and trail.records.size == old trail.records.size + reached
@@ -351,6 +394,7 @@ inline fn Rota.read_changes(
     var changed = bench.changed
     while changed != 0 {
       invariant bench.is_part_of(@row, number) and bench.has_only_seats(changed)
+      invariant bench.is_copied_from(known) and bench.is_compared(round, pattern, changed)
       invariant @row.turbines == old @row.turbines and @row.offsets == old @row.offsets
       invariant every i in 0..earlier.size {
         first <= i < first + bench_size or @row.words[i] == earlier[i]
@@ -376,6 +420,7 @@ inline fn Rota.read_changes(
         else known[turbine].other_word(line, pattern.size)
         else return offset
 
+      prove known[turbine].owns(tail)
       bench.words[seat] = word
       bench.tails[seat].copy_from(tail)
       entry = Entry { time: read_time(pattern, round, offset), word, turbine, line: 0 }
@@ -395,6 +440,11 @@ inline fn Rota.read_changes(
 // Reads the word of a tail that differs only in its 16 digits.
 inline fn Bench.read_digits(self, seat: Bit, tail: [u8]) -> u64? {
   require tail.size == tail_width
+  claim every k in 0..tail_width {
+    if result is not none and words.has(@line_masks[seat], k) {
+      words.has(@same[seat], k) or words.has(@digit_masks[seat], k)
+    }
+  }
 
   digits = @digit_masks[seat]
   if ~@same[seat] & @line_masks[seat] & ~digits != 0 { return none }

@@ -3,6 +3,7 @@ import masks
 import ./scanner
 import ./stamps
 import ./stories { Story, Trail }
+import ./words { has }
 
 // How many bytes of a line's tail, which is all that follows its time, are compared at once.
 pub const tail_width = 32
@@ -27,6 +28,35 @@ pub type Track {
   pub follower: u32,
   pub time: Int = absent,
   pub word: u64 = 0,
+}
+  claim if @line_mask == matches_nothing {
+    @name_mask == matches_nothing
+  } else {
+    1 <= @word_at < @tail_size <= tail_width
+      and is_first_bits(@name_mask, @word_at)
+      and @tail[@word_at - 1] == ','
+      and is_first_bits(@line_mask, @tail_size)
+      and @tail[@tail_size - 1] == '\n'
+  }
+
+pub spec fn is_first_bits(mask: u64, count: Int) -> Bool {
+  every k in 0..64 { has(mask, k) == (k < count) }
+}
+
+pub spec fn start_alike(a: [u8], b: [u8], count: Int) -> Bool {
+  count <= a.size and count <= b.size and every k in 0..count { a[k] == b[k] }
+}
+
+// Whether this tail has the track's name, byte for byte with its comma, and ends where its does.
+pub spec fn Track.owns(self, tail: [u8]) -> Bool {
+  @can_match() and start_alike(tail, @tail, @word_at) and tail.get(@tail_size - 1) == '\n'
+}
+
+// Whether this mask has only bytes of the word.
+pub spec fn Track.is_in_word(self, mask: u64) -> Bool {
+  every k in 0..64 {
+    if has(mask, k) { @word_at <= k < @tail_size - 1 }
+  }
 }
 
 pub fn Track.new(follower: u32) -> Track { Track { follower } }
@@ -60,7 +90,7 @@ pub fn Track.remember(edit self, tail: [u8]) {
 
   @tail[..tail.size].copy_from(tail)
   @tail[tail.size] = '\n'
-  @word_at = u8(tail.find_or_end(',') + 1)
+  @word_at = u8((tail.find(',') else panic("a record has three fields")) + 1)
   @tail_size = u8(tail.size + 1)
   @name_mask = first_bits(@word_at)
   @line_mask = first_bits(@tail_size)
@@ -69,12 +99,16 @@ pub fn Track.remember(edit self, tail: [u8]) {
 // Returns a bit for each byte that isn't the one remembered.
 pub inline fn Track.differences(self, tail: [u8]) -> u64 {
   require tail.size == tail_width
+  claim if result & @name_mask == 0 { @can_match() and start_alike(tail, @tail, @word_at) }
+  claim if result & @line_mask == 0 { @can_match() and start_alike(tail, @tail, @tail_size) }
 
   ~u64(masks.bitmask_x32(k => tail[k] == @tail[k]))
 }
 
 // Returns a bit for each of the word's digits, if it's written as 0x and 16 bytes, or else 0.
 pub inline fn Track.digit_mask(self) -> u32 {
+  claim if @can_match() { @is_in_word(result) }
+
   (first, end) = (Int(@word_at) + 2, Int(@word_at) + 18)
   if end >= @tail_size or @tail[first - 2] != '0' or @tail[first - 1] != 'x' { return 0 }
   if @tail[end] is '\r' | '\n' { u32(0xffff) << first } else { 0 }
@@ -83,6 +117,7 @@ pub inline fn Track.digit_mask(self) -> u32 {
 // Returns the word of a line that has this track's name and size, if the track has no digit mask.
 pub fn Track.other_word(self, line: [u8], tail_at: Size) -> u64? {
   require tail_at + tail_width <= line.size
+  claim if result is not none { @owns(line[tail_at..tail_at + tail_width]) }
 
   tail = line[tail_at..tail_at + tail_width]
   if @digit_mask() != 0 or @differences(tail) & @name_mask != 0 { return none }
@@ -92,11 +127,14 @@ pub fn Track.other_word(self, line: [u8], tail_at: Size) -> u64? {
 
 // Takes a tail of the same name and size, and its word.
 pub inline fn Track.set_word(edit self, word: u64, tail: [u8; tail_width]) {
+  proved require @owns(tail)
+
   (@word, @tail) = (word, tail)
 }
 
 inline fn newline_in(tail: [u8]) -> Int {
   require tail.size == tail_width
+  claim result == tail_width or tail[result] == '\n'
 
   masks.bitmask_x32(k => tail[k] == '\n').trailing_zeros()
 }
@@ -105,6 +143,12 @@ inline fn newline_in(tail: [u8]) -> Int {
 // is too long or its word is wrong.
 pub inline fn Track.read_word(edit self, line: [u8], tail_at: Size) -> Bool {
   require tail_at + tail_width <= line.size
+  proved require @can_match(), start_alike(line[tail_at..tail_at + tail_width], @tail, @word_at)
+  claim if result {
+    @owns(line[tail_at..tail_at + tail_width]) and @tail == line[tail_at..tail_at + tail_width]
+  } else {
+    self == old self
+  }
 
   tail = line[tail_at..tail_at + tail_width]
   size = newline_in(tail)
@@ -118,6 +162,7 @@ pub inline fn Track.read_word(edit self, line: [u8], tail_at: Size) -> Bool {
 
 inline fn first_bits(count: Int) -> u64 {
   require 0 <= count <= tail_width
+  claim is_first_bits(result, count) and result != matches_nothing
 
   (u64(1) << count) - 1
 }

@@ -56,6 +56,48 @@ spec fn Rota.has_changes_in_seats(self, count: Int) -> Bool {
     and every number in 0..count { @benches[number].has_only_seats(@benches[number].changed) }
 }
 
+// Whether each seat has a tail with its turbine's name, and masks that suit that.
+spec fn Bench.is_copied_from(self, known: [Track]) -> Bool {
+  every seat in 0..@seat_count {
+    known.get(@turbines[seat]) is some(track)
+      and track.owns(@tails[seat])
+      and tracks.is_first_bits(@line_masks[seat], track.tail_size)
+      and track.is_in_word(@digit_masks[seat])
+  }
+}
+
+spec fn Rota.is_copied_from(self, known: [Track]) -> Bool {
+  @bench_count <= @benches.size
+    and every number in 0..@bench_count { @benches[number].is_copied_from(known) }
+}
+
+spec fn have_same_tails(a: [Bench], b: [Bench]) -> Bool {
+  a.size == b.size and every i in 0..a.size {
+    a[i] == Bench { ..b[i], same: a[i].same, changed: a[i].changed }
+  }
+}
+
+// Whether a seat's line has these bytes of its tail.
+spec fn Bench.has_same_bytes(self, seat: Bit, round: [u8], pattern: Pattern, mask: u32) -> Bool {
+  every k in 0..tail_width {
+    if words.has(mask, k) {
+      round.get(@offsets[seat] + pattern.size + k) == @tails[seat][k]
+    }
+  }
+}
+
+// Whether each seat's line has its tail, or is `unread`, and then has the bytes marked the same.
+spec fn Bench.is_compared(self, round: [u8], pattern: Pattern, unread: u64) -> Bool {
+  every seat in 0..@seat_count {
+    @has_same_bytes(
+      seat,
+      round,
+      pattern,
+      if words.has(unread, seat) { @same[seat] } else { @line_masks[seat] },
+    )
+  }
+}
+
 // Whether each seat has its track's word, and that track's time is within these.
 spec fn Row.is_from(self, known: [Track], earliest: Int, latest: Int) -> Bool {
   @words.size == @turbines.size and every i in 0..@turbines.size {
@@ -77,7 +119,12 @@ spec fn are_written_back(
 ) -> Bool {
   known.size == before.size and every i in 0..known.size {
     if any seat in 0..min(count, turbines.size) { turbines[seat] == i } {
-      known[i].is_at(trail.heard(i, max_gap)) and not known[i].is_absent()
+      known[i].is_at(trail.heard(i, max_gap))
+        and not known[i].is_absent()
+        and known[i].can_match()
+        and before[i].owns(known[i].tail)
+        and known[i].word_at == before[i].word_at
+        and known[i].tail_size == before[i].tail_size
     } else {
       known[i] == before[i]
     }

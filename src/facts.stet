@@ -1,0 +1,5 @@
+// Lets a function make a claim partway through, about values that its callers never see.
+
+pub inline fn holds(fact: ProofOnly<Bool>) {
+  proved require fact
+}
