@@ -52,7 +52,8 @@ faults, given as names or as `0x` or `0b` masks. They can't lead back to it.
 
 **Each LOG** has lines of `time,turbine,word`. Logs are read in turn, and `-`, or no log at all, is
 standard input. A time is RFC 3339 or Unix seconds, and a word is decimal unless it starts with `0x`
-or `0b`. Turbines may be mixed, but each one's records must be in order of time.
+or `0b`. Turbines may be mixed, but each one's records must be in order of time. A line can have up
+to 1 MiB.
 
     2024-03-01T06:10:00Z,T01,0x270
 
@@ -68,24 +69,44 @@ and takes over.
 
 The program first boils a log down to the records that tell something new. It leaves out those that
 repeat their turbine's word with no gap before them, and marks the rest if they need no test for a
-gap. That step is only tested. These are proved, for the totals that the report is printed from:
+gap. The proofs cover that step. They start from the time, name and word that were read from each
+line, and end at the totals that the report is printed from. The rules are numbered as in NOTES.md.
 
+**Proved of time** (rules 1 and 5)
 - Each turbine's running, stopped and unknown seconds add up exactly to the period.
-- The time between two records that are tested for a gap is all unknown if it's over the limit. Any
-  other time between records is stopped if a fault was on, and running if none was. Time outside a
-  turbine's records is unknown.
-- Each stopped second is blamed on exactly one fault, which was on, and none of whose directly
-  declared causes was.
-- Between gaps, a fault keeps the blame while it's on and none of the causes found for it is.
+- The time from any record to its turbine's next is all unknown if it's over the limit. If not, it's
+  stopped if a fault was on, and running if none was. That goes for records that were left out too,
+  and the totals have caught up by the end of each pipe, and of each piece of a file.
+- No step back in a turbine's time is accepted, and time outside its records is unknown.
+
+**Proved of blame** (rules 2, 3 and 4)
+- Each stopped second is blamed on exactly one fault, which was on, while none of its causes was,
+  directly or through a chain. Some fault can always be blamed.
+- A fault's causes are those that were declared and their chains, and no others.
+- A stoppage's first cause is the most urgent fault that can be blamed in its first record, and then
+  the lowest bit. It only changes if one of its own causes is reported in that same second. The
+  stoppage and all its seconds go to it, in `began` and `began_s`.
+- Between gaps, a fault that's on keeps the blame, or passes it to one of its own causes.
+- Leaving out a repeat, or taking a change of statuses by a shortcut, alters no blame and no step.
 - XOR finds exactly the bits that rose and fell.
 
-That some fault can always be blamed is checked on every choice, and tested on every way for four
-faults to cause one another.
+**Proved of where records go**
+- A record is counted for the turbine that it names, and for no other. A line that's compared, and
+  not parsed, has the very bytes of a name and a word that were read for its turbine.
+- A file's pieces hold each line exactly once, if nothing rewrites the file meanwhile. The core that
+  collects them is handed each in order, and isn't told to stop before the last.
 
-Only tested: reading both kinds of file, choosing the records to leave out or to test for a gap,
-sharing a file among cores, following chains of causes, the order of preference, first causes,
-chatter and printing. The whole report is compared with a second-by-second model on generated logs.
-The fast ways to read a log, find bursts and list stoppages are each compared with a plain one.
+**Where the proofs stop.** For a pipe or a small file, the proofs about time are joined into one, over
+the whole log. For a large file, each piece is proved to be counted rightly if its core's earlier
+pieces were, with the same limit on a gap. That none of a core's turbines was missed on the way is
+checked on every piece. The loops that carry the pieces between cores are only tested.
+
+**Also only tested:** reading the bits file, finding the lines in a stretch of text, reading a line's
+time, name and word, refusing bad input with its line (rule 7), where the period begins and ends,
+which fault has been on longest at a handover, `took_over`, chatter and printing. The whole report is
+compared with a second-by-second model on generated logs. The fast ways to read a log, find bursts
+and list stoppages are each compared with a plain one. test/memory.sh measures memory (rule 6) on
+half a million records, on five million, and on a log with no line feeds.
 
 ## Speed
 
