@@ -4,7 +4,7 @@
 // only moves the turbine's time on, which its next one does too, so it can be left out. Telling
 // which they are takes nothing from outside the stretch.
 import ./facts { holds }
-import ./records { Record }
+import ./records { Record, name_in }
 import ./rounds { Rota }
 import ./scanner { Scanner }
 import ./stories { Entry, Trail }
@@ -109,6 +109,7 @@ pub spec fn Digester.is_in_step(self, digest: Digest) -> Bool {
     and digest.trail.is_told_by(digest.entries, @max_gap)
     and tracks.are_up_to_date(@tracks, digest.trail, @max_gap)
     and are_listed(@tracks, @present)
+    and tracks.have_names(@tracks, @names())
     and digest.names.size <= @numbers.size
     and digest.names == @names()[@numbers.size - digest.names.size..]
 }
@@ -129,7 +130,7 @@ pub spec fn Digester.has_signed(self, digest: Digest) -> Bool {
 
 // Whether it's between two stretches.
 pub spec fn Digester.is_idle(self) -> Bool {
-  every track in @tracks { track.is_absent() }
+  tracks.have_names(@tracks, @names()) and every track in @tracks { track.is_absent() }
 }
 
 // Each of a log's digesters has to be a different source.
@@ -381,7 +382,7 @@ simd fn Digester.skim(edit self, text: [u8], start: Size, edit digest: Digest) -
   while at + window <= text.size {
     invariant digest.trail.is_told_by(digest.entries, max_gap)
     invariant tracks.are_up_to_date(known, digest.trail, max_gap)
-    invariant are_listed(known, @present)
+    invariant are_listed(known, @present) and tracks.have_names(known, @numbers.keys())
     invariant line_count >= 0 and digest.trail.used == old digest.trail.used
     invariant digest.trail.records.size - line_count
       == old (digest.trail.records.size - digest.line_count)
@@ -415,6 +416,8 @@ simd fn Digester.skim(edit self, text: [u8], start: Size, edit digest: Digest) -
     }
 
     // The line has this turbine's name, and the very bytes that its word was read from.
+    proof tracks.names_are_alike(tail, track.tail, track.word_at)
+    holds(proof_only(name_in(tail) == @numbers.keys()[turbine]))
     holds(proof_only(track.owns(tail) and tracks.start_alike(tail, track.tail, track.tail_size)))
     track.time = time
     at += pattern.size + track.tail_size

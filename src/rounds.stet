@@ -6,6 +6,7 @@
 part proofs/rounds
 
 import masks
+import ./records { name_in }
 import ./scanner
 import ./stamps { Pattern }
 import ./stories { Entry, Trail }
@@ -72,6 +73,9 @@ pub simd fn Rota.take_rounds(
   claim trail.used == old trail.used
   claim trail.records.size == old trail.records.size + result.line_count
   claim every i in 0..known.size { known[i].is_absent() == (old known)[i].is_absent() }
+  claim every names: List<List<u8>> {
+    if tracks.have_names(old known, names) { tracks.have_names(known, names) }
+  }
 
   // A copy can stay in registers.
   pattern = copy time_pattern

@@ -8,7 +8,7 @@ import ./words
 
 // Remembers the pattern of a recent time, which most lines fit.
 pub type Scanner { pub readonly pattern: Pattern }
-  claim @pattern.is_orderly()
+  claim @pattern.is_orderly() and @pattern.ends_at_first_comma()
 
 const first_pattern = Pattern.of("1970-01-01T00:00:00Z") else panic("it's a usual time")
 
@@ -16,6 +16,8 @@ pub fn Scanner.new() -> Scanner { Scanner { pattern: first_pattern } }
 
 // Gives the same answer as records.parse, or fails in the same way.
 pub inline fn Scanner.parse(edit self, line: [u8]) -> Record? {
+  claim if succeeds and result is some(record) { record.is_named_by(line) }
+
   @parse_usual(line) else records.parse(line)
 }
 
@@ -30,12 +32,17 @@ inline fn Scanner.parse_usual(edit self, line: [u8]) -> Record? {
 inline fn Scanner.parse_with_head(edit self, line: [u8], head: [u8]) -> Record? {
   from line
   require head.size >= stamps.width
+  proved require every k in 0..stamps.width { head[k] == (line.get(k) else 0) }
+  claim if result is some(record) { record.is_named_by(line) }
 
   if not @pattern.fits(head) {
     @pattern = try Pattern.of(try line.slice(0, try line.find(',')))
   }
 
   comma = @pattern.size + try line[@pattern.size..].find(',')
+  prove @pattern.size <= line.size and line[@pattern.size - 1] == ','
+  prove every k in 0..@pattern.size - 1 { line[k] != ',' }
+  proof records.name_is_between_commas(line, @pattern.size, comma)
   Record {
     time: @pattern.time_of(head),
     turbine: line[@pattern.size..comma].trim(),

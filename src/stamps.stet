@@ -44,9 +44,16 @@ pub spec fn Pattern.is_orderly(self) -> Bool {
   @size > 0 and (@is_for_timestamps() or @is_for_counts())
 }
 
+pub spec fn Pattern.ends_at_first_comma(self) -> Bool {
+  @size > 0 and @low[@size - 1] == ',' and @span[@size - 1] == 0 and every k in 0..@size - 1 {
+    if @span[k] == 0 { @low[k] != ',' } else { @low[k] == '0' and @span[k] <= 9 }
+  }
+}
+
 // Returns the pattern for this time's text, or none if it's no time or is too unusual to have one.
 pub fn Pattern.of(text: [u8]) -> Pattern? {
-  claim if result is some(made) { made.is_orderly() }
+  claim if result is some(made) { made.is_orderly() and made.size == text.size + 1 }
+  claim if result is some(made) and not text.has(',') { made.ends_at_first_comma() }
 
   if not (8 <= text.size < width) { return none }
   time = try seconds.parse(text)
@@ -70,7 +77,8 @@ pub fn Pattern.of(text: [u8]) -> Pattern? {
 // The fields are the hour's second digit, the minutes and the seconds: bytes 0, 3 and 6 of h:mm:ss.
 inline fn of_timestamp(text: [u8]) -> Pattern? {
   require point_at < text.size < width
-  claim if result is some(made) { made.size > 0 and made.is_for_timestamps() }
+  claim if result is some(made) { made.size == text.size + 1 and made.is_for_timestamps() }
+  claim if result is some(made) and not text.has(',') { made.ends_at_first_comma() }
 
   var pattern =
     exactly(text, hour_at, hour_at - 1, 0x00ff_0000_ff00_00ff, (3600 << 48) | (60 << 24) | 1)
@@ -82,7 +90,7 @@ inline fn of_timestamp(text: [u8]) -> Pattern? {
 
   if text[point_at] == '.' {
     for at in point_at + 1..text.size {
-      invariant pattern.is_for_timestamps()
+      invariant pattern.is_for_timestamps() and (text.has(',') or pattern.ends_at_first_comma())
 
       if not text[at].is_digit() { break }
       pattern.allow_digit(at, 9)
@@ -95,7 +103,8 @@ inline fn of_timestamp(text: [u8]) -> Pattern? {
 // The fields are the last two pairs of digits, which end at bytes 1 and 3.
 inline fn of_count(text: [u8]) -> Pattern? {
   require 8 <= text.size < width
-  claim if result is some(made) { made.size > 0 and made.is_for_counts() }
+  claim if result is some(made) { made.size == text.size + 1 and made.is_for_counts() }
+  claim if result is some(made) and not text.has(',') { made.ends_at_first_comma() }
 
   digits_at = text.size - 4
   if digits_at > width - 8 { return none }

@@ -1,5 +1,6 @@
 // Remembers each turbine's latest line, so that its next one can be compared and not parsed.
 import masks
+import ./records { name_in }
 import ./scanner
 import ./stamps
 import ./stories { Story, Trail }
@@ -47,6 +48,21 @@ pub spec fn start_alike(a: [u8], b: [u8], count: Int) -> Bool {
   count <= a.size and count <= b.size and every k in 0..count { a[k] == b[k] }
 }
 
+pub proof fn names_are_alike(a: [u8], b: [u8], count: Int) {
+  require count >= 1, start_alike(a, b, count), a[count - 1] == ','
+  claim name_in(a) == name_in(b)
+
+  prove a.find_or_end(',') == b.find_or_end(',')
+  prove a[..a.find_or_end(',')] == b[..b.find_or_end(',')]
+}
+
+// Whether a line that matches any of the tracks has the name at that track's number.
+pub spec fn have_names(known: [Track], names: [List<u8>]) -> Bool {
+  known.size == names.size and every number in 0..known.size {
+    not known[number].can_match() or name_in(known[number].tail) == names[number]
+  }
+}
+
 // Whether this tail has the track's name, byte for byte with its comma, and ends where its does.
 pub spec fn Track.owns(self, tail: [u8]) -> Bool {
   @can_match() and start_alike(tail, @tail, @word_at) and tail.get(@tail_size - 1) == '\n'
@@ -83,6 +99,10 @@ pub inline fn Track.can_match(self) -> Bool { @line_mask != matches_nothing }
 
 // Remembers the tail of a line that was parsed, which is given without its newline.
 pub fn Track.remember(edit self, tail: [u8]) {
+  claim if @can_match() { name_in(@tail) == name_in(tail) } by {
+    names_are_alike(@tail, tail, @word_at)
+  }
+
   if tail.size >= tail_width {
     (@name_mask, @line_mask) = (matches_nothing, matches_nothing)
     return
@@ -128,7 +148,9 @@ pub fn Track.other_word(self, line: [u8], tail_at: Size) -> u64? {
 // Takes a tail of the same name and size, and its word.
 pub inline fn Track.set_word(edit self, word: u64, tail: [u8; tail_width]) {
   proved require @owns(tail)
+  claim name_in(@tail) == name_in(old @tail)
 
+  proof names_are_alike(tail, @tail, @word_at)
   (@word, @tail) = (word, tail)
 }
 
@@ -144,6 +166,7 @@ inline fn newline_in(tail: [u8]) -> Int {
 pub inline fn Track.read_word(edit self, line: [u8], tail_at: Size) -> Bool {
   require tail_at + tail_width <= line.size
   proved require @can_match(), start_alike(line[tail_at..tail_at + tail_width], @tail, @word_at)
+  claim name_in(@tail) == name_in(old @tail)
   claim if result {
     @owns(line[tail_at..tail_at + tail_width]) and @tail == line[tail_at..tail_at + tail_width]
   } else {
@@ -151,6 +174,7 @@ pub inline fn Track.read_word(edit self, line: [u8], tail_at: Size) -> Bool {
   }
 
   tail = line[tail_at..tail_at + tail_width]
+  proof names_are_alike(tail, @tail, @word_at)
   size = newline_in(tail)
   if size == tail_width { return false }
   @word = scanner.parse_word(line, tail_at + @word_at, tail_at + size) else return false

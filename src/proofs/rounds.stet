@@ -122,9 +122,8 @@ spec fn are_written_back(
       known[i].is_at(trail.heard(i, max_gap))
         and not known[i].is_absent()
         and known[i].can_match()
-        and before[i].owns(known[i].tail)
-        and known[i].word_at == before[i].word_at
-        and known[i].tail_size == before[i].tail_size
+        and before[i].can_match()
+        and name_in(known[i].tail) == name_in(before[i].tail)
     } else {
       known[i] == before[i]
     }
