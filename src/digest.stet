@@ -303,6 +303,16 @@ fn Digester.add_line(edit self, line: [u8], edit digest: Digest) {
   claim digest.trail.used == old digest.trail.used
   claim if old digest.all_names() == (old self).names() { digest.all_names() == @names() }
 
+  // The trail gets just the record that was parsed, under the number for its name.
+  claim every Scanner.parse returned read {
+    if read is some(record) {
+      @numbers.get(record.turbine) is some(number)
+        and digest.trail == (old digest.trail).noting(number, record.time, record.word)
+    } else {
+      digest.trail == old digest.trail
+    }
+  }
+
   digest.line_count += 1
   parsed = @scanner.parse(line) catch problem {
     digest.problem = problem

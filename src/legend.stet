@@ -73,12 +73,28 @@ spec fn statuses_cause_nothing(declarations: [Declaration], count: Int) -> Bool 
 
 // It refuses any masks that could leave a stopped turbine with no fault that may be blamed.
 pub fn Legend.new(declarations: [Declaration]) -> Legend {
+  // It has the declared masks, and no others.
+  claim if succeeds {
+    every each in declarations { result.masks[each.bit] == each.consequences }
+  }
+
+  claim if succeeds {
+    every bit in 0..bit_count {
+      result.masks[bit] == 0 or any each in declarations { each.bit == bit }
+    }
+  }
+
   var names = List.filled_by(bit_count, bit => "bit {bit}"), declared = u64(0), faults = u64(0)
   var priorities: [Priority; bit_count] = [0; bit_count], masks = [u64(0); bit_count]
   for at, each in declarations {
     invariant if statuses_cause_nothing(declarations, at) { only_faults_cause(faults, masks) }
     invariant every bit in 0..bit_count {
       masks[bit] == 0 or any done in 0..at { declarations[done].bit == bit }
+    }
+
+    invariant every done in 0..at {
+      has(declared, declarations[done].bit)
+        and masks[declarations[done].bit] == declarations[done].consequences
     }
 
     if has(declared, each.bit) { panic("a bit is declared only once") }
