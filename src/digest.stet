@@ -67,8 +67,6 @@ pub fn Digest.clear(edit self) {
   claim @trail.records == old @trail.records and @trail.used == old (@trail.used + @entries)
   claim every turbine: Int {
     @trail.told(@entries, turbine) == (old @trail).told(old @entries, turbine)
-  } by {
-    stories.entries_join(stories.Story {}, old @trail.used, old @entries, turbine)
   }
 
   @trail = proof_only(Trail { ..@trail, used: @trail.used + @entries })
@@ -219,7 +217,6 @@ pub fn Digester.finish(edit self, edit digest: Digest) {
 
   @sign(edit digest)
   for at, turbine in @present {
-    invariant digest.trail == old digest.trail and digest.trail.is_told_by(digest.entries, @max_gap)
     invariant every other: u32 {
       heard = digest.trail.heard(other, @max_gap)
       if other < @tracks.size and not @tracks[other].is_absent() {
@@ -249,8 +246,6 @@ inline fn Digest.keep(edit self, entry: Entry, limit: GapLimit) {
   claim @trail.is_told_by(@entries, limit)
   claim @trail.is_next(old @trail, entry.turbine, entry.time, entry.word, limit)
 
-  proof stories.may_keep(@trail, @entries, entry, limit)
-  proof stories.may_leave_out(@trail, @entries, entry.turbine, entry.time, entry.word, limit)
   @entries.push(entry)
   @trail = proof_only(@trail.noting(entry.turbine, entry.time, entry.word))
 }
@@ -262,7 +257,6 @@ inline fn Digest.leave_out(edit self, turbine: u32, time: Int, word: u64, limit:
   claim @trail.is_told_by(@entries, limit)
   claim @trail.is_next(old @trail, turbine, time, word, limit)
 
-  proof stories.may_leave_out(@trail, @entries, turbine, time, word, limit)
   @trail = proof_only(@trail.noting(turbine, time, word))
 }
 
@@ -277,7 +271,6 @@ inline fn Digest.catch_up(edit self, track: Track, turbine: u32, limit: GapLimit
   }
 
   entry = Entry { time: track.time, word: track.word, turbine, line: 0 }
-  proof stories.may_repeat(@trail, @entries, entry, limit)
   @entries.push(entry)
 }
 
@@ -394,8 +387,6 @@ simd fn Digester.skim(edit self, text: [u8], start: Size, edit digest: Digest) -
     invariant tracks.are_up_to_date(known, digest.trail, max_gap)
     invariant are_listed(known, @present) and tracks.have_names(known, @numbers.keys())
     invariant line_count >= 0 and digest.trail.used == old digest.trail.used
-    invariant digest.trail.records.size - line_count
-      == old (digest.trail.records.size - digest.line_count)
 
     line = text[at..at + window]
     if not pattern.fits(line) { break }

@@ -119,8 +119,6 @@ pub proof fn digests_join(first: Fleet, middle: Fleet, last: Fleet, digest: Dige
       last.terms(),
     )
   } by {
-    prove middle.account(names[number])
-      == accounts.of_entries(first.account(names[number]), used, number, last.terms())
     accounts.entries_join(first.account(names[number]), used, digest.entries, number, last.terms())
   }
 }
@@ -192,11 +190,6 @@ pub fn Fleet.add(edit self, digest: Digest, tell: fn(Str, Event)) {
     invariant if is_next { @has_entered(old self, names, digest.entries[..at]) }
     invariant every name: List<u8> {
       if (old @positions).get(name) is some(position) { @positions.get(name) == position }
-    }
-
-    invariant every source: Size {
-      source == digest.source
-        or (@numberings.get(source) else []) == ((old @numberings).get(source) else [])
     }
 
     spec (before, start) = (self, at)
@@ -407,8 +400,6 @@ pub fn Fleet.finish(take self, tell: fn(Str, Event)) -> Findings? {
     invariant every done in members[..at] {
       done.turbine.ledger.start == start and done.turbine.ledger.end == end
     }
-
-    invariant every each in members { each.is_closing_of((old self).account(each.name.bytes)) }
 
     var events = List<Event>()
     member.turbine.close(start, end, edit events)

@@ -88,9 +88,6 @@ pub fn Legend.new(declarations: [Declaration]) -> Legend {
   var priorities: [Priority; bit_count] = [0; bit_count], masks = [u64(0); bit_count]
   for at, each in declarations {
     invariant if statuses_cause_nothing(declarations, at) { only_faults_cause(faults, masks) }
-    invariant every bit in 0..bit_count {
-      masks[bit] == 0 or any done in 0..at { declarations[done].bit == bit }
-    }
 
     invariant every done in 0..at {
       has(declared, declarations[done].bit)
@@ -108,11 +105,7 @@ pub fn Legend.new(declarations: [Declaration]) -> Legend {
   }
 
   causes = find_causes(masks)
-  for at, each in declarations {
-    invariant every done in 0..at {
-      not has(causes[declarations[done].bit], declarations[done].bit)
-    }
-
+  for each in declarations {
     if each.priority is none and each.consequences != 0 {
       fail Conflict.status_has_consequences(each.bit)
     }
@@ -146,6 +139,8 @@ fn find_causes(masks: [u64; bit_count]) -> [u64; bit_count] {
   for effect in 0..bit_count { causes[effect] = direct_causes(masks, effect) }
   for middle in 0..bit_count {
     invariant is_covered(masks, causes) and adds_nothing(masks, causes)
+
+    // Every chain through the bits below `middle` has been followed.
     invariant every bit in 0..bit_count {
       every done in 0..middle { inherits(causes, bit, done) }
     }
@@ -168,10 +163,6 @@ fn pass_through(causes: [u64; bit_count], middle: Bit) -> [u64; bit_count] {
 
   var passed = copy causes
   for effect in 0..bit_count {
-    invariant every bit in 0..bit_count {
-      passed[bit] == if bit < effect { through(causes, middle, bit) } else { causes[bit] }
-    }
-
     if has(causes[effect], middle) { passed[effect] |= causes[middle] }
   }
 

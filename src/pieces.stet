@@ -69,9 +69,6 @@ pub proof fn pieces_join(file: [u8], piece: Piece) {
     == lines_between(file, 0, piece.end)
   claim file == lines_between(file, 0, file.size)
     or file == byte_order_mark.bytes + lines_between(file, 0, file.size)
-
-  starts_are_in_order(file, 0, piece.start)
-  starts_are_in_order(file, piece.start, piece.end)
 }
 
 // Every read goes through here, so that a claim can name it.

@@ -24,24 +24,6 @@ pub spec fn Record.is_named_by(self, line: [u8]) -> Bool {
   line.cut(',').1 is some(tail) and @turbine == name_in(tail)
 }
 
-proof fn name_is_second_field(line: [u8]) {
-  require line.parts(',').size == 3
-  claim line.cut(',').1 is some(tail) and name_in(tail) == line.parts(',')[1].trim()
-
-  parts_three(line, ',')
-  prove if line.cut(',').1 is some(tail) { tail.cut(',').0 == tail[..tail.find_or_end(',')] }
-}
-
-pub proof fn name_is_between_commas(line: [u8], start: Int, end: Int) {
-  require 0 < start <= end < line.size, line[start - 1] == ',', line[end] == ','
-  require every k in 0..end { k == start - 1 or line[k] != ',' }
-  claim line.cut(',').1 is some(tail) and name_in(tail) == line[start..end].trim()
-
-  prove line.cut(',').1 == line[start..]
-  prove line[start..].find_or_end(',') == end - start
-  prove line[start..][..end - start] == line[start..end]
-}
-
 // Returns none for a blank line, a comment or the header. A header may come anywhere, so that logs
 // can be joined end to end.
 pub fn parse(line: [u8]) -> Record? {
@@ -52,7 +34,6 @@ pub fn parse(line: [u8]) -> Record? {
   if content.is_empty() or content.starts_with("#") { return none }
   [time, turbine, word] = line.split(',').map(field => field.trim()) else fail Problem.bad_fields
   prove line.parts(',').size == 3 and turbine == line.parts(',')[1].trim()
-  proof name_is_second_field(line)
   if time.equals_no_case_ascii("time")
       and turbine.equals_no_case_ascii("turbine")
       and word.equals_no_case_ascii("word") {

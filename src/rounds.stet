@@ -82,6 +82,7 @@ pub simd fn Rota.take_rounds(
   var taken = Taken { line_count: 0, size: 0, last }
   if not @lay_out(known, last, pattern.size, text.size - window) { return taken }
 
+  // For the proof, `reached` is how many lines were taken of a round that wasn't finished.
   spec (turbines, offsets) = (@row.turbines, @row.offsets)
   spec times = turbines.map(turbine => known.get(turbine)?.time else 0)
   spec var poll = Poll { start: trail, max_gap, turbines, before: times, now: times }
@@ -95,21 +96,12 @@ pub simd fn Rota.take_rounds(
     invariant poll.has_reached(0, @row.words, trail, entries)
     invariant are_within(poll.before, @earliest, @latest)
     invariant stop == 0 and reached == 0 and round_count >= 0 and at == round_count * @size
-    invariant at == 0 or @size <= at <= text.size - window
     invariant trail.records.size == old trail.records.size + round_count * @seat_count
-    invariant every i in 0..turbines.size {
-      poll.before[i]
-        == if at > 0 { time_at(pattern, text, at - @size + offsets[i]) } else { times[i] }
-    }
 
     round = text[at..at + @size + window]
     if not @check(round, pattern, max_gap) { break }
     spec poll = Poll { ..poll, now: times_at(pattern, round, offsets) }
-    prove every i in 0..turbines.size {
-      poll.now[i] == time_at(pattern, text, at + offsets[i])
-    } by {
-      time_is_in_text(pattern, text, at, at + @size + window, offsets[i])
-    }
+    prove every i in 0..turbines.size { poll.now[i] == time_at(pattern, text, at + offsets[i]) }
 
     spec noted = trail.records.size
     if @read_changes(round, pattern, known, edit entries, edit trail, proof_only(poll))
@@ -127,10 +119,6 @@ pub simd fn Rota.take_rounds(
   prove @is_laid_out() and @row.turbines == turbines and @row.offsets == offsets
   prove @is_copied_from(known)
   prove trail.is_told_by(entries, max_gap) and trail.used == old trail.used
-  prove 0 <= reached < turbines.size
-    and trail.records.size == old trail.records.size + at / @size * @seat_count + reached
-  prove (at == 0 or @size <= at <= text.size - window)
-    and (stop == 0 or at + @size + window <= text.size)
   prove every i in 0..turbines.size { (offsets[i] < stop) == (i < reached) }
   prove every i in 0..turbines.size {
     heard = trail.heard(turbines[i], max_gap)
@@ -143,10 +131,6 @@ pub simd fn Rota.take_rounds(
         } else {
           known[turbines[i]].time
         }
-  }
-
-  prove every other: u32 {
-    turbines.has(other) or trail.heard(other, max_gap) == (old trail).heard(other, max_gap)
   }
 
   // Each turbine's last line is in the round that was begun, or else in the one before.
@@ -244,6 +228,8 @@ inline fn Rota.lay_out(edit self, known: [Track], last: u32, time_size: Size, ro
   }
 
   if count < min_seats { return false }
+
+  // No turbine has two seats.
   prove every j in 0..count {
     every i in 0..j { row.turbines[i] != row.turbines[j] }
   } by {
@@ -285,19 +271,9 @@ inline fn Rota.check(edit self, round: [u8], pattern: Pattern, max_gap: Size) ->
   var excess = [u8(0); stamps.width], key = u64(0)
   for number, edit bench in @benches[..@bench_count] {
     invariant @is_laid_out() and @has_changes_in_seats(number)
-    invariant have_same_tails(@benches, old @benches)
     invariant every done in 0..number {
       @benches[done].is_compared(round, pattern, @benches[done].changed)
     }
-
-    invariant are_checked(
-      pattern,
-      round,
-      offsets,
-      min(number * bench_size, offsets.size),
-      key,
-      excess,
-    )
 
     for seat in 0..bench_size {
       invariant every done in 0..seat {
@@ -318,9 +294,6 @@ inline fn Rota.check(edit self, round: [u8], pattern: Pattern, max_gap: Size) ->
       line = round[offset..offset + window]
       pattern.gather(line, edit excess)
       next_key = pattern.order_key(line)
-      prove offset == offsets[min(number * bench_size + seat, offsets.size - 1)]
-      prove next_key == key_at(pattern, round, offset)
-      prove if pattern.allows(excess) { fits_at(pattern, round, offset) }
       if next_key < key { return false }
       key = next_key
       bench.same[seat] = masks.bitmask_x32(k => line[pattern.size + k] == bench.tails[seat][k])
@@ -333,7 +306,6 @@ inline fn Rota.check(edit self, round: [u8], pattern: Pattern, max_gap: Size) ->
   (first, final) = (read_time(pattern, round, 0), read_time(pattern, round, @last_offset))
   prove every i in 0..offsets.size { first <= time_at(pattern, round, offsets[i]) <= final } by {
     lines_are_in_order(pattern, round, offsets[0], offsets[i])
-    lines_are_in_order(pattern, round, offsets[i], offsets[offsets.size - 1])
   }
 
   if first < @latest or final - @earliest > max_gap { return false }

@@ -42,7 +42,6 @@ inline fn Scanner.parse_with_head(edit self, line: [u8], head: [u8]) -> Record? 
   comma = @pattern.size + try line[@pattern.size..].find(',')
   prove @pattern.size <= line.size and line[@pattern.size - 1] == ','
   prove every k in 0..@pattern.size - 1 { line[k] != ',' }
-  proof records.name_is_between_commas(line, @pattern.size, comma)
   Record {
     time: @pattern.time_of(head),
     turbine: line[@pattern.size..comma].trim(),

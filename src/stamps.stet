@@ -90,8 +90,6 @@ inline fn of_timestamp(text: [u8]) -> Pattern? {
 
   if text[point_at] == '.' {
     for at in point_at + 1..text.size {
-      invariant pattern.is_for_timestamps() and (text.has(',') or pattern.ends_at_first_comma())
-
       if not text[at].is_digit() { break }
       pattern.allow_digit(at, 9)
     }
@@ -188,7 +186,4 @@ pub proof fn keys_are_in_order(pattern: Pattern, a: [u8], b: [u8]) {
   unfold pattern.is_orderly()
   time_is_its_digits(pattern, a)
   time_is_its_digits(pattern, b)
-  key_is_its_bytes(pattern, a)
-  key_is_its_bytes(pattern, b)
-  cases pattern.is_for_timestamps()
 }

@@ -124,53 +124,6 @@ pub spec fn Trail.is_all_told_by(self, entries: [Entry], max_gap: Int) -> Bool {
   every turbine: u32 { @told(entries, turbine) == @heard(turbine, max_gap) }
 }
 
-// A record may be left out if it follows on from its turbine's last, with the same word.
-pub proof fn may_leave_out(
-  trail: Trail,
-  entries: [Entry],
-  turbine: Int,
-  time: Int,
-  word: u64,
-  max_gap: Int,
-) {
-  spec heard = trail.heard(turbine, max_gap)
-  spec next = trail.noting(turbine, time, word)
-
-  require trail.is_told_by(entries, max_gap)
-
-  claim if heard.is_followed_at(time, max_gap) and word == heard.word {
-    next.is_told_by(entries, max_gap)
-  }
-
-  claim next.is_next(trail, turbine, time, word, max_gap)
-}
-
-// Any record may be kept, and its `line` is 0 just if it follows on. If it doesn't, its turbine has
-// to be brought up to date first.
-pub proof fn may_keep(trail: Trail, entries: [Entry], entry: Entry, max_gap: Int) {
-  spec heard = trail.heard(entry.turbine, max_gap)
-
-  require trail.is_told_by(entries, max_gap)
-  require (entry.line == 0) == heard.is_followed_at(entry.time, max_gap)
-  require entry.line == 0 or trail.told(entries, entry.turbine).time == heard.time
-
-  claim trail.noting(entry.turbine, entry.time, entry.word).is_told_by(entries + [entry], max_gap)
-}
-
-// A turbine is brought up to date by repeating its latest record.
-pub proof fn may_repeat(trail: Trail, entries: [Entry], entry: Entry, max_gap: Int) {
-  spec heard = trail.heard(entry.turbine, max_gap)
-
-  require trail.is_told_by(entries, max_gap)
-  require entry.line == 0, heard.time == Int(entry.time), heard.word == entry.word
-
-  claim trail.is_told_by(entries + [entry], max_gap)
-  claim trail.told(entries + [entry], entry.turbine) == heard
-  claim every other: Int {
-    other == entry.turbine or trail.told(entries + [entry], other) == trail.told(entries, other)
-  }
-}
-
 pub proof fn entries_join(start: Story, first: [Entry], second: [Entry], turbine: Int) {
   claim of_entries(start, first + second, turbine)
     == of_entries(of_entries(start, first, turbine), second, turbine)

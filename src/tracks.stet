@@ -51,9 +51,6 @@ pub spec fn start_alike(a: [u8], b: [u8], count: Int) -> Bool {
 pub proof fn names_are_alike(a: [u8], b: [u8], count: Int) {
   require count >= 1, start_alike(a, b, count), a[count - 1] == ','
   claim name_in(a) == name_in(b)
-
-  prove a.find_or_end(',') == b.find_or_end(',')
-  prove a[..a.find_or_end(',')] == b[..b.find_or_end(',')]
 }
 
 // Whether a line that matches any of the tracks has the name at that track's number.
@@ -150,7 +147,6 @@ pub inline fn Track.set_word(edit self, word: u64, tail: [u8; tail_width]) {
   proved require @owns(tail)
   claim name_in(@tail) == name_in(old @tail)
 
-  proof names_are_alike(tail, @tail, @word_at)
   (@word, @tail) = (word, tail)
 }
 
@@ -174,7 +170,6 @@ pub inline fn Track.read_word(edit self, line: [u8], tail_at: Size) -> Bool {
   }
 
   tail = line[tail_at..tail_at + tail_width]
-  proof names_are_alike(tail, @tail, @word_at)
   size = newline_in(tail)
   if size == tail_width { return false }
   @word = scanner.parse_word(line, tail_at + @word_at, tail_at + size) else return false

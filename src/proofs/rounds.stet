@@ -197,11 +197,6 @@ proof fn lines_are_in_order(pattern: Pattern, text: [u8], a: Int, b: Int) {
   stamps.keys_are_in_order(pattern, text[a..a + window], text[b..b + window])
 }
 
-proof fn time_is_in_text(pattern: Pattern, text: [u8], start: Int, end: Int, offset: Int) {
-  require 0 <= start, 0 <= offset, start + offset + window <= end <= text.size
-  claim time_at(pattern, text[start..end], offset) == time_at(pattern, text, start + offset)
-}
-
 spec fn times_at(pattern: Pattern, text: [u8], offsets: [Int]) -> [Int] {
   opaque
 
@@ -271,18 +266,7 @@ proof fn may_pass_over(
   decreases to
   claim poll.has_reached(to, words, poll.noting(trail, words, from, to), entries)
 
-  if from < to {
-    may_pass_over(poll, words, trail, entries, from, to - 1)
-    so_far = poll.noting(trail, words, from, to - 1)
-    stories.may_leave_out(
-      so_far,
-      entries,
-      poll.turbines[to - 1],
-      poll.now[to - 1],
-      words[to - 1],
-      poll.max_gap,
-    )
-  }
+  if from < to { may_pass_over(poll, words, trail, entries, from, to - 1) }
 }
 
 proof fn may_change(
@@ -302,7 +286,4 @@ proof fn may_change(
     trail.noting(entry.turbine, entry.time, entry.word),
     entries + [entry],
   )
-
-  stories.may_leave_out(trail, entries, entry.turbine, entry.time, entry.word, poll.max_gap)
-  stories.may_keep(trail, entries, entry, poll.max_gap)
 }

@@ -46,19 +46,6 @@ spec fn Pattern.pair(self, text: [u8], k: Int) -> Int {
   10 * (@key_byte(text, k) - 48) + @key_byte(text, k + 1) - 48
 }
 
-proof fn key_is_its_bytes(pattern: Pattern, text: [u8]) {
-  require text.size >= width
-  claim pattern.order_key(text)
-    == (pattern.key_byte(text, 0) << 56)
-      + (pattern.key_byte(text, 1) << 48)
-      + (pattern.key_byte(text, 2) << 40)
-      + (pattern.key_byte(text, 3) << 32)
-      + (pattern.key_byte(text, 4) << 24)
-      + (pattern.key_byte(text, 5) << 16)
-      + (pattern.key_byte(text, 6) << 8)
-      + pattern.key_byte(text, 7)
-}
-
 proof fn time_is_its_digits(pattern: Pattern, text: [u8]) {
   require pattern.admits(text)
   claim every k in 0..8 {

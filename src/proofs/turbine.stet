@@ -38,6 +38,5 @@ pub fn shortcuts_change_nothing(
   prove plain.stoppage == fast.stoppage
   prove plain.ledger == fast.ledger
   prove plain.began == fast.began and plain.took_over == fast.took_over
-  prove fast_events == plain_events
   proof_only(fast.is_like(plain) and fast_events == plain_events)
 }
