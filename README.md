@@ -92,21 +92,21 @@ line, and end at the totals that the report is printed from. The rules are numbe
 
 **Proved of where records go**
 - A record is counted for the turbine that it names, and for no other. A line that's compared, and
-  not parsed, has the very bytes of a name and a word that were read for its turbine.
+  not parsed, has its turbine's name, and the very bytes that were kept with that turbine's word.
 - A file's pieces hold each line exactly once, if nothing rewrites the file meanwhile. The core that
   collects them is handed each in order, and isn't told to stop before the last.
 
-**Where the proofs stop.** For a pipe or a small file, the proofs about time are joined into one, over
-the whole log. For a large file, each piece is proved to be counted rightly if its core's earlier
-pieces were, with the same limit on a gap. That none of a core's turbines was missed on the way is
-checked on every piece. The loops that carry the pieces between cores are only tested.
+**Where the proofs stop.** For a pipe or a small file, the proofs about time are joined into one,
+over the whole log. For a large file, each piece is proved to be counted rightly if its core's
+earlier pieces were, with the same limit on a gap. That none of a core's turbines was missed on the
+way is checked on every piece. The loops that carry the pieces between cores are only tested.
 
-**Also only tested:** reading the bits file, finding the lines in a stretch of text, reading a line's
-time, name and word, refusing bad input with its line (rule 7), where the period begins and ends,
-which fault has been on longest at a handover, `took_over`, chatter and printing. The whole report is
-compared with a second-by-second model on generated logs. The fast ways to read a log, find bursts
-and list stoppages are each compared with a plain one. test/memory.sh measures memory (rule 6) on
-half a million records, on five million, and on a log with no line feeds.
+**Also only tested:** reading the bits file, finding the lines in a stretch of text, reading a
+line's time, name and word, refusing bad input with its line (rule 7), where the period begins and
+ends, which fault has been on longest at a handover, `took_over`, chatter and printing. The whole
+report is compared with a second-by-second model on generated logs. The fast ways to read a log,
+find bursts and list stoppages are each compared with a plain one. test/memory.sh measures memory
+(rule 6) on half a million records, on five million, and on a log with no line feeds.
 
 ## Speed
 
