@@ -51,3 +51,15 @@ tr '\n' '\r' < long > endless
 refused='1: expected a line feed within 1 MiB'
 expect_run 'a pipe with no line feeds' "$(cat endless | peak 4)" 16384 "$refused"
 expect_run 'a file with no line feeds' "$(peak 4 < endless)" 16384 "$refused"
+
+# Prints this many records, each padded to 400 KB, so that most end far into the next piece.
+wide_records() {
+  awk -v count="$1" 'BEGIN {
+    for (time = 0; time < count; time++) printf "%d,T0,%d%400000s\n", time, time % 2, ""
+  }'
+}
+
+wide_records 20 > short
+wide_records 200 > long
+limit=$(($(peak 1 < short) + 2048))
+expect_run 'a file of long lines' "$(peak 1 < long)" $limit '^T0  *100  *99  *0  *100$'
