@@ -98,6 +98,10 @@ pub fn Piece.digest<E>(
 
   claim if succeeds { digest.is_whole(digester.max_gap) }
 
+  // However many pieces a buffer is used for, it stays within twice the longest line that's
+  // allowed.
+  claim buffer.size <= max(old buffer.size, 2 * (byte_order_mark.size + max_line_size))
+
   // The digester is given just the piece's lines, unless it finds a problem in one.
   claim every file: List<u8> {
     if succeeds and digest.problem is none and file.size == @file_size and is_read_from(file) {

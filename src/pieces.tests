@@ -58,3 +58,29 @@ test "a line that never ends is refused without being held" {
   expect digest.problem == :too_long and digest.line_count == 1
   expect buffer.size <= 2 * max_line_size
 }
+
+// One buffer serves all the pieces, as a core's does.
+test "the buffer follows the longest line, and the reading follows the file" (
+  widths: List<u16>,
+  piece: u16,
+  first_size: u16,
+) {
+  lines = widths.map(width => "#".repeat(Int(width) % 5000) + "\n")
+  log = lines.join("").repeat(10).into_bytes()
+  var cutter = Cutter(log.size, overlap + Int(piece) % 5000), bytes_read = 0
+  var digester = Digester(0, 60), digest = Digest {}
+  var buffer = List.filled(1 + Int(first_size), u8(0))
+  longest = lines.map(line => line.size).max() else 0
+  limit = max(buffer.size, 2 * longest)
+  while cutter.next() is some(next) {
+    next.digest(edit digester, edit digest, edit buffer, (at, edit into) => {
+      into.copy_from(log[at..at + into.size])
+      bytes_read += into.size
+    })
+  }
+
+  expect buffer.size <= limit
+
+  // A piece is read with its overlap, and a line that's longer by reads that double in size.
+  expect bytes_read <= 8 * log.size
+}
