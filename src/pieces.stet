@@ -98,8 +98,7 @@ pub fn Piece.digest<E>(
 
   claim if succeeds { digest.is_whole(digester.max_gap) }
 
-  // However many pieces a buffer is used for, it stays within twice the longest line that's
-  // allowed.
+  // However many pieces a buffer is used for, it stays within twice the limit on a line.
   claim buffer.size <= max(old buffer.size, 2 * (byte_order_mark.size + max_line_size))
 
   // The digester is given just the piece's lines, unless it finds a problem in one.
@@ -155,8 +154,9 @@ pub fn Piece.digest<E>(
       digest.line_count += 1
       digest.problem = :too_long
     } else if end == 0 {
-      buffer.grow_by(size, 0)
-      reach = buffer.size
+      // No line ended in that text, so the next read is twice as long.
+      reach = 2 * size
+      buffer.grow_to(reach, 0)
     }
   }
 
