@@ -63,3 +63,6 @@ wide_records 20 > short
 wide_records 200 > long
 limit=$(($(peak 1 < short) + 2048))
 expect_run 'a file of long lines' "$(peak 1 < long)" $limit '^T0  *100  *99  *0  *100$'
+
+env time -o measured -f %M "$PROGRAM" long bits > out 2>&1 || true
+expect_run 'a log in place of the bits' "$(tail -1 measured)" 16384 '^whostopped: long:1: '
