@@ -4,3 +4,5 @@ stet 55 sha384:26ddffcae810c9e652173bd82c143449b901fbec22662ef3d37be99e9c436ea6b
 limits src/main.stet
   may read args
   only src/main may use files
+  // Any input may be far larger than memory, so none is read whole.
+  nobody may use io.read, io.read_text, io.read_stdin, io.File.read_all, io.Reader.read_all
