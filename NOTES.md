@@ -14,8 +14,8 @@ SPEC.md leaves these open. Each says what the program does until the owner decid
   that time is unknown, and not just the excess.
 - **What is the period covered?** From the earliest record to the latest, of any turbine. So a
   turbine whose logger died is unknown from then on.
-- **How long may a log's line be?** 1 MiB before its line feed, even if it's a comment. Rule 6 needs
-  some limit, or a log with no line feeds would be held whole.
+- **How long may a line be?** 1 MiB before its line feed, in a log or in BITS, even if it's a
+  comment. Rule 6 needs some limit, or a file with no line feeds would be held whole.
 
 ## Rules that must always hold
 1. A turbine's running, stopped and unknown seconds add up exactly to the period covered. No second

@@ -10,31 +10,36 @@ import ./words { Bit }
 pub data Invalid { line: Int, reason: Text }
 
 // A declaration whose consequences haven't been looked up yet.
-type Entry { line: Int, bit: Bit, name: Str, priority: Priority?, consequences: List<Str> }
+type Entry { line: Int, bit: Bit, name: Text, priority: Priority?, consequences: List<Text> }
 
-pub fn parse(text: Str) -> Legend {
-  var entries = List<Entry>()
-  for index, line in text.trim_prefix("\u{feff}").lines() {
-    fields = line.cut('#').0.words().list()
-    if fields.is_empty() { continue }
-    entry = parse_entry(index + 1, fields)
-    if entries.first_where(other => other.bit == entry.bit or other.name == entry.name)
-        is some(first) {
-      what = if first.bit == entry.bit { "bit {entry.bit}" } else { "the name {entry.name}" }
-      fail Invalid { line: entry.line, reason: "{what} was already declared on line {first.line}" }
-    }
+// The lines so far. Only declarations are kept, and there can be no more of those than bits.
+pub type Draft { entries: List<Entry> = [], line_count: Int = 0 }
 
-    entries.push(entry)
+pub fn Draft.new() -> Draft { Draft {} }
+
+pub fn Draft.add(edit self, line: Str) {
+  @line_count += 1
+  fields = line.cut('#').0.words().list()
+  if fields.is_empty() { return }
+  entry = parse_entry(@line_count, fields)
+  if @entries.first_where(other => other.bit == entry.bit or other.name == entry.name)
+      is some(first) {
+    what = if first.bit == entry.bit { "bit {entry.bit}" } else { "the name {entry.name}" }
+    fail Invalid { line: entry.line, reason: "{what} was already declared on line {first.line}" }
   }
 
-  declarations = entries.map(entry => Declaration {
+  @entries.push(entry)
+}
+
+pub fn Draft.finish(self) -> Legend {
+  declarations = @entries.map(entry => Declaration {
     bit: entry.bit,
     name: entry.name,
     priority: entry.priority,
-    consequences: consequence_mask(entry, entries),
+    consequences: consequence_mask(entry, @entries),
   })
 
-  Legend(declarations) catch conflict { fail explain(conflict, entries) }
+  Legend(declarations) catch conflict { fail explain(conflict, @entries) }
 }
 
 fn parse_entry(line: Int, fields: [Str]) -> Entry {
@@ -54,7 +59,7 @@ fn parse_entry(line: Int, fields: [Str]) -> Entry {
     }
   }
 
-  Entry { line, bit, name, priority, consequences: copy fields[3..] }
+  Entry { line, bit, name, priority, consequences: fields[3..].map(field => "{field}") }
 }
 
 fn parse_bit(text: Str) -> Bit? { Bit.of(try text.parse_digits(10)) }

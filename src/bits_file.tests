@@ -1,3 +1,10 @@
+// Reads a whole file's text. Other modules' tests get their legends from this too.
+pub fn parse(text: Str) -> Legend {
+  var draft = Draft()
+  for line in text.lines() { draft.add(line) }
+  draft.finish()
+}
+
 test "a file with each kind of line" {
   legend = parse(
     "\u{feff}# Bits\r\n\r\n0 yawing -\n1\tgrid 2 brake 0x8  # why\n2 brake 7\n3 störung 0 0b100"

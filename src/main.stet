@@ -51,8 +51,19 @@ Options is cli.Cli {
 // The input was read, and something in it is wrong.
 data BadInput { message: Text }
 
+fn read_bits(path: Path) -> Legend {
+  var draft = bits_file.Draft()
+  io.reader(path).each_line(max_line_size + 1, line => {
+    draft.add(line.utf8() else fail io.error(path, :not_utf8))
+  }) catch io.Error { reason: :too_large, line_number, .. } {
+    fail bits_file.Invalid { line: line_number, reason: records.Problem.too_long.message }
+  }
+
+  draft.finish()
+}
+
 fn read_legend(file: cli.File) -> Legend {
-  bits_file.parse(io.read_text(file.path())) catch bits_file.Invalid(invalid) {
+  read_bits(file.path()) catch bits_file.Invalid(invalid) {
     fail BadInput { message: "{file.text()}:{invalid.line}: {invalid.reason}" }
   }
 }

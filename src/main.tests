@@ -118,6 +118,16 @@ test "a line of over 1 MiB is refused, even a comment" with scenarios {
   })
 }
 
+test "so is such a line of the bits" with scenarios {
+  with_tool(() => {
+    line = each("1 brake 2", "#").pad_end(1 << 20)
+    scenarios.write_file("wide", "\u{feff}0 grid 1\r\n{line}\n")
+    expect run_command("wide january").exit_code == 0
+    scenarios.write_file("wide", "0 grid 1\n{line} \n")
+    expect run_command("wide january") == refused("wide:2: expected a line feed within 1 MiB")
+  })
+}
+
 test "the steps before a bad line stay printed" with scenarios {
   with_tool(() => {
     expect run_command("bits --stoppages", input: "0,A,1\n1,A\n2,A,0\n") == CommandResult {
