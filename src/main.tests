@@ -102,6 +102,13 @@ test "bad input is refused with its line, and gives no report" with scenarios {
   })
 }
 
+test "bits that aren't UTF-8 are refused with their line" with scenarios {
+  with_tool(() => {
+    scenarios.write_file("latin1", concat(["0 grid 1\n1 st", [0xf6], "rung 2\n"]))
+    expect run_command("latin1 january") == refused("latin1:2: the line isn't UTF-8")
+  })
+}
+
 test "a byte-order mark is dropped at the start of a log, and nowhere else" with scenarios {
   with_tool(() => {
     expect run_command("bits", input: "\u{feff}0,A,0\n").exit_code == 0
