@@ -109,6 +109,24 @@ test "bits that aren't UTF-8 are refused with their line" with scenarios {
   })
 }
 
+test "a damaged input gives a report, or is refused with a line" (at: u16, byte: u8)
+    with scenarios {
+  name = each("bits", "january")
+  with_tool(() => {
+    var damaged = scenarios.read_file_bytes(name) else panic("it's one of the tool's files")
+    damaged[Int(at) % damaged.size] = byte
+    scenarios.write_file(name, damaged)
+    result = run_command("bits january")
+    if result.exit_code == 0 {
+      expect result.stdout.starts_with("Period: ") and result.stderr == ""
+    } else {
+      expect result.exit_code == 1 and result.stdout == ""
+      line = result.stderr.strip_prefix("whostopped: {name}:")?.cut(':').0.to_int()
+      expect line is some(number) and 1 <= number <= damaged.lines().size
+    }
+  })
+}
+
 test "a byte-order mark is dropped at the start of a log, and nowhere else" with scenarios {
   with_tool(() => {
     expect run_command("bits", input: "\u{feff}0,A,0\n").exit_code == 0
