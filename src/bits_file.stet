@@ -17,8 +17,9 @@ pub type Draft { entries: List<Entry> = [], line_count: Int = 0 }
 
 pub fn Draft.new() -> Draft { Draft {} }
 
-pub fn Draft.add(edit self, line: Str) {
+pub fn Draft.add(edit self, bytes: [u8]) {
   @line_count += 1
+  line = bytes.utf8() else fail Invalid { line: @line_count, reason: "the line isn't UTF-8" }
   fields = line.cut('#').0.words().list()
   if fields.is_empty() { return }
   entry = parse_entry(@line_count, fields)

@@ -53,9 +53,11 @@ data BadInput { message: Text }
 
 fn read_bits(path: Path) -> Legend {
   var draft = bits_file.Draft()
-  io.reader(path).each_line(max_line_size + 1, line => {
-    draft.add(line.utf8() else fail io.error(path, :not_utf8))
-  }) catch io.Error { reason: :too_large, line_number, .. } {
+  io.reader(path).each_line(max_line_size + 1, line => draft.add(line)) catch io.Error {
+    reason: :too_large,
+    line_number,
+    ..,
+  } {
     fail bits_file.Invalid { line: line_number, reason: records.Problem.too_long.message }
   }
 
