@@ -127,6 +127,16 @@ test "a damaged input gives a report, or is refused with a line" (at: u16, byte:
   })
 }
 
+test "a comment doesn't hide the lines after a carriage return" with scenarios {
+  with_tool(() => {
+    reason = "expected a line feed after the carriage return"
+    scenarios.write_file("mac", "# bit name priority\r0 grid 1 brake\r1 brake 2\r")
+    expect run_command("mac january") == refused("mac:1: {reason}")
+    expect run_command("bits january -", input: "# February\r15,A,2\r30,A,0\r")
+      == refused("-:1: {reason}")
+  })
+}
+
 test "a byte-order mark is dropped at the start of a log, and nowhere else" with scenarios {
   with_tool(() => {
     expect run_command("bits", input: "\u{feff}0,A,0\n").exit_code == 0
