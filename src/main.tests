@@ -1,4 +1,5 @@
 // These tests run the real main on a simulated machine.
+import random
 import server/scenarios { CommandResult, run_command }
 import ./model
 
@@ -184,5 +185,37 @@ test "the whole report matches the model's" (seed: u64) with scenarios {
   scenarios.run(main, autostart: false, files: [("bits", world.bits_file().bytes)], () => {
     printed = run_command("bits {model.options}", input: world.log()).stdout
     expect printed.words().list().join(" ") == world.report().words().list().join(" ")
+  })
+}
+
+// Adds comments, and gives each line any ending. Also returns whether a lone CR joins two lines.
+fn with_any_endings(text: Str, edit rng: random.Rng) -> (Text, Bool) {
+  var lines = List<Str>()
+  for line in text.lines() {
+    if rng.below(2) == 0 { lines.push("# a note") }
+    lines.push(line)
+  }
+
+  lone = rng.below(2 * lines.size)
+  var changed = ""
+  for at, line in lines {
+    changed.add(line + if at == lone { "\r" } else { ["\n", "\r\n"][rng.below(2)] })
+  }
+
+  (changed, lone < lines.size - 1)
+}
+
+test "no line is lost, whatever ends it" (seed: u64) with scenarios {
+  world = model.random_world(seed)
+  var rng = random.new(Int.wrap(seed))
+  (bits, are_bits_joined) = with_any_endings(world.bits_file(), edit rng)
+  (log, is_log_joined) = with_any_endings(world.log(), edit rng)
+  scenarios.run(main, autostart: false, files: [("bits", bits.bytes)], () => {
+    result = run_command("bits {model.options}", input: log)
+    if are_bits_joined or is_log_joined {
+      expect result.exit_code == 1 and result.stdout == ""
+    } else {
+      expect result.stdout.words().list() == world.report().words().list()
+    }
   })
 }
