@@ -40,6 +40,7 @@ SPEC.md leaves these open. Each says what the program does until the owner decid
 - A bit that isn't declared stops nothing, and the report names it if it was ever on.
 - A log may have blank lines, lines that start with #, and the header `time,turbine,word`, anywhere.
   Spaces around a field are ignored. Quotes have no special meaning, and a time needs its zone.
+- A line ends in LF or CR LF. Text after a lone CR is refused in a comment, or anywhere in BITS.
 - Logs that hold no record at all are refused.
 - `--stoppages` prints each step as soon as it's known, so its lines are in order of time for each
   turbine, but not always between turbines. Those printed before a bad line stay printed.

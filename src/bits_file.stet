@@ -5,6 +5,7 @@
 // The priority is - for a bit that isn't a fault. A consequence is a name, which may be declared
 // later, or a mask that starts with 0x or 0b.
 import ./legend { Conflict, Declaration, Legend, Priority }
+import ./records { Problem }
 import ./words { Bit }
 
 pub data Invalid { line: Int, reason: Text }
@@ -20,6 +21,10 @@ pub fn Draft.new() -> Draft { Draft {} }
 pub fn Draft.add(edit self, bytes: [u8]) {
   @line_count += 1
   line = bytes.utf8() else fail Invalid { line: @line_count, reason: "the line isn't UTF-8" }
+  if line.trim().has('\r') {
+    fail Invalid { line: @line_count, reason: Problem.lone_return.message }
+  }
+
   fields = line.cut('#').0.words().list()
   if fields.is_empty() { return }
   entry = parse_entry(@line_count, fields)

@@ -15,6 +15,7 @@ pub table Problem | message: Str {
   bad_time        | "expected a time such as 2024-03-01T12:00:00Z, or Unix seconds"
   bad_word        | "expected a word of up to 64 bits, such as 0x1f, 0b11111 or 31"
   too_long        | "expected a line feed within 1 MiB"
+  lone_return     | "expected a line feed after the carriage return"
 }
 
 // The turbine's name, in what follows a line's first comma.
@@ -31,7 +32,13 @@ pub fn parse(line: [u8]) -> Record? {
 
   if line.size > max_line_size { fail Problem.too_long }
   content = line.trim()
-  if content.is_empty() or content.starts_with("#") { return none }
+  if content.is_empty() { return none }
+  if content.starts_with("#") {
+    // If lines end in CR alone, this would hide all the rest.
+    if content.has('\r') { fail Problem.lone_return }
+    return none
+  }
+
   [time, turbine, word] = line.split(',').map(field => field.trim()) else fail Problem.bad_fields
   prove line.parts(',').size == 3 and turbine == line.parts(',')[1].trim()
   if time.equals_no_case_ascii("time")
