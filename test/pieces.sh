@@ -52,3 +52,9 @@ expect_text 'whostopped: -:800000: this turbine already has a later record'
 # Each log's lines are counted from 1, and its turbines are the last one's.
 run log log > piped
 expect_text 'whostopped: log:1: this turbine already has a later record'
+
+# The program is held up by its output, so this file is emptied while most of it is still unread.
+awk 'BEGIN { for (time = 0; time < 2000000; time++) print time ",A," time % 2 }' > rotated
+run rotated | { read -r _; : > rotated; tail -2 > piped; }
+expect_text 'whostopped: "rotated": it has changed since it was read'
+expect_text 'exit code 2'
