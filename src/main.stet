@@ -139,7 +139,7 @@ fn read_in_pieces(take inquiry: Inquiry, file: io.File, size: Size) -> Inquiry {
       max_gap,
       buffer_size,
       (at, edit buffer) => {
-        if file.read_at(at, edit buffer) < buffer.size { fail file.error(:busy) }
+        if file.read_at(at, edit buffer) < buffer.size { fail file.error(:changed) }
       },
       (edit so_far, digest) => so_far.add(digest),
     )
