@@ -71,6 +71,10 @@ spec fn statuses_cause_nothing(declarations: [Declaration], count: Int) -> Bool 
   }
 }
 
+spec fn is_ranked(faults: u64, priorities: [Priority; bit_count], declared: Declaration) -> Bool {
+  declared.priority == if has(faults, declared.bit) { some(priorities[declared.bit]) } else { none }
+}
+
 // It refuses any masks that could leave a stopped turbine with no fault that may be blamed.
 pub fn Legend.new(declarations: [Declaration]) -> Legend {
   // It has the declared masks, and no others.
@@ -84,6 +88,17 @@ pub fn Legend.new(declarations: [Declaration]) -> Legend {
     }
   }
 
+  // Its faults are just the bits that were given a priority, and each has that priority.
+  claim if succeeds {
+    every each in declarations { is_ranked(result.faults, result.priorities, each) }
+  }
+
+  claim if succeeds {
+    every bit in 0..bit_count {
+      not has(result.faults, bit) or any each in declarations { each.bit == bit }
+    }
+  }
+
   var names = List.filled_by(bit_count, bit => "bit {bit}"), declared = u64(0), faults = u64(0)
   var priorities: [Priority; bit_count] = [0; bit_count], masks = [u64(0); bit_count]
   for at, each in declarations {
@@ -93,6 +108,9 @@ pub fn Legend.new(declarations: [Declaration]) -> Legend {
       has(declared, declarations[done].bit)
         and masks[declarations[done].bit] == declarations[done].consequences
     }
+
+    invariant every done in 0..at { is_ranked(faults, priorities, declarations[done]) }
+    invariant faults & ~declared == 0
 
     if has(declared, each.bit) { panic("a bit is declared only once") }
     declared |= only(each.bit)
