@@ -392,6 +392,12 @@ pub fn Fleet.finish(take self, tell: fn(Str, Event)) -> Findings? {
     old @members.size == 0
   }
 
+  // The period is no longer than the records: it begins and ends with some turbine's.
+  claim if result is some(findings) {
+    (any member in old @members { member.turbine.ledger.start == findings.start })
+      and any member in old @members { member.turbine.ledger.end == findings.end }
+  }
+
   var members = take @members
   members.sort_by(member => member.name[..])
   start = try members.map(member => member.turbine.ledger.start).min()
