@@ -30,8 +30,9 @@ SPEC.md leaves these open. Each says what the program does until the owner decid
 ## Other rules
 - A fraction of a second is dropped. Records in the same second are taken in the order given, and
   all but the last hold for no time, so a stoppage can last 0 s. So does a turbine's last record.
-- If the first cause's own cause is reported in the stoppage's first second, it becomes the first
-  cause. If it's reported later, that's a handover, and the first cause stays as it was.
+- If the first cause's own cause takes the blame from it in the stoppage's first second, that becomes
+  the first cause. If it does so later, that's a handover, and the first cause stays as it was. It
+  also stays if it clears in that second and an unrelated fault gets the blame.
 - A gap ends a stoppage. If faults are on after it, a new stoppage is "found", with those faults
   taken to have come on together. The same goes for a turbine's first record.
 - No rise or fall is counted across a gap, or in a turbine's first record.

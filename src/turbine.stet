@@ -134,6 +134,15 @@ pub inline fn Turbine.observe(
           and has(word, now.first_cause)))
   }
 
+  // In that second, a first cause that's on and has the blame does give way to such a cause.
+  claim if not is_gap
+      and old @stoppage is some(before)
+      and time == before.since
+      and before.holder == before.first_cause
+      and has(word, before.holder) {
+    @stoppage is some(now) and now.first_cause == now.holder
+  }
+
   // All of the stoppage's seconds go to it, and so does the stoppage itself when it ends.
   claim every bit in 0..bit_count {
     @ledger.by_first_cause[bit] - old @ledger.by_first_cause[bit]

@@ -74,3 +74,9 @@ test "a fault that lasts less than a second can begin a stoppage" {
   (turbine, _) = follow([(0, 0), (10, 0b11), (10, 0b10), (20, 0)])
   expect turbine.ledger.by_holder[..2] == [0, 10] and turbine.ledger.by_first_cause[..2] == [10, 0]
 }
+
+test "a first cause that has lost the blame to an unrelated fault isn't corrected" {
+  (turbine, steps) = follow([(0, 0), (10, 0b010), (10, 0b100), (10, 0b101), (20, 0)])
+  expect steps[..2] == [(10, :stopped(brake)), (10, :handover(brake, 2))] and steps.size == 3
+  expect turbine.ledger.by_first_cause[..3] == [0, 10, 0]
+}
