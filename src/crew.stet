@@ -50,6 +50,8 @@ internal fn Desk.take_state(edit self) -> S? { @state.take() }
 
 internal fn Desk.put_state(edit self, take state: S) { @state = state }
 
+internal fn Desk.is_all_collected(self) -> Bool { @collected == @cutter.file_size }
+
 internal fn Desk.add_spare(edit self, take spare: Digest) {
   @spares.push(spare)
   desk_changed.wake_all()
@@ -158,5 +160,6 @@ pub fn digest_pieces<S: Owned, E: Copy>(
     desk.put_state(state)
   })
 
+  if not desk.is_all_collected() { panic("the collector only stops early if it fails") }
   desk.take_state() else panic("the collector put the state back")
 }
