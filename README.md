@@ -40,9 +40,9 @@ Part of what that prints:
 
 It exits with 1 if the input is wrong, and with 2 for a wrong option or a file that it can't use.
 
-**BITS** has a line for each bit, from 0, the least significant, to 63. Priority 1 is more urgent
-than 2, and `-` marks a status, which doesn't stop the turbine. A fault's consequences are other
-faults, given as names or as `0x` or `0b` masks. They can't lead back to it.
+**BITS** is UTF-8 text with a line for each bit, from 0, the least significant, to 63. Priority 1 is
+more urgent than 2, and `-` marks a status, which doesn't stop the turbine. A fault's consequences
+are other faults, given as names or as `0x` or `0b` masks. They can't lead back to it.
 
     # bit  name           priority  consequences
     0      generating     -
@@ -73,19 +73,24 @@ gap. The proofs cover that step. They start from the time, name and word that we
 line, and end at the totals that the report is printed from. The rules are numbered as in NOTES.md.
 
 **Proved of time** (rules 1 and 5)
-- Each turbine's running, stopped and unknown seconds add up exactly to the period.
+- Each turbine's running, stopped and unknown seconds add up exactly to the period, which runs from
+  the earliest record that was counted to the latest.
 - The time from any record to its turbine's next is all unknown if it's over the limit. If not, it's
   stopped if a fault was on, and running if none was. That goes for records that were left out too,
   and the totals have caught up by the end of each pipe, and of each piece of a file.
-- No step back in a turbine's time is accepted, and time outside its records is unknown.
+- No record is accepted from an earlier second than its turbine's last, and time outside a turbine's
+  records is unknown.
 
 **Proved of blame** (rules 2, 3 and 4)
 - Each stopped second is blamed on exactly one fault, which was on, while none of its causes was,
-  directly or through a chain. Some fault can always be blamed.
-- A fault's causes are those that were declared and their chains, and no others.
+  directly or through a chain. Some fault can always be blamed. That's `blamed_s`: `began_s` stays
+  with the first cause, whatever comes on later.
+- The faults and their priorities are those that were declared. A fault's causes are those that were
+  declared and their chains, and no others.
 - A stoppage's first cause is the most urgent fault that can be blamed in its first record, and then
-  the lowest bit. It only changes if one of its own causes is reported in that same second. The
-  stoppage and all its seconds go to it, in `began` and `began_s`.
+  the lowest bit. It only changes if one of its own causes is reported in that same second, and it
+  does then if it's still on and has the blame. The stoppage and all its seconds go to it, in
+  `began` and `began_s`.
 - Between gaps, a fault that's on keeps the blame, or passes it to one of its own causes.
 - Leaving out a repeat, or taking a change of statuses by a shortcut, alters no blame and no step.
 - XOR finds exactly the bits that rose and fell.
@@ -96,17 +101,23 @@ line, and end at the totals that the report is printed from. The rules are numbe
 - A file's pieces hold each line exactly once, if nothing rewrites the file meanwhile. The core that
   collects them is handed each in order, and isn't told to stop before the last.
 
+**Proved of memory** (part of rule 6)
+- However many pieces a core reads, their buffer stays within twice the limit on a line.
+
 **Where the proofs stop.** For a pipe or a small file, the proofs about time are joined into one,
-over the whole log. For a large file, each piece is proved to be counted rightly if its core's
-earlier pieces were, with the same limit on a gap. That none of a core's turbines was missed on the
-way is checked on every piece. The loops that carry the pieces between cores are only tested.
+over all the records that were read. That all of its bytes are read is only tested. For a large
+file, each piece is proved to be counted rightly if its core's earlier pieces were, with the same
+limit on a gap. That none of a core's turbines was missed on the way is checked on every piece, and
+that every piece was collected is checked on every file. The loops that carry the pieces between
+cores are only tested.
 
 **Also only tested:** reading the bits file, finding the lines in a stretch of text, reading a
-line's time, name and word, refusing bad input with its line (rule 7), where the period begins and
-ends, which fault has been on longest at a handover, `took_over`, chatter and printing. The whole
-report is compared with a second-by-second model on generated logs. The fast ways to read a log,
-find bursts and list stoppages are each compared with a plain one. test/memory.sh measures memory
-(rule 6) on half a million records, on five million, and on a log with no line feeds.
+line's time, name and word, accepting good input, refusing bad input with its line (rule 7), which
+fault has been on longest at a handover, `took_over`, chatter and printing. The whole report is
+compared with a second-by-second model on generated logs. The fast ways to read a log, find bursts
+and list stoppages are each compared with a plain one. test/memory.sh measures memory (rule 6) on
+half a million records, on five million, on very long lines, on a log with no line feeds, and on a
+log that's given as BITS. It's skipped without GNU time.
 
 ## Speed
 
