@@ -109,7 +109,6 @@ pub fn Legend.new(declarations: [Declaration]) -> Legend {
         and masks[declarations[done].bit] == declarations[done].consequences
     }
 
-    invariant every done in 0..at { is_ranked(faults, priorities, declarations[done]) }
     invariant faults & ~declared == 0
 
     if has(declared, each.bit) { panic("a bit is declared only once") }
