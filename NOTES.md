@@ -20,8 +20,8 @@ SPEC.md leaves these open. Each says what the program does until the owner decid
 - **What is the period covered?** From the earliest record to the latest, of any turbine. So a
   turbine whose logger died is unknown from then on.
 - **How long may a line be?** 1 MiB before its line feed, in a log or in BITS, even if it's a
-  comment. Rule 6 needs some limit, or a file with no line feeds would be held whole. A turbine's name has
-  no smaller limit, though each row of a table is padded to the longest.
+  comment. Rule 6 needs some limit, or a file with no line feeds would be held whole. A turbine's
+  name has no smaller limit, though each row of a table is padded to the longest.
 - **Is a log's last line whole if it has no line feed?** Yes. So if a log is still being written, or
   its pipe's writer dies, `0x0003` may be read as `0x00`, and show a restart that never was. The
   alternative is to refuse such a line, and with it many files that were written by hand.
