@@ -53,12 +53,9 @@ data BadInput { message: Text }
 
 fn read_bits(path: Path) -> Legend {
   var draft = bits_file.Draft()
-  io.reader(path).each_line(max_line_size + 1, line => draft.add(line)) catch io.Error {
-    reason: :too_large,
-    line_number,
-    ..,
-  } {
-    fail bits_file.Invalid { line: line_number, reason: records.Problem.too_long.message }
+  io.reader(path).each_line(max_line_size + 1, line => draft.add(line)) catch io.Error(error) {
+    if error.reason is not :too_large { fail error }
+    fail bits_file.Invalid { line: error.line_number, reason: records.Problem.too_long.message }
   }
 
   draft.finish()
