@@ -3,28 +3,9 @@
 ## Open questions
 SPEC.md leaves these open. Each says what the program does until the owner decides otherwise.
 
-- **When is a turbine stopped?** While any bit that's declared as a fault is on. No "running" bit is
-  read, so a stop for low wind or for service has to be declared as a fault to count.
-- **Who is blamed once the first cause has cleared, and its consequences are still on?** One of
-  those, by a handover. The report also credits each whole stoppage to its first cause, in a column
-  of its own, so both readings can be had.
-- **Is `began_s` blame, under rule 3?** No. If the brake is reported one second before the grid loss
-  that causes it, `blamed_s` goes to the grid from then on, but `began_s` gives the brake the whole
-  stoppage. The alternative is to let a cause become the first cause for some seconds more.
-- **Does a more urgent fault take the blame from an unrelated one that came first?** No, even if
-  it's only a record later in the same second. Priorities decide between faults in a stoppage's
-  first record, and at a handover between those that came on in the same second. The alternative is
-  to judge each second by its last record.
-- **What is a gap?** More than 15 minutes, or `--max-gap`, between two records of a turbine. All of
-  that time is unknown, and not just the excess.
-- **What is the period covered?** From the earliest record to the latest, of any turbine. So a
-  turbine whose logger died is unknown from then on.
-- **How long may a line be?** 1 MiB before its line feed, in a log or in BITS, even if it's a
-  comment. Rule 6 needs some limit, or a file with no line feeds would be held whole. A turbine's
-  name has no smaller limit, though each row of a table is padded to the longest.
-- **Is a log's last line whole if it has no line feed?** Yes. So if a log is still being written, or
-  its pipe's writer dies, `0x0003` may be read as `0x00`, and show a restart that never was. The
-  alternative is to refuse such a line, and with it many files that were written by hand.
+- **Can a cause that's reported late become the first cause?** Only in the stoppage's first second.
+  If the brake is reported one second before the grid loss that causes it, `began_s` gives the brake
+  the whole stoppage.
 - **May BITS declare no fault?** Yes, even if it's empty. No turbine is then ever stopped, and the
   report names the undeclared bits that were on. The alternative is to refuse it.
 
@@ -39,6 +20,17 @@ SPEC.md leaves these open. Each says what the program does until the owner decid
 7. Input that can't be understood is refused, with its line. It never gives a report.
 
 ## Other rules
+- A turbine is stopped while any bit that's declared as a fault is on. No "running" bit is read, so
+  a stop for low wind or for service has to be declared as a fault to count.
+- Once the first cause has cleared, a consequence that's still on takes the blame by a handover.
+- `began_s` says what began a stoppage, and isn't blame. Rules 2 and 3 are about `blamed_s`.
+- Priority only breaks ties: between faults in a stoppage's first record, and at a handover between
+  those that came on in the same second. A more urgent fault doesn't take the blame from an
+  unrelated one that came first, even by one record in the same second.
+- A gap is more than 15 minutes, or `--max-gap`, between two records of a turbine. All of that time
+  is unknown, and not just the excess.
+- The period runs from the earliest record to the latest, of any turbine. So a turbine whose logger
+  died is unknown from then on.
 - A fraction of a second is dropped. Records in the same second are taken in the order given, even
   if their fractions go back, and all but the last hold for no time, so a stoppage can last 0 s. So
   does a turbine's last record. A leap second counts as the second after it.
@@ -54,6 +46,9 @@ SPEC.md leaves these open. Each says what the program does until the owner decid
 - A log may have blank lines, lines that start with #, and the header `time,turbine,word`, anywhere.
   Spaces around a field are ignored. Quotes have no special meaning, and a time needs its zone.
 - A line ends in LF or CR LF. Text after a lone CR is refused in a comment, or anywhere in BITS.
+- A line may have 1 MiB before its line feed, in a log or in BITS, even if it's a comment. Names
+  have no further limit, though each row of a table is padded to the longest.
+- A last line with no line feed is whole.
 - A log may hold no record, but a run in which none does is refused.
 - A file of over 512 KB is read up to the size that it had when it was opened. If it's found to have
   shrunk, the run fails with exit code 2.

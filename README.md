@@ -57,6 +57,9 @@ to 1 MiB.
 
     2024-03-01T06:10:00Z,T01,0x270
 
+A last line with no line feed counts as whole. So beware of a log that's still being written: it may
+be cut inside its last word, and `0x270` read as `0x2` would show a restart that never was.
+
 ## Who is blamed
 
 A word holds until its turbine's next record, and the turbine is stopped while any fault is on. A
