@@ -103,6 +103,17 @@ test "bad input is refused with its line, and gives no report" with scenarios {
   })
 }
 
+test "bits that declare no fault are refused before any log is read" with scenarios {
+  with_tool(() => {
+    scenarios.write_file(
+      "calm",
+      each("", "# bit name priority\n", "# bit name priority\n0 generating -\n1 yawing -\n"),
+    )
+    expect run_command("calm {each("january", "missing", "-")} -s", input: "0,A,1\n")
+      == refused("calm: declares no fault, so no turbine could ever be stopped")
+  })
+}
+
 test "bits that aren't UTF-8 are refused with their line" with scenarios {
   with_tool(() => {
     scenarios.write_file("latin1", concat(["0 grid 1\n1 st", [0xf6], "rung 2\n"]))
