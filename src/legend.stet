@@ -17,6 +17,7 @@ pub type Legend {
   // For each fault, the faults that it's a consequence of, directly or through a chain.
   pub readonly causes: [u64; bit_count],
 }
+  claim @faults != 0  // Otherwise no word could stop a turbine, and any farm would look perfect.
   claim is_covered(@masks, @causes) and follows_chains(@causes)
   claim adds_nothing(@masks, @causes)
   claim only_faults_cause(@faults, @masks)
