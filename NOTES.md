@@ -6,8 +6,6 @@ SPEC.md leaves these open. Each says what the program does until the owner decid
 - **Can a cause that's reported late become the first cause?** Only in the stoppage's first second.
   If the brake is reported one second before the grid loss that causes it, `began_s` gives the brake
   the whole stoppage.
-- **May BITS declare no fault?** Yes, even if it's empty. No turbine is then ever stopped, and the
-  report names the undeclared bits that were on. The alternative is to refuse it.
 
 ## Rules that must always hold
 1. A turbine's running, stopped and unknown seconds add up exactly to the period covered. No second
@@ -42,6 +40,8 @@ SPEC.md leaves these open. Each says what the program does until the owner decid
 - No rise or fall is counted across a gap, or in a turbine's first record.
 - Any bit can chatter, whether it's a fault or not. No rise is part of two bursts. `rises` and
   `falls` count all of the bit's edges, in a burst or not.
+- BITS that declares no fault is refused before any log is read, with exit code 1. The message names
+  the file but no line. If a line is wrong as well, that's told instead.
 - A bit that isn't declared stops nothing, and the report names it if it was ever on.
 - A log may have blank lines, lines that start with #, and the header `time,turbine,word`, anywhere.
   Spaces around a field are ignored. Quotes have no special meaning, and a time needs its zone.

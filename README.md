@@ -42,7 +42,8 @@ It exits with 1 if the input is wrong, and with 2 for a wrong option or a file t
 
 **BITS** is UTF-8 text with a line for each bit, from 0, the least significant, to 63. Priority 1 is
 more urgent than 2, and `-` marks a status, which doesn't stop the turbine. A fault's consequences
-are other faults, given as names or as `0x` or `0b` masks. They can't lead back to it.
+are other faults, given as names or as `0x` or `0b` masks. They can't lead back to it. A file that
+declares no fault is refused.
 
     # bit  name           priority  consequences
     0      generating     -
@@ -88,8 +89,8 @@ line, and end at the totals that the report is printed from. The rules are numbe
 - Each stopped second is blamed on exactly one fault, which was on, while none of its causes was,
   directly or through a chain. Some fault can always be blamed. That's `blamed_s`: `began_s` stays
   with the first cause, whatever comes on later.
-- The faults and their priorities are those that were declared. A fault's causes are those that were
-  declared and their chains, and no others.
+- The faults and their priorities are those that were declared, and there's at least one. A fault's
+  causes are those that were declared and their chains, and no others.
 - A stoppage's first cause is the most urgent fault that can be blamed in its first record, and then
   the lowest bit. It only changes if one of its own causes is reported in that same second, and it
   does then if it's still on and has the blame. The stoppage and all its seconds go to it, in

@@ -45,7 +45,7 @@ pub fn Draft.finish(self) -> Legend {
     consequences: consequence_mask(entry, @entries),
   })
 
-  Legend(declarations) catch conflict { fail explain(conflict, @entries) }
+  Legend(declarations) catch Conflict(conflict) { fail explain(conflict, @entries) }
 }
 
 fn parse_entry(line: Int, fields: [Str]) -> Entry {

@@ -17,7 +17,7 @@ test "a file with each kind of line" {
 
 // Returns what's wrong with the text, or "" if it's accepted.
 fn complaint(text: Str) -> Text {
-  _ = parse(text) catch e { return "{e.line}: {e.reason}" }
+  _ = parse(text) catch Invalid(e) { return "{e.line}: {e.reason}" }
   ""
 }
 

@@ -30,6 +30,9 @@ pub type Conflict =
   | consequence_is_no_fault(Bit, Bit)
   | own_consequence(Bit)
 
+// No bit was given a priority. That's not the mistake of any one declaration.
+pub data NoFault {}
+
 // Whether every declared cause of a bit is among its `causes`.
 pub spec fn is_covered(masks: [u64; bit_count], causes: [u64; bit_count]) -> Bool {
   every cause in 0..bit_count {
@@ -100,6 +103,11 @@ pub fn Legend.new(declarations: [Declaration]) -> Legend {
     }
   }
 
+  // One fault is enough.
+  claim if fails NoFault(_) {
+    every each in declarations { each.priority is none }
+  }
+
   var names = List.filled_by(bit_count, bit => "bit {bit}"), declared = u64(0), faults = u64(0)
   var priorities: [Priority; bit_count] = [0; bit_count], masks = [u64(0); bit_count]
   for at, each in declarations {
@@ -136,6 +144,7 @@ pub fn Legend.new(declarations: [Declaration]) -> Legend {
     if has(causes[each.bit], each.bit) { fail Conflict.own_consequence(each.bit) }
   }
 
+  if faults == 0 { fail NoFault {} }
   Legend { names, declared, faults, priorities, masks, causes }
 }
 

@@ -32,3 +32,8 @@ test "masks are only between faults" {
   expect Legend([status(0), fault(1, 0b01)]) fails :consequence_is_no_fault(1, 0)
   expect Legend([fault(1, only(9))]) fails :consequence_is_no_fault(1, 9)
 }
+
+test "a legend needs a fault" {
+  expect Legend([]) fails NoFault {}
+  expect Legend([status(0), status(63)]) fails NoFault {}
+}

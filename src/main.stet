@@ -62,8 +62,16 @@ fn read_bits(path: Path) -> Legend {
 }
 
 fn read_legend(file: cli.File) -> Legend {
-  read_bits(file.path()) catch bits_file.Invalid(invalid) {
-    fail BadInput { message: "{file.text()}:{invalid.line}: {invalid.reason}" }
+  read_bits(file.path()) catch e {
+    match e {
+      bits_file.Invalid(invalid) => fail BadInput {
+        message: "{file.text()}:{invalid.line}: {invalid.reason}",
+      }
+      legend.NoFault(_) => fail BadInput {
+        message: "{file.text()}: declares no fault, so no turbine could ever be stopped",
+      }
+      io.Error(error) => fail error
+    }
   }
 }
 
