@@ -191,6 +191,54 @@ test "a file that can't be read exits with 2" with scenarios {
   })
 }
 
+const farm_bits = """
+  0 generating -
+  1 grid_loss 1 converter_trip
+  2 converter_trip 3 brake_applied
+  3 gearbox_hot 2 brake_applied
+  4 brake_applied 9
+  5 overspeed 1
+  """
+
+fn expect_farm_report(log: Str, options: Str, expected: Str) {
+  files = [("bits.txt", farm_bits.bytes), ("log.csv", log.bytes)]
+  scenarios.run(main, autostart: false, files: files, () => {
+    expect run_command("bits.txt log.csv {options}") == CommandResult { stdout: expected }
+  })
+}
+
+// The brake is reported a second before the grid loss that caused it.
+const late_grid_loss = """
+  2024-03-01T06:00:00Z,T01,0x01
+  2024-03-01T06:10:00Z,T01,0x10
+  2024-03-01T06:10:01Z,T01,0x12
+  2024-03-01T06:20:00Z,T01,0x12
+  2024-03-01T06:30:00Z,T01,0x01
+  """
+
+test "a cause that's reported a second late is the first cause" with scenarios {
+  expected = """
+    2024-03-01T06:10:00Z  T01  stopped by brake_applied
+    2024-03-01T06:10:01Z  T01  first cause corrected from brake_applied to grid_loss
+    2024-03-01T06:30:00Z  T01  restarted after 1200 s, first cause grid_loss
+
+    Period: 2024-03-01T06:00:00Z to 2024-03-01T06:30:00Z (1800 s)
+
+    Time by turbine
+    turbine  running_s  stopped_s  unknown_s  stoppages
+    T01            600       1200          0          1
+
+    Downtime by cause
+    cause          blamed_s  share  took_over  began  began_s
+    grid_loss          1199  99.9%          0      1     1200
+    brake_applied         1   0.1%          0      0        0
+
+    Chattering bits: none
+
+    """
+  expect_farm_report(late_grid_loss, "-s", expected)
+}
+
 test "the whole report matches the model's" (seed: u64) with scenarios {
   world = model.random_world(seed)
   scenarios.run(main, autostart: false, files: [("bits", world.bits_file().bytes)], () => {
