@@ -18,6 +18,7 @@ pub data Member { name: Text, turbine: Box<Turbine> }
 pub type Fleet {
   legend: Frozen<Legend>,
   pub readonly max_gap: Size,
+  settle: Size,
   threshold: Threshold,
   members: List<Member> = [],
   positions: Map<List<u8>, Int> = Map(),
@@ -136,8 +137,13 @@ pub type Findings {
       == @end - @start
   }
 
-pub fn Fleet.new(take legend: Frozen<Legend>, max_gap: Size, threshold: Threshold) -> Fleet {
-  Fleet { legend, max_gap, threshold }
+pub fn Fleet.new(
+  take legend: Frozen<Legend>,
+  max_gap: Size,
+  settle: Size,
+  threshold: Threshold,
+) -> Fleet {
+  Fleet { legend, max_gap, settle, threshold }
 }
 
 // Each log has its own lines and its own digesters.
@@ -367,7 +373,7 @@ fn Fleet.enroll(edit self, first: Record) -> Int {
   position = @members.size
   @members.push(Member {
     name: check_name(first.turbine),
-    turbine: Box.of(Turbine(@legend, @threshold, first.time, first.word, edit @events)),
+    turbine: Box.of(Turbine(@legend, @settle, @threshold, first.time, first.word, edit @events)),
   })
 
   @positions[first.turbine] = position

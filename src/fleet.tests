@@ -1,7 +1,8 @@
 import ./bits_file
 
 fn findings_of(log: [(Int, Str, Int)]) -> Findings? {
-  var fleet = Fleet(Frozen.of(bits_file.parse("0 grid 1")), 60, Threshold { rises: 3, window: 60 })
+  legend = Frozen.of(bits_file.parse("0 grid 1"))
+  var fleet = Fleet(legend, max_gap: 60, settle: 60, Threshold { rises: 3, window: 60 })
   var digester = digest.Digester(0, 60), whole = Digest {}
   for (time, name, word) in log { digester.add("{time},{name},{word}\n", edit whole) }
   digester.finish(edit whole)

@@ -29,11 +29,15 @@ const max_cores = 8
 type WholeSeconds = Duration
   where it >= 1s and it.micros() % 1_000_000 == 0, "has to be whole seconds, from 1s up"
 
+type SettlingTime = Duration
+  where it >= 0s and it.micros() % 1_000_000 == 0, "has to be whole seconds, from 0s up"
+
 // Assigns every second that a wind turbine was stopped to the fault that was to blame.
 data Options {
   bits: cli.File,                     // the bits' numbers, names, priorities and consequences
   logs: List<cli.FileOrDash>,         // lines of time,turbine,word (standard input if there's none)
   max_gap: WholeSeconds = 15m,        // more than this between two records is unknown time
+  settle: SettlingTime = 1m,          // a cause that's up to this late becomes the first cause
   chatter_rises: RiseCount = 3,       // a bit chatters if it rises N times in the window
   chatter_window: WholeSeconds = 1m,  // the length of that window
   stoppages: Bool,                    // first list each stop, handover and restart
@@ -43,6 +47,7 @@ Options is cli.Cli {
   bits as "BITS",
   logs as "LOG",
   max_gap as "--max-gap TIME",
+  settle as "--settle TIME",
   chatter_rises as "--chatter-rises N",
   chatter_window as "--chatter-window TIME",
   stoppages as "-s --stoppages"
@@ -182,7 +187,7 @@ fn run(options: Options) {
   legend = Frozen.of(read_legend(options.bits))
   threshold = Threshold { rises: options.chatter_rises, window: options.chatter_window.seconds() }
   var inquiry = Inquiry {
-    fleet: Fleet(legend, options.max_gap.seconds(), threshold),
+    fleet: Fleet(legend, options.max_gap.seconds(), options.settle.seconds(), threshold),
     listing: Listing(legend, is_wanted: options.stoppages),
   }
 

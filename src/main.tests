@@ -239,6 +239,36 @@ test "a cause that's reported a second late is the first cause" with scenarios {
   expect_farm_report(late_grid_loss, "-s", expected)
 }
 
+test "--settle 0s leaves it as a handover" with scenarios {
+  expected = """
+    2024-03-01T06:10:00Z  T01  stopped by brake_applied
+    2024-03-01T06:10:01Z  T01  handover from brake_applied to grid_loss
+    2024-03-01T06:30:00Z  T01  restarted after 1200 s, first cause brake_applied
+
+    Period: 2024-03-01T06:00:00Z to 2024-03-01T06:30:00Z (1800 s)
+
+    Time by turbine
+    turbine  running_s  stopped_s  unknown_s  stoppages
+    T01            600       1200          0          1
+
+    Downtime by cause
+    cause          blamed_s  share  took_over  began  began_s
+    grid_loss          1199  99.9%          1      0        0
+    brake_applied         1   0.1%          0      1     1200
+
+    Chattering bits: none
+
+    """
+  expect_farm_report(late_grid_loss, "-s --settle 0s", expected)
+}
+
+test "--settle has to be whole seconds, from 0s up" with scenarios {
+  with_tool(() => {
+    result = run_command("bits january --settle {each("500ms", "1.5s", "-1s", "60", "soon")}")
+    expect result.exit_code == 2 and result.stdout == "" and result.stderr.contains("--settle")
+  })
+}
+
 test "the whole report matches the model's" (seed: u64) with scenarios {
   world = model.random_world(seed)
   scenarios.run(main, autostart: false, files: [("bits", world.bits_file().bytes)], () => {

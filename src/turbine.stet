@@ -21,6 +21,8 @@ pub data Event { time: Second, step: Step }
 
 pub type Turbine {
   pub readonly legend: Frozen<Legend>,
+  // For this many seconds after a stoppage's first record, its first cause can be corrected.
+  pub readonly settle: Size,
   // The latest record's word. Its faults have been on since the ledger's end, or earlier.
   pub readonly word: u64 = 0,
   on_since: OnSince = [0; bit_count],
@@ -64,16 +66,17 @@ pub spec fn begins_with(legend: Legend, stoppage: Stoppage, time: Second, word: 
 // Starts from the turbine's first record.
 pub fn Turbine.new(
   legend: Frozen<Legend>,
+  settle: Size,
   threshold: Threshold,
   time: Second,
   word: u64,
   edit events: List<Event>,
 ) -> Turbine {
   claim result.word == word and result.ledger.start == time and result.ledger.end == time
-  claim identical(result.legend, legend)
+  claim identical(result.legend, legend) and result.settle == settle
   claim if result.stoppage is some(found) { begins_with(legend, found, time, word) }
 
-  var turbine = Turbine { legend, ledger: Ledger(time), chatter: Chatter(threshold) }
+  var turbine = Turbine { legend, settle, ledger: Ledger(time), chatter: Chatter(threshold) }
   turbine.change_word(word, was_watched: false, edit events)
   turbine
 }
@@ -90,7 +93,7 @@ pub inline fn Turbine.observe(
   spec elapsed = time - old @ledger.end
   spec is_gap = elapsed > max_gap
   spec was_stopped = old (@word & @legend.faults) != 0
-  claim identical(@legend, old @legend)
+  claim identical(@legend, old @legend) and @settle == old @settle
   claim @word == word and @ledger.start == old @ledger.start and @ledger.end == time
   claim @ledger.unknown == old @ledger.unknown + if is_gap { elapsed } else { 0 }
   claim @ledger.stopped

@@ -5,11 +5,12 @@ const brake = 1
 const max_gap = 60
 
 // Follows these times and words to their end. Bit 3 is a status.
-fn follow(records: [(Int, Int)]) -> (Turbine, List<(Int, Step)>) {
+fn follow(records: [(Int, Int)], settle: Size = 0) -> (Turbine, List<(Int, Step)>) {
   legend = Frozen.of(bits_file.parse("0 grid 2 brake\n1 brake 1\n2 ice 3\n3 yawing -"))
   var events = List<Event>()
   var turbine = Turbine(
     legend,
+    settle,
     Threshold { rises: 3, window: 60 },
     records[0].0,
     u64(records[0].1),

@@ -4,6 +4,7 @@ part of turbine
 // Whether they have the same totals, and will blame the same faults from now on.
 spec fn Turbine.is_like(self, other: Turbine) -> Bool {
   identical(@legend, other.legend)
+    and @settle == other.settle
     and @word == other.word
     and @stoppage == other.stoppage
     and @ledger == other.ledger
