@@ -272,7 +272,7 @@ test "--settle has to be whole seconds, from 0s up" with scenarios {
 test "the whole report matches the model's" (seed: u64) with scenarios {
   world = model.random_world(seed)
   scenarios.run(main, autostart: false, files: [("bits", world.bits_file().bytes)], () => {
-    printed = run_command("bits {model.options}", input: world.log()).stdout
+    printed = run_command("bits {world.options()}", input: world.log()).stdout
     expect printed.words().list().join(" ") == world.report().words().list().join(" ")
   })
 }
@@ -300,7 +300,7 @@ test "no line is lost, whatever ends it" (seed: u64) with scenarios {
   (bits, are_bits_joined) = with_any_endings(world.bits_file(), edit rng)
   (log, is_log_joined) = with_any_endings(world.log(), edit rng)
   scenarios.run(main, autostart: false, files: [("bits", bits.bytes)], () => {
-    result = run_command("bits {model.options}", input: log)
+    result = run_command("bits {world.options()}", input: log)
     if are_bits_joined or is_log_joined {
       expect result.exit_code == 1 and result.stdout == ""
     } else {

@@ -2,7 +2,6 @@
 // a time. It calls none of the program's code, and holds a word as a list of the bits that are on.
 import random
 
-pub const options = "--max-gap 4s --chatter-rises 3 --chatter-window 15s"
 const max_gap = 4
 const window = 15
 const faults = [0, 1, 31, 32, 63]
@@ -12,7 +11,12 @@ const turbines = ["A", "B", "C"]
 data Reading { time: Int, turbine: Text, on: List<Int> }
 
 // Each link is a cause and its consequence.
-pub type World { links: List<(Int, Int)>, priorities: Map<Int, Int>, readings: List<Reading> }
+pub type World {
+  links: List<(Int, Int)>,
+  priorities: Map<Int, Int>,
+  readings: List<Reading>,
+  settle: Int,
+}
 
 // A reading, with what was made of it.
 data Verdict { reading: Reading, since: Int, first_cause: Int?, holder: Int?, took_over: Bool }
@@ -39,7 +43,11 @@ pub fn random_world(seed: u64) -> World {
     readings.push(Reading { time, turbine, on })
   }
 
-  World { links, priorities, readings }
+  World { links, priorities, readings, settle: [0, 1, 2, 5, 60][rng.below(5)] }
+}
+
+pub fn World.options(self) -> Text {
+  "--max-gap {max_gap}s --settle {@settle}s --chatter-rises 3 --chatter-window {window}s"
 }
 
 pub fn World.bits_file(self) -> Text {
@@ -103,7 +111,7 @@ fn World.judge(self, readings: [Reading]) -> List<Verdict> {
       if previous is some(held) {
         before = verdicts[at - 1]
         now.since = before.since
-        if not (reading.time == before.since
+        if not (reading.time <= before.since + @settle
             and before.first_cause == held
             and @leads_to(holder, held)) {
           now.first_cause = before.first_cause
@@ -115,7 +123,18 @@ fn World.judge(self, readings: [Reading]) -> List<Verdict> {
     verdicts.push(now)
   }
 
+  // With hindsight, all of a stoppage has the first cause that it ended with.
+  for at in reverse 0..readings.size {
+    if verdicts[at].holder is not none and is_stopped_after(readings, verdicts, at) {
+      verdicts[at].first_cause = verdicts[at + 1].first_cause
+    }
+  }
+
   verdicts
+}
+
+fn is_stopped_after(readings: [Reading], verdicts: [Verdict], at: Int) -> Bool {
+  follows_on(readings, at + 1) and verdicts[at + 1].holder is not none
 }
 
 // What one turbine adds to the report. `known` has a verdict for each second that isn't unknown,
@@ -131,8 +150,8 @@ fn World.story(self, name: Str, start: Int, end: Int) -> Story {
   }
 
   for at in 0..readings.size {
-    goes_on = follows_on(readings, at + 1) and story.verdicts[at + 1].holder is not none
-    if story.verdicts[at].holder is not none and not goes_on {
+    if story.verdicts[at].holder is not none
+        and not is_stopped_after(readings, story.verdicts, at) {
       story.endings.push(story.verdicts[at])
     }
   }

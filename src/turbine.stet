@@ -36,6 +36,15 @@ pub type Turbine {
   claim (@stoppage is none) == (@word & @legend.faults == 0)
   claim if @stoppage is some(stoppage) { blame.is_fair(@legend, @word, stoppage.holder) }
   claim if @stoppage is some(stoppage) { blame.is_root(@legend, @word, stoppage.holder) }
+  claim if @stoppage is some(stoppage) { stoppage.since <= @ledger.end }
+  claim every bit in 0..bit_count { finished_seconds(@ledger, @stoppage, bit) >= 0 }
+
+// What's left of a fault's `began_s` without the stoppage that's going on, if it's that one's first
+// cause. This should be the length of the finished stoppages that it began.
+pub spec fn finished_seconds(ledger: Ledger, stoppage: Stoppage?, fault: Bit) -> Int {
+  ledger.by_first_cause[fault]
+    - if stoppage is some(open) and open.first_cause == fault { ledger.end - open.since } else { 0 }
+}
 
 pub spec fn Turbine.account(self) -> Account {
   Account {
@@ -75,6 +84,7 @@ pub fn Turbine.new(
   claim result.word == word and result.ledger.start == time and result.ledger.end == time
   claim identical(result.legend, legend) and result.settle == settle
   claim if result.stoppage is some(found) { begins_with(legend, found, time, word) }
+  claim every bit in 0..bit_count { finished_seconds(result.ledger, result.stoppage, bit) == 0 }
 
   var turbine = Turbine { legend, settle, ledger: Ledger(time), chatter: Chatter(threshold) }
   turbine.change_word(word, was_watched: false, edit events)
@@ -128,28 +138,62 @@ pub inline fn Turbine.observe(
     begins_with(@legend, now, time, word)
   }
 
-  // It stays put, unless one of its own causes is reported in the stoppage's first second.
+  // It stays put, unless one of its own causes takes the blame from it within the settling time.
+  // That time runs from the stoppage's start, which never moves.
   claim if not is_gap and old @stoppage is some(before) and @stoppage is some(now) {
     now.since == before.since
       and (now.first_cause == before.first_cause
-        or (time == before.since
+        or (time - before.since <= @settle
           and has(@legend.causes[before.first_cause], now.first_cause)
-          and has(word, now.first_cause)))
+          and has(word, now.first_cause)
+          and (before.holder, now.holder) == (before.first_cause, now.first_cause)))
   }
 
-  // In that second, a first cause that's on and has the blame does give way to such a cause.
+  // Within that time, it does give way to such a cause, even if it clears in the same record.
   claim if not is_gap
       and old @stoppage is some(before)
-      and time == before.since
+      and @stoppage is some(now)
+      and time - before.since <= @settle
       and before.holder == before.first_cause
-      and has(word, before.holder) {
-    @stoppage is some(now) and now.first_cause == now.holder
+      and (has(word, before.holder) or has(@legend.causes[before.holder], now.holder)) {
+    now.first_cause == now.holder
   }
 
-  // All of the stoppage's seconds go to it, and so does the stoppage itself when it ends.
+  // So the crew isn't sent to a fault that's still on, if its cause was reported in time.
+  claim if not is_gap
+      and old @stoppage is some(before)
+      and time - before.since <= @settle
+      and before.holder == before.first_cause
+      and has(word, before.first_cause) {
+    @stoppage is some(now) and blame.is_fair(@legend, word, now.first_cause)
+  }
+
+  // Any other change of holder is a handover, and only those are counted.
   claim every bit in 0..bit_count {
-    @ledger.by_first_cause[bit] - old @ledger.by_first_cause[bit]
-      == if not is_gap and (old @stoppage)?.first_cause == bit { elapsed } else { 0 }
+    @took_over[bit] - old @took_over[bit]
+      == if not is_gap
+          and old @stoppage is some(before)
+          and @stoppage is some(now)
+          and now.first_cause == before.first_cause
+          and now.holder != before.holder
+          and now.holder == bit {
+            1
+          } else {
+            0
+          }
+  }
+
+  // A stoppage and all of its seconds end up with its final first cause, and no other fault keeps
+  // any of them.
+  claim every bit in 0..bit_count {
+    finished_seconds(@ledger, @stoppage, bit) - old finished_seconds(@ledger, @stoppage, bit)
+      == if (is_gap or @stoppage is none)
+          and old @stoppage is some(ended)
+          and ended.first_cause == bit {
+            (if is_gap { old @ledger.end } else { time }) - ended.since
+          } else {
+            0
+          }
   }
 
   claim every bit in 0..bit_count {
