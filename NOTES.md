@@ -1,11 +1,7 @@
 # Notes
 
 ## Open questions
-SPEC.md leaves these open. Each says what the program does until the owner decides otherwise.
-
-- **Can a cause that's reported late become the first cause?** Only in the stoppage's first second.
-  If the brake is reported one second before the grid loss that causes it, `began_s` gives the brake
-  the whole stoppage.
+None.
 
 ## Rules that must always hold
 1. A turbine's running, stopped and unknown seconds add up exactly to the period covered. No second
@@ -16,6 +12,11 @@ SPEC.md leaves these open. Each says what the program does until the owner decid
 5. A gap in the records counts as unknown, and never as running or stopped.
 6. Memory doesn't grow with the number of records.
 7. Input that can't be understood is refused, with its line. It never gives a report.
+8. A stoppage's first cause only ever changes to one of its own causes, and only within the settling
+   time.
+9. Every stopped second is in exactly one fault's `began_s`, that of its stoppage's final first
+   cause.
+10. `--settle` never changes `blamed_s`, or a turbine's running, stopped and unknown seconds.
 
 ## Other rules
 - A turbine is stopped while any bit that's declared as a fault is on. No "running" bit is read, so
@@ -32,11 +33,15 @@ SPEC.md leaves these open. Each says what the program does until the owner decid
 - A fraction of a second is dropped. Records in the same second are taken in the order given, even
   if their fractions go back, and all but the last hold for no time, so a stoppage can last 0 s. So
   does a turbine's last record. A leap second counts as the second after it.
-- If the first cause's own cause takes the blame from it in the stoppage's first second, that
-  becomes the first cause. If it does so later, that's a handover, and the first cause stays as it
-  was. It also stays if it clears in that second and an unrelated fault gets the blame.
+- A first cause is only corrected by a cause that takes the blame from it, which may be in the
+  record where it clears. While another fault has the blame it stays, but it can be corrected again
+  once it's been handed the blame back. An unrelated fault never becomes the first cause by
+  settling, however urgent it is.
+- A fault has a row if it was blamed for a second, began a stoppage or took one over. So one that
+  was corrected in the second that it came on may have none.
 - A gap ends a stoppage. If faults are on after it, a new stoppage is "found", with those faults
-  taken to have come on together. The same goes for a turbine's first record.
+  taken to have come on together. The same goes for a turbine's first record. Its settling time runs
+  from the record that it's found in.
 - No rise or fall is counted across a gap, or in a turbine's first record.
 - Any bit can chatter, whether it's a fault or not. No rise is part of two bursts. `rises` and
   `falls` count all of the bit's edges, in a burst or not.

@@ -35,8 +35,11 @@ Part of what that prints:
 |-|-|-|
 | `-s`, `--stoppages` | | First list each stop, handover and restart |
 | `--max-gap TIME` | 15m | More than this between two records of a turbine is unknown time |
+| `--settle TIME` | 1m | How long after a stoppage's first record its first cause can be corrected |
 | `--chatter-rises N` | 3 | A bit chatters if it has a burst: N rises within the window |
 | `--chatter-window TIME` | 1m | The most time from a burst's first rise to its last |
+
+A TIME is whole seconds, as in `90s` or `5m`, and only `--settle` can be `0s`.
 
 It exits with 1 if the input is wrong, and with 2 for a wrong option or a file that it can't use.
 
@@ -69,6 +72,21 @@ those, the one that came on first is chosen, then the most urgent, and then the 
 the blame until it clears, when that choice is made again, or until one of its own causes comes on
 and takes over.
 
+The fault that's blamed first is the stoppage's first cause. But a consequence is often reported a
+moment before its cause, so a stoppage has time to settle. If one of the first cause's own causes
+takes the blame from it up to `--settle` after the stoppage's first record, or at exactly that time,
+the first cause is corrected:
+
+    2024-03-01T06:10:00Z  T01  stopped by brake_applied
+    2024-03-01T06:10:01Z  T01  first cause corrected from brake_applied to grid_loss
+
+The whole stoppage then goes to the corrected cause in `began` and `began_s`. It isn't counted in
+`took_over`, and the earlier seconds stay with the consequence in `blamed_s`. This can happen several
+times, but never starts the time again.
+
+After that time it's a handover, and the first cause stays, even though it's a consequence. So **set
+`--settle` to at least the polling interval**, or a cause that shows in the next poll is too late.
+
 ## What's proved, and what's tested
 
 The program first boils a log down to the records that tell something new. It leaves out those that
@@ -87,17 +105,22 @@ line, and end at the totals that the report is printed from. The rules are numbe
 
 **Proved of blame** (rules 2, 3 and 4)
 - Each stopped second is blamed on exactly one fault, which was on, while none of its causes was,
-  directly or through a chain. Some fault can always be blamed. That's `blamed_s`: `began_s` stays
-  with the first cause, whatever comes on later.
+  directly or through a chain. Some fault can always be blamed. That's `blamed_s`, and not
+  `began_s`.
 - The faults and their priorities are those that were declared, and there's at least one. A fault's
   causes are those that were declared and their chains, and no others.
-- A stoppage's first cause is the most urgent fault that can be blamed in its first record, and then
-  the lowest bit. It only changes if one of its own causes is reported in that same second, and it
-  does then if it's still on and has the blame. The stoppage and all its seconds go to it, in
-  `began` and `began_s`.
 - Between gaps, a fault that's on keeps the blame, or passes it to one of its own causes.
 - Leaving out a repeat, or taking a change of statuses by a shortcut, alters no blame and no step.
 - XOR finds exactly the bits that rose and fell.
+
+**Proved of first causes** (rules 8 and 9)
+- A stoppage starts with the most urgent fault that can be blamed in its first record, and then the
+  lowest bit, as its first cause.
+- That changes exactly when one of its own causes takes the blame from it within the settling time,
+  counted from the stoppage's start. Every other change of blame in a stoppage counts once in
+  `took_over`, and nothing else does.
+- The stoppage and all its seconds go to its final first cause, in `began` and `began_s`, and no
+  other fault keeps any of them.
 
 **Proved of where records go**
 - A record is counted for the turbine that it names, and for no other. A line that's compared, and
@@ -117,7 +140,8 @@ cores are only tested.
 
 **Also only tested:** reading the bits file, finding the lines in a stretch of text, reading a
 line's time, name and word, accepting good input, refusing bad input with its line (rule 7), which
-fault has been on longest at a handover, `took_over`, chatter and printing. The whole report is
+fault has been on longest at a handover, that each turbine is given the `--settle` that was asked
+for, chatter and printing. The whole report is
 compared with a second-by-second model on generated logs. The fast ways to read a log, find bursts
 and list stoppages are each compared with a plain one. test/memory.sh measures memory (rule 6) on
 half a million records, on five million, on very long lines, on a log with no line feeds, and on a

@@ -45,6 +45,13 @@ pub inline fn Ledger.extend(edit self, until: Second, state: State) {
   @end = until
 }
 
+// Moves all the seconds so far of the stoppage that's going on to another first cause.
+pub fn Ledger.correct_first_cause(edit self, stoppage: Stoppage, cause: Bit) {
+  so_far = @end - stoppage.since
+  @by_first_cause[stoppage.first_cause] -= so_far
+  @by_first_cause[cause] += so_far
+}
+
 // Stretches the ledger over a longer period. Nothing is known about the time that this adds.
 pub fn Ledger.widen(edit self, start: Second, end: Second) {
   require start <= @start, end >= @end

@@ -48,7 +48,7 @@ fn downtime_by_cause(findings: Findings) -> Text {
   overall + "\n" + section("Downtime by turbine and cause", ["turbine", "cause"], columns, rows)
 }
 
-// Returns a row for each fault that ever had the blame in these turbines, the worst first.
+// Returns a row for each fault that has anything to show in these turbines, the worst first.
 fn cause_rows(legend: Legend, members: [Member]) -> List<List<Text>> {
   stopped = members.sum(each => each.turbine.ledger.stopped)
   downtimes = List.filled_by(bit_count, fault => Downtime {
@@ -60,7 +60,7 @@ fn cause_rows(legend: Legend, members: [Member]) -> List<List<Text>> {
   })
 
   downtimes
-    .filter(row => row.began > 0 or row.took_over > 0)
+    .filter(row => row.blamed > 0 or row.began > 0 or row.took_over > 0)
     .sorted_by(row => -row.blamed)
     .map(row => [
       "{legend.name(row.fault)}",

@@ -12,7 +12,7 @@ import ./words { Bit, bit_count, has }
 pub type Step =
   | stopped(Bit)
   | found_stopped(Bit)   // It was already stopped in its first record, or the first after a gap.
-  | corrected(Bit, Bit)  // The first fault's own cause was reported later in the same second.
+  | corrected(Bit, Bit)  // The first cause's own cause was reported within the settling time.
   | handover(Bit, Bit)
   | restarted(Stoppage)
   | lost(Stoppage)  // The records broke off while it was stopped.
@@ -263,18 +263,18 @@ fn Turbine.change_word(edit self, word: u64, was_watched: Bool, edit events: Lis
   }
 
   holder = blame.choose(@legend, word, @on_since, @stoppage?.holder)
-  fresh = Stoppage { since: time, first_cause: holder, holder }
   match @stoppage {
     none => {
-      @stoppage = fresh
+      @stoppage = Stoppage { since: time, first_cause: holder, holder }
       events.push(Event {
         time,
         step: if was_watched { :stopped(holder) } else { :found_stopped(holder) },
       })
     }
     some(before) if before.holder == holder => {}
-    some(before) if is_correction(@legend, before, time, holder) => {
-      @stoppage = fresh
+    some(before) if is_correction(@legend, @settle, before, time, holder) => {
+      @ledger.correct_first_cause(before, holder)
+      @stoppage = Stoppage { ..before, first_cause: holder, holder }
       events.push(Event { time, step: :corrected(before.holder, holder) })
     }
     some(before) => {
@@ -303,9 +303,15 @@ inline fn note_rises(edit on_since: OnSince, rising: u64, time: Second) {
   }
 }
 
-// A logger that writes a record for each changed bit may put a consequence ahead of its cause.
-fn is_correction(legend: Legend, stoppage: Stoppage, time: Second, holder: Bit) -> Bool {
-  time == stoppage.since
+// A consequence may be reported ahead of its cause, by a record or by a poll.
+fn is_correction(
+  legend: Legend,
+  settle: Size,
+  stoppage: Stoppage,
+  time: Second,
+  holder: Bit,
+) -> Bool {
+  time - stoppage.since <= settle
     and stoppage.holder == stoppage.first_cause
     and has(legend.causes[stoppage.holder], holder)
 }

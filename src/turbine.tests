@@ -65,7 +65,7 @@ test "a cause that's reported in the same second is the first cause" {
   expect turbine.began[..2] == [1, 0] and turbine.took_over[..2] == [0, 0]
 }
 
-test "a cause that's reported in a later second takes over" {
+test "with no time to settle, a cause that's reported in a later second takes over" {
   (turbine, steps) = follow([(0, 0), (10, 0b10), (11, 0b11), (20, 0)])
   expect steps[1] == (11, :handover(brake, grid))
   expect turbine.ledger.by_holder[..2] == [9, 1] and turbine.began[..2] == [0, 1]
@@ -77,7 +77,31 @@ test "a fault that lasts less than a second can begin a stoppage" {
 }
 
 test "a first cause that has lost the blame to an unrelated fault isn't corrected" {
-  (turbine, steps) = follow([(0, 0), (10, 0b010), (10, 0b100), (10, 0b101), (20, 0)])
+  (turbine, steps) = follow([(0, 0), (10, 0b010), (10, 0b100), (10, 0b101), (20, 0)], each(0, 60))
   expect steps[..2] == [(10, :stopped(brake)), (10, :handover(brake, 2))] and steps.size == 3
   expect turbine.ledger.by_first_cause[..3] == [0, 10, 0]
+}
+
+test "a correction moves this stoppage's seconds, and no earlier one's" {
+  (turbine, _) = follow([(0, 0b10), (7, 0), (10, 0b10), (13, 0b11), (20, 0)], settle: 60)
+  expect turbine.ledger.by_holder[..2] == [7, 10] and turbine.ledger.by_first_cause[..2] == [10, 7]
+  expect turbine.began[..2] == [1, 1] and turbine.took_over[..2] == [0, 0]
+}
+
+test "a first cause that clears just as its cause comes on is corrected" {
+  (_, steps) = follow([(0, 0), (10, 0b10), (11, 0b01), (20, 0)], settle: 60)
+  expect steps[1] == (11, :corrected(brake, grid))
+}
+
+test "a first cause that's been handed the blame back is corrected, with all the seconds between" {
+  (turbine, steps) = follow([(0, 0b010), (1, 0b100), (3, 0b010), (6, 0b011), (10, 0)], settle: 60)
+  expect steps[3] == (6, :corrected(brake, grid))
+  expect turbine.ledger.by_holder[..3] == [4, 4, 2]
+  expect turbine.ledger.by_first_cause[..3] == [10, 0, 0]
+}
+
+test "a stoppage doesn't settle across a gap" {
+  (turbine, steps) = follow([(0, 0b10), (5, 0b10), (100, 0b11), (110, 0)], settle: 3600)
+  expect steps[2] == (100, :found_stopped(grid))
+  expect turbine.ledger.by_first_cause[..2] == [10, 5] and turbine.began[..2] == [1, 1]
 }
