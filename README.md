@@ -113,7 +113,7 @@ line, and end at the totals that the report is printed from. The rules are numbe
 - Leaving out a repeat, or taking a change of statuses by a shortcut, alters no blame and no step.
 - XOR finds exactly the bits that rose and fell.
 
-**Proved of first causes** (rules 8 and 9)
+**Proved of first causes** (rules 8, 9 and 10)
 - A stoppage starts with the most urgent fault that can be blamed in its first record, and then the
   lowest bit, as its first cause.
 - That changes exactly when one of its own causes takes the blame from it within the settling time,
@@ -121,6 +121,9 @@ line, and end at the totals that the report is printed from. The rules are numbe
   `took_over`, and nothing else does.
 - The stoppage and all its seconds go to its final first cause, in `began` and `began_s`, and no
   other fault keeps any of them.
+- Given the same records, a turbine has the same `blamed_s`, and the same running, stopped and
+  unknown seconds, whatever its settling time. That's proved of its first record, of each next one,
+  and of the end.
 
 **Proved of where records go**
 - A record is counted for the turbine that it names, and for no other. A line that's compared, and

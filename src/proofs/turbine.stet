@@ -1,4 +1,5 @@
-// Why the records that a turbine never observes change none of its totals or events.
+// Why the records that a turbine never observes change none of its totals or events, and why its
+// settling time changes no blame.
 part of turbine
 
 // Whether they have the same totals, and will blame the same faults from now on.
@@ -40,4 +41,70 @@ pub fn shortcuts_change_nothing(
   prove plain.ledger == fast.ledger
   prove plain.began == fast.began and plain.took_over == fast.took_over
   proof_only(fast.is_like(plain) and fast_events == plain_events)
+}
+
+// Whether they have the same `blamed_s` and the same running, stopped and unknown seconds, and will
+// blame the same faults from now on. Their settling times and first causes may differ.
+spec fn Turbine.blames_like(self, other: Turbine) -> Bool {
+  identical(@legend, other.legend)
+    and @account() == other.account()
+    and @ledger.by_holder == other.ledger.by_holder
+    and @stoppage?.holder == other.stoppage?.holder
+    and every bit in 0..bit_count { @on_since[bit] == other.on_since[bit] }
+}
+
+// Two turbines with the same first record blame alike, whatever their settling times.
+pub fn any_settling_starts_alike(
+  legend: Frozen<Legend>,
+  settles: (Size, Size),
+  threshold: Threshold,
+  time: Second,
+  word: u64,
+) -> ProofOnly<Bool> {
+  claim result
+
+  var events = List<Event>()
+  one = Turbine(legend, settles.0, threshold, time, word, edit events)
+  other = Turbine(legend, settles.1, threshold, time, word, edit events)
+  proof_only(one.blames_like(other))
+}
+
+// They still do after any record, whichever way it's taken.
+pub fn any_settling_stays_alike(
+  take one: Turbine,
+  take other: Turbine,
+  time: Second,
+  word: u64,
+  max_gap: Int,
+  is_shortcut: Bool,
+) -> ProofOnly<Bool> {
+  proved require one.blames_like(other)
+  claim result
+
+  var events = List<Event>()
+  if is_shortcut {
+    one.change_statuses(time, word)
+    other.change_statuses(time, word)
+  } else {
+    one.observe(time, word, max_gap, edit events)
+    other.observe(time, word, max_gap, edit events)
+  }
+
+  proof_only(one.blames_like(other))
+}
+
+// And they do once the records have ended.
+pub fn any_settling_ends_alike(
+  take one: Turbine,
+  take other: Turbine,
+  start: Second,
+  end: Second,
+) -> ProofOnly<Bool> {
+  proved require one.blames_like(other)
+  claim result
+
+  var events = List<Event>()
+  one.close(start, end, edit events)
+  other.close(start, end, edit events)
+  proof_only(one.blames_like(other))
 }
