@@ -4,7 +4,8 @@
 set -eu
 export STET_CORES=4
 
-# A week of 50 turbines, a million lines. One is silent for 100 polls in every 1000.
+# A week of 50 turbines, a million lines. One is silent for 100 polls in every 1000. Half of them
+# report the brake a poll before the grid loss, so some stoppages settle in the next piece.
 printf '0 grid 1 brake\n1 brake 2\n2 yawing -\n' > bits
 printf '\357\273\277' > log
 awk 'BEGIN {
@@ -13,9 +14,10 @@ awk 'BEGIN {
       if (poll % 1000 < 100 && turbine == int(poll / 1000)) continue
       if (rand() < 0.1) yawing[turbine] = 4 - yawing[turbine]
       phase = (poll + 29 * turbine) % 1440
+      is_braking = phase < 30 || phase == 1439 && turbine % 2
       printf "2024-03-%02dT%02d:%02d:%02dZ,T%d,0x%016x\n", 1 + poll / 2880, poll / 120 % 24,
         poll / 2 % 60, poll % 2 * 30 + turbine / 2, turbine,
-        yawing[turbine] + (phase < 10 ? 3 : phase < 30 ? 2 : 0)
+        yawing[turbine] + (phase < 10 ? 3 : is_braking ? 2 : 0)
     }
   }
 }' >> log
@@ -38,6 +40,7 @@ expect_same_either_way() {
 }
 
 expect_same_either_way log
+expect_text 'first cause corrected from brake to grid'
 expect_text 'handover from grid to brake'
 expect_text 'exit code 0'
 
