@@ -85,6 +85,7 @@ pub fn Turbine.new(
   claim identical(result.legend, legend) and result.settle == settle
   claim if result.stoppage is some(found) { begins_with(legend, found, time, word) }
   claim every bit in 0..bit_count { finished_seconds(result.ledger, result.stoppage, bit) == 0 }
+  claim every bit in 0..bit_count { result.began[bit] == 0 and result.took_over[bit] == 0 }
 
   var turbine = Turbine { legend, settle, ledger: Ledger(time), chatter: Chatter(threshold) }
   turbine.change_word(word, was_watched: false, edit events)
@@ -227,7 +228,7 @@ pub fn Turbine.close(edit self, start: Second, end: Second, edit events: List<Ev
   require start <= @ledger.start, end >= @ledger.end
   claim @ledger.start == start and @ledger.end == end
   claim @ledger.running == old @ledger.running and @ledger.by_holder == old @ledger.by_holder
-  claim @ledger.by_first_cause == old @ledger.by_first_cause
+  claim @ledger.by_first_cause == old @ledger.by_first_cause and @took_over == old @took_over
   claim every bit in 0..bit_count {
     @began[bit] - old @began[bit] == if (old @stoppage)?.first_cause == bit { 1 } else { 0 }
   }
