@@ -34,14 +34,14 @@ None.
   if their fractions go back, and all but the last hold for no time, so a stoppage can last 0 s. So
   does a turbine's last record. A leap second counts as the second after it.
 - A first cause is only corrected by a cause that takes the blame from it, which may be in the
-  record where it clears. While another fault has the blame it stays, but it can be corrected again
+  record where it clears. While another fault has the blame it stays, but it can still be corrected
   once it's been handed the blame back. An unrelated fault never becomes the first cause by
   settling, however urgent it is.
 - A fault has a row if it was blamed for a second, began a stoppage or took one over. So one that
   was corrected in the second that it came on may have none.
 - A gap ends a stoppage. If faults are on after it, a new stoppage is "found", with those faults
-  taken to have come on together. The same goes for a turbine's first record. Its settling time runs
-  from the record that it's found in.
+  taken to have come on together. The same goes for a turbine's first record. A found stoppage
+  settles from the record that it's found in.
 - No rise or fall is counted across a gap, or in a turbine's first record.
 - Any bit can chatter, whether it's a fault or not. No rise is part of two bursts. `rises` and
   `falls` count all of the bit's edges, in a burst or not.

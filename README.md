@@ -81,8 +81,8 @@ the first cause is corrected:
     2024-03-01T06:10:01Z  T01  first cause corrected from brake_applied to grid_loss
 
 The whole stoppage then goes to the corrected cause in `began` and `began_s`. It isn't counted in
-`took_over`, and the earlier seconds stay with the consequence in `blamed_s`. This can happen several
-times, but never starts the time again.
+`took_over`, and the earlier seconds stay with the consequence in `blamed_s`. This can happen
+several times, but never starts the time again.
 
 After that time it's a handover, and the first cause stays, even though it's a consequence. So **set
 `--settle` to at least the polling interval**, or a cause that shows in the next poll is too late.
@@ -144,11 +144,11 @@ cores are only tested.
 **Also only tested:** reading the bits file, finding the lines in a stretch of text, reading a
 line's time, name and word, accepting good input, refusing bad input with its line (rule 7), which
 fault has been on longest at a handover, that each turbine is given the `--settle` that was asked
-for, chatter and printing. The whole report is
-compared with a second-by-second model on generated logs. The fast ways to read a log, find bursts
-and list stoppages are each compared with a plain one. test/memory.sh measures memory (rule 6) on
-half a million records, on five million, on very long lines, on a log with no line feeds, and on a
-log that's given as BITS. It's skipped without GNU time.
+for, chatter and printing. The whole report is compared with a second-by-second model on generated
+logs. The fast ways to read a log, find bursts and list stoppages are each compared with a plain
+one. test/memory.sh measures memory (rule 6) on half a million records, on five million, on very
+long lines, on a log with no line feeds, and on a log that's given as BITS. It's skipped without GNU
+time.
 
 ## Speed
 
