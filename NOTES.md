@@ -10,19 +10,27 @@ None.
 3. A consequence is never blamed while its declared cause is active.
 4. The fault that began the trouble keeps the blame until it clears or its own cause comes on.
 5. A gap in the records counts as unknown, and never as running or stopped.
-6. Memory doesn't grow with the number of records.
+6. Memory doesn't grow with the number of records. With `--monthly`, it grows with the months.
 7. Input that can't be understood is refused, with its line. It never gives a report.
 8. A stoppage's first cause only ever changes to one of its own causes, and only within the settling
    time.
 9. Every stopped second is in exactly one fault's `began_s`, that of its stoppage's final first
    cause.
 10. `--settle` never changes `blamed_s`, or a turbine's running, stopped and unknown seconds.
+11. In each month, a turbine's running, down, excused and unknown seconds add up to the period's
+    seconds in that month. Over all months they match its totals, with down and excused making
+    `stopped_s`.
+12. Every stopped second is charged to exactly one fault: the one that's blamed for it, or one of
+    that one's causes.
+13. `--excuse` only moves seconds from down to excused. Neither it nor `--monthly` changes anything
+    that's printed without them.
 
 ## Other rules
 - A turbine is stopped while any bit that's declared as a fault is on. No "running" bit is read, so
   a stop for low wind or for service has to be declared as a fault to count.
 - Once the first cause has cleared, a consequence that's still on takes the blame by a handover.
-- `began_s` says what began a stoppage, and isn't blame. Rules 2 and 3 are about `blamed_s`.
+- `began_s` says what began a stoppage, and `charged_s` who answers for it. Neither is blame: rules
+  2 and 3 are about `blamed_s`.
 - Priority only breaks ties: between faults in a stoppage's first record, and at a handover between
   those that came on in the same second. A more urgent fault doesn't take the blame from an
   unrelated one that came first, even by one record in the same second.
@@ -61,3 +69,16 @@ None.
   turbine, but not always between turbines. Those printed before a bad line stay printed.
 - Turbines are listed by name, and causes by blamed seconds and then by bit. With several turbines,
   downtime is also given for each, with shares of that turbine's own stopped time.
+- A corrected first cause gives up all that its stoppage had charged to it, even from before it
+  became the first cause. What the stoppage charged to other faults stays with them.
+- Excusing a fault doesn't excuse its consequences, where they're charged themselves.
+- Each month of the period has its rows, earliest first, even if it has no record. A period that
+  ends just as a month starts doesn't include it, and one of 0 s has no months.
+- "Availability by month and turbine" is only given if there are several turbines and a month. It
+  lists every turbine in every month, by name.
+- A fault has a row in "Charges by month" if it was charged a second in that month, the most seconds
+  first and then the lowest bit. Its share is of that month's stopped seconds.
+- `--excuse` without `--monthly` is refused before BITS is read, and a name that isn't a declared
+  fault just after. Both exit with 2. Naming a fault twice is harmless.
+- "too many months" is told once all the logs are read, with exit code 1. So a bad line is told
+  instead, and `--stoppages` has listed every step.
