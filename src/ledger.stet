@@ -2,8 +2,9 @@
 import ./seconds { Second }
 import ./words { Bit, bit_count }
 
-// The holder has the blame now. It's the first cause until there's a handover.
-pub data Stoppage { since: Second, first_cause: Bit, holder: Bit }
+// The holder has the blame now. It's the first cause until there's a handover. The fault that's
+// charged is the holder, or a cause of it that had the blame earlier.
+pub data Stoppage { since: Second, first_cause: Bit, holder: Bit, charged: Bit }
 
 pub type State = running | stopped(Stoppage) | unknown
 
@@ -67,8 +68,8 @@ pub fn Ledger.widen(edit self, start: Second, end: Second) {
 test "each second goes to one account" {
   var ledger = Ledger(100)
   ledger.extend(110, :running)
-  ledger.extend(113, :stopped(Stoppage { since: 110, first_cause: 1, holder: 1 }))
-  ledger.extend(120, :stopped(Stoppage { since: 110, first_cause: 1, holder: 2 }))
+  ledger.extend(113, :stopped(Stoppage { since: 110, first_cause: 1, holder: 1, charged: 1 }))
+  ledger.extend(120, :stopped(Stoppage { since: 110, first_cause: 1, holder: 2, charged: 1 }))
   ledger.extend(120, :running)
   ledger.extend(150, :unknown)
   expect (ledger.running, ledger.stopped, ledger.unknown) == (10, 10, 30)

@@ -266,7 +266,7 @@ fn Turbine.change_word(edit self, word: u64, was_watched: Bool, edit events: Lis
   holder = blame.choose(@legend, word, @on_since, @stoppage?.holder)
   match @stoppage {
     none => {
-      @stoppage = Stoppage { since: time, first_cause: holder, holder }
+      @stoppage = Stoppage { since: time, first_cause: holder, holder, charged: holder }
       events.push(Event {
         time,
         step: if was_watched { :stopped(holder) } else { :found_stopped(holder) },
@@ -275,11 +275,12 @@ fn Turbine.change_word(edit self, word: u64, was_watched: Bool, edit events: Lis
     some(before) if before.holder == holder => {}
     some(before) if is_correction(@legend, @settle, before, time, holder) => {
       @ledger.correct_first_cause(before, holder)
-      @stoppage = Stoppage { ..before, first_cause: holder, holder }
+      @stoppage = Stoppage { ..before, first_cause: holder, holder, charged: holder }
       events.push(Event { time, step: :corrected(before.holder, holder) })
     }
     some(before) => {
-      @stoppage = Stoppage { ..before, holder }
+      charged = charge_after_handover(@legend, before.charged, holder)
+      @stoppage = Stoppage { ..before, holder, charged }
       @took_over[holder] += 1
       events.push(Event { time, step: :handover(before.holder, holder) })
     }
@@ -315,4 +316,9 @@ fn is_correction(
   time - stoppage.since <= settle
     and stoppage.holder == stoppage.first_cause
     and has(legend.causes[stoppage.holder], holder)
+}
+
+// A trip that stays latched after its cause has cleared is still that cause's doing.
+fn charge_after_handover(legend: Legend, charged: Bit, holder: Bit) -> Bit {
+  if has(legend.causes[holder], charged) { charged } else { holder }
 }

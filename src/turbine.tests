@@ -30,7 +30,7 @@ test "a trip, a handover and a restart" {
   expect steps == [
     (10, :stopped(grid)),
     (15, :handover(grid, brake)),
-    (40, :restarted(Stoppage { since: 10, first_cause: grid, holder: brake })),
+    (40, :restarted(Stoppage { since: 10, first_cause: grid, holder: brake, charged: grid })),
   ]
   expect totals(turbine) == (20, 30, 0)
   expect turbine.ledger.by_holder[..2] == [5, 25] and turbine.ledger.by_first_cause[..2] == [30, 0]
@@ -47,9 +47,9 @@ test "a stoppage isn't carried across a gap" {
   (turbine, steps) = follow([(0, 0b100), (10, 0b101), (100, 0b101), (105, 0b101)])
   expect steps == [
     (0, :found_stopped(2)),
-    (10, :lost(Stoppage { since: 0, first_cause: 2, holder: 2 })),
+    (10, :lost(Stoppage { since: 0, first_cause: 2, holder: 2, charged: 2 })),
     (100, :found_stopped(grid)),
-    (105, :lost(Stoppage { since: 100, first_cause: grid, holder: grid })),
+    (105, :lost(Stoppage { since: 100, first_cause: grid, holder: grid, charged: grid })),
   ]
   expect totals(turbine) == (0, 15, 90)
 }
@@ -104,4 +104,26 @@ test "a stoppage doesn't settle across a gap" {
   (turbine, steps) = follow([(0, 0b10), (5, 0b10), (100, 0b11), (110, 0)], settle: 3600)
   expect steps[2] == (100, :found_stopped(grid))
   expect turbine.ledger.by_first_cause[..2] == [10, 5] and turbine.began[..2] == [1, 1]
+}
+
+// Returns the fault that's charged after these words, which come a second apart.
+fn charged_after(states: [Int], settle: Size = 0) -> Bit? {
+  (_, steps) = follow(List.filled_by(states.size, time => (time, states[time])), settle)
+  some((_, :lost(stoppage))) = steps.last() else return none
+  stoppage.charged
+}
+
+test "the charge stays with a cause while its consequence has the blame" {
+  expect charged_after([0, 0b011]) == grid
+  expect charged_after([0, 0b011, 0b010]) == grid
+  expect charged_after([0, 0b011, 0, 0b010]) == brake
+}
+
+test "any other holder is charged, and the charge doesn't go back" {
+  expect charged_after([0, 0b001, 0b100]) == 2
+  expect charged_after([0, 0b001, 0b100, 0b010]) == brake
+}
+
+test "a late cause is charged, whether it's a correction or a handover" {
+  expect charged_after([0, 0b010, 0b011, 0b010], settle: each(0, 60)) == grid
 }
