@@ -20,6 +20,7 @@ pub type Fleet {
   pub readonly max_gap: Size,
   settle: Size,
   threshold: Threshold,
+  is_monthly: Bool,
   members: List<Member> = [],
   positions: Map<List<u8>, Int> = Map(),
   // The position of the last turbine that was looked up, and for each turbine, the one that last
@@ -142,8 +143,9 @@ pub fn Fleet.new(
   max_gap: Size,
   settle: Size,
   threshold: Threshold,
+  is_monthly: Bool,
 ) -> Fleet {
-  Fleet { legend, max_gap, settle, threshold }
+  Fleet { legend, max_gap, settle, threshold, is_monthly }
 }
 
 // Each log has its own lines and its own digesters.
@@ -373,7 +375,9 @@ fn Fleet.enroll(edit self, first: Record) -> Int {
   position = @members.size
   @members.push(Member {
     name: check_name(first.turbine),
-    turbine: Box.of(Turbine(@legend, @settle, @threshold, first.time, first.word, edit @events)),
+    turbine: Box.of(
+      Turbine(@legend, @settle, @threshold, @is_monthly, first.time, first.word, edit @events)
+    ),
   })
 
   @positions[first.turbine] = position

@@ -2,7 +2,8 @@ import ./bits_file
 
 fn findings_of(log: [(Int, Str, Int)]) -> Findings? {
   legend = Frozen.of(bits_file.parse("0 grid 1"))
-  var fleet = Fleet(legend, max_gap: 60, settle: 60, Threshold { rises: 3, window: 60 })
+  var fleet =
+    Fleet(legend, max_gap: 60, settle: 60, Threshold { rises: 3, window: 60 }, is_monthly: true)
   var digester = digest.Digester(0, 60), whole = Digest {}
   for (time, name, word) in log { digester.add("{time},{name},{word}\n", edit whole) }
   digester.finish(edit whole)

@@ -187,7 +187,13 @@ fn run(options: Options) {
   legend = Frozen.of(read_legend(options.bits))
   threshold = Threshold { rises: options.chatter_rises, window: options.chatter_window.seconds() }
   var inquiry = Inquiry {
-    fleet: Fleet(legend, options.max_gap.seconds(), options.settle.seconds(), threshold),
+    fleet: Fleet(
+      legend,
+      options.max_gap.seconds(),
+      options.settle.seconds(),
+      threshold,
+      is_monthly: false,
+    ),
     listing: Listing(legend, is_wanted: options.stoppages),
   }
 

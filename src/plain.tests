@@ -17,7 +17,9 @@ pub const bits = "0 grid 1 brake\n1 brake 2\n2 yawing -\n63 ice 3\n"
 // line that's refused.
 pub fn outcome(digests: [Digest], max_gap: Size) -> Text {
   legend = Frozen.of(bits_file.parse(bits) catch _ { panic("the bits are valid") })
-  var farm = Fleet(legend, max_gap, settle: 60, Threshold { rises: 3, window: 200 }), told = ""
+  var farm =
+    Fleet(legend, max_gap, settle: 60, Threshold { rises: 3, window: 200 }, is_monthly: true)
+  var told = ""
   for each in digests {
     farm.add(each, (name, event) => told.add("{name} {event}\n")) catch BadLine(bad) {
       return "{told}{bad}"

@@ -1,10 +1,11 @@
-// Follows one turbine through its records, in a fixed amount of memory.
+// Follows one turbine through its records, in memory that grows only with any diary's months.
 part proofs/turbine
 
 import ./accounts { Account }
 import ./blame { OnSince }
 import ./chatter { Chatter, Threshold }
-import ./ledger { Ledger, Stoppage }
+import ./diary { Diary }
+import ./ledger { Ledger, State, Stoppage }
 import ./legend { Legend }
 import ./seconds { Second }
 import ./words { Bit, bit_count, has }
@@ -28,6 +29,8 @@ pub type Turbine {
   on_since: OnSince = [0; bit_count],
   pub readonly stoppage: Stoppage? = none,
   pub readonly ledger: Ledger,
+  // The same time by month, if that was asked for and there aren't too many months.
+  pub readonly diary: Diary?,
   pub readonly chatter: Chatter,
   // For each fault, how many finished stoppages it began, and how often it was handed the blame.
   pub readonly began: [Int; bit_count] = [0; bit_count],
@@ -77,6 +80,7 @@ pub fn Turbine.new(
   legend: Frozen<Legend>,
   settle: Size,
   threshold: Threshold,
+  is_monthly: Bool,
   time: Second,
   word: u64,
   edit events: List<Event>,
@@ -87,7 +91,8 @@ pub fn Turbine.new(
   claim every bit in 0..bit_count { finished_seconds(result.ledger, result.stoppage, bit) == 0 }
   claim every bit in 0..bit_count { result.began[bit] == 0 and result.took_over[bit] == 0 }
 
-  var turbine = Turbine { legend, settle, ledger: Ledger(time), chatter: Chatter(threshold) }
+  diary = if is_monthly { some(Diary(time)) } else { none }
+  var turbine = Turbine { legend, settle, ledger: Ledger(time), diary, chatter: Chatter(threshold) }
   turbine.change_word(word, was_watched: false, edit events)
   turbine
 }
@@ -204,12 +209,12 @@ pub inline fn Turbine.observe(
 
   if time - @ledger.end > max_gap {
     @lose_track(edit events)
-    @ledger.extend(time, :unknown)
+    @pass_time(time, :unknown)
     @change_word(word, was_watched: false, edit events)
     return
   }
 
-  @ledger.extend(time, if @stoppage is some(stoppage) { :stopped(stoppage) } else { :running })
+  @pass_time(time, if @stoppage is some(stoppage) { :stopped(stoppage) } else { :running })
   if word != @word { @change_word(word, was_watched: true, edit events) }
 }
 
@@ -235,6 +240,12 @@ pub fn Turbine.close(edit self, start: Second, end: Second, edit events: List<Ev
 
   @lose_track(edit events)
   @ledger.widen(start, end)
+}
+
+inline fn Turbine.pass_time(edit self, until: Second, state: State) {
+  @ledger.extend(until, state)
+  edit diary = @diary else return
+  if diary.has_room_until(until) { diary.extend(until, state) } else { @diary = none }
 }
 
 // Anything may happen in a gap, so nothing is carried across one.
@@ -266,6 +277,7 @@ fn Turbine.change_word(edit self, word: u64, was_watched: Bool, edit events: Lis
   holder = blame.choose(@legend, word, @on_since, @stoppage?.holder)
   match @stoppage {
     none => {
+      if edit @diary is some(diary) { diary.begin_stoppage() }
       @stoppage = Stoppage { since: time, first_cause: holder, holder, charged: holder }
       events.push(Event {
         time,
@@ -275,6 +287,7 @@ fn Turbine.change_word(edit self, word: u64, was_watched: Bool, edit events: Lis
     some(before) if before.holder == holder => {}
     some(before) if is_correction(@legend, @settle, before, time, holder) => {
       @ledger.correct_first_cause(before, holder)
+      if edit @diary is some(diary) { diary.move_charge(before.first_cause, holder) }
       @stoppage = Stoppage { ..before, first_cause: holder, holder, charged: holder }
       events.push(Event { time, step: :corrected(before.holder, holder) })
     }

@@ -1,4 +1,5 @@
 import ./bits_file
+import ./months
 
 const grid = 0
 const brake = 1
@@ -12,6 +13,7 @@ fn follow(records: [(Int, Int)], settle: Size = 0) -> (Turbine, List<(Int, Step)
     legend,
     settle,
     Threshold { rises: 3, window: 60 },
+    is_monthly: true,
     records[0].0,
     u64(records[0].1),
     edit events,
@@ -126,4 +128,29 @@ test "any other holder is charged, and the charge doesn't go back" {
 
 test "a late cause is charged, whether it's a correction or a handover" {
   expect charged_after([0, 0b010, 0b011, 0b010], settle: each(0, 60)) == grid
+}
+
+// Returns what's charged to the three faults in the month of this time.
+fn charges(turbine: Turbine, time: Second) -> List<Int> {
+  diary = turbine.diary else panic("it's monthly")
+  List.filled_by(3, fault => diary.charged(months.of(time), fault))
+}
+
+test "a correction moves this stoppage's charge to the old first cause, and no other" {
+  (turbine, _) = follow(
+    [(-20, 0b010), (-13, 0), (-5, 0b010), (-1, 0b100), (2, 0b010), (8, 0b011), (9, 0b010), (20, 0)],
+    settle: 60,
+  )
+  expect charges(turbine, -1) == [4, 7, 1] and charges(turbine, 0) == [18, 0, 2]
+}
+
+test "no charge is moved or carried across a gap" {
+  log = [(0, 0b10), (5, 0b10), (100, 0b10), (102, 0b11), (110, 0b10), (200, 0b10), (203, 0)]
+  expect charges(follow(log, settle: 3600).0, 0) == [10, 8, 0]
+}
+
+test "a diary is dropped once it would have too many months" {
+  limit = months.start(months.of(0) + 1200)
+  expect follow([(0, 0), (limit, 0)]).0.diary is not none
+  expect follow([(0, 0), (limit + 1, 1), (limit + 2, 0)]).0.diary is none
 }

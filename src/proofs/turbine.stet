@@ -58,14 +58,15 @@ pub fn any_settling_starts_alike(
   legend: Frozen<Legend>,
   settles: (Size, Size),
   threshold: Threshold,
+  is_monthly: Bool,
   time: Second,
   word: u64,
 ) -> ProofOnly<Bool> {
   claim result
 
   var events = List<Event>()
-  one = Turbine(legend, settles.0, threshold, time, word, edit events)
-  other = Turbine(legend, settles.1, threshold, time, word, edit events)
+  one = Turbine(legend, settles.0, threshold, is_monthly, time, word, edit events)
+  other = Turbine(legend, settles.1, threshold, is_monthly, time, word, edit events)
   proof_only(one.blames_like(other))
 }
 
