@@ -10,9 +10,10 @@ import ./chatter { RiseCount, Threshold }
 import ./crew
 import ./digest { Digest, Digester }
 import ./facts { holds }
-import ./fleet { Fleet }
+import ./fleet { Findings, Fleet }
 import ./legend { Legend }
 import ./listing { Listing }
+import ./months
 import ./pieces { Cutter }
 import ./records { byte_order_mark, max_line_size }
 import ./report
@@ -41,6 +42,7 @@ data Options {
   chatter_rises: RiseCount = 3,       // a bit chatters if it rises N times in the window
   chatter_window: WholeSeconds = 1m,  // the length of that window
   stoppages: Bool,                    // first list each stop, handover and restart
+  monthly: Bool,                      // add each month's availability and charges
 }
 
 Options is cli.Cli {
@@ -183,6 +185,15 @@ fn read_log(take inquiry: Inquiry, name: Str, path: Path?) -> Inquiry {
   }
 }
 
+fn check_month_count(findings: Findings) {
+  count = months.count(findings.start, findings.end)
+  if count <= months.max_count { return }
+  period = "{seconds.format(findings.start)} to {seconds.format(findings.end)}"
+  fail BadInput {
+    message: "too many months: {period} has {count}, and --monthly allows {months.max_count}",
+  }
+}
+
 fn run(options: Options) {
   legend = Frozen.of(read_legend(options.bits))
   threshold = Threshold { rises: options.chatter_rises, window: options.chatter_window.seconds() }
@@ -192,7 +203,7 @@ fn run(options: Options) {
       options.max_gap.seconds(),
       options.settle.seconds(),
       threshold,
-      is_monthly: false,
+      options.monthly,
     ),
     listing: Listing(legend, is_wanted: options.stoppages),
   }
@@ -205,9 +216,11 @@ fn run(options: Options) {
     else fail BadInput { message: "there are no records" }
 
   print_listing(edit listing)
+  if options.monthly { check_month_count(findings) }
   io.with_stdout(print => {
     if listing.has_listed { print("\n") }
     print(report.summary(findings))
+    if options.monthly { print("\n{report.by_month(findings, 0)}") }
   })
 }
 

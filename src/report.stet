@@ -1,12 +1,18 @@
 // Writes the findings for a person to read.
 import unicode
+import ./availability { Split }
+import ./diary { Diary }
 import ./fleet { Findings, Member }
 import ./legend { Legend }
+import ./months { Month }
 import ./seconds
-import ./words { Bit, bit_count }
+import ./words { Bit, bit_count, has }
 
 // One fault's part in the downtime of some turbines.
 data Downtime { fault: Bit, blamed: Int, took_over: Int, began: Int, began_seconds: Int }
+
+// One fault's part in a month's stopped seconds.
+data Charge { fault: Bit, charged: Int }
 
 pub fn summary(findings: Findings) -> Text {
   period = "{seconds.format(findings.start)} to {seconds.format(findings.end)}"
@@ -101,6 +107,64 @@ fn undeclared_bits(undeclared: u64) -> Text {
   var numbers = List<Text>()
   words.each_bit(undeclared, bit => numbers.push("{bit}"))
   "Bits that were on but aren't declared, and weren't taken as faults: {numbers.join(", ")}\n"
+}
+
+// Returns the tables that --monthly adds. `excuses` has a bit for each fault that's excused.
+pub fn by_month(findings: Findings, excuses: u64) -> Text {
+  require months.count(findings.start, findings.end) <= months.max_count
+
+  (start, end) = (findings.start, findings.end)
+  var farm = List<List<Text>>(), turbines = List<List<Text>>(), charges = List<List<Text>>()
+  for month in months.of(start)..months.of(start) + months.count(start, end) {
+    label = months.format(month)
+    splits =
+      findings.members.map(each => availability.split(diary_of(each), month, start, end, excuses))
+    farm.push([label] + split_cells(availability.total(splits)))
+    for at, member in findings.members {
+      turbines.push([label, member.name] + split_cells(splits[at]))
+    }
+
+    charges.append(charge_rows(findings, month, excuses))
+  }
+
+  columns: List<Text> = ["running_s", "down_s", "excused_s", "unknown_s", "availability"]
+  var sections: List<Text> = [section("Availability by month", ["month"], columns, farm)]
+  if findings.members.size > 1 and not farm.is_empty() {
+    sections.push(
+      section("Availability by month and turbine", ["month", "turbine"], columns, turbines)
+    )
+  }
+
+  sections.push(
+    section("Charges by month", ["month", "cause", "excused"], ["charged_s", "share"], charges)
+  )
+  sections.join("\n")
+}
+
+fn diary_of(member: Member) -> read Diary {
+  member.turbine.diary else panic("each turbine has a diary, unless there are too many months")
+}
+
+fn split_cells(split: Split) -> List<Text> {
+  figure = split.availability().map(n => "{n / 100}.{(n % 100).zero_pad(2)}%") else "-"
+  [split.running, split.down, split.excused, split.unknown].map(number => "{number}") + [figure]
+}
+
+// Returns a row for each fault that was charged a second in this month, the worst first.
+fn charge_rows(findings: Findings, month: Month, excuses: u64) -> List<List<Text>> {
+  stopped = findings.members.sum(each => diary_of(each).stopped(month))
+  charges = List.filled_by(bit_count, fault => Charge {
+    fault,
+    charged: findings.members.sum(each => diary_of(each).charged(month, fault)),
+  })
+
+  charges.filter(row => row.charged > 0).sorted_by(row => -row.charged).map(row => [
+    months.format(month),
+    "{findings.legend.name(row.fault)}",
+    if has(excuses, row.fault) { "yes" } else { "no" },
+    "{row.charged}",
+    percent(row.charged, stopped),
+  ])
 }
 
 // The columns of labels come first and are aligned left, and those of figures are aligned right.
