@@ -151,6 +151,16 @@ pub fn Legend.new(declarations: [Declaration]) -> Legend {
 // A bit that wasn't declared is named by its number.
 pub fn Legend.name(self, bit: Bit) -> Str { @names[bit] }
 
+// Returns the fault that has this name. A status is no fault, and nor is a bit that wasn't
+// declared.
+pub fn Legend.find_fault(self, name: Str) -> Bit? {
+  for bit in 0..bit_count {
+    if has(@faults, bit) and @names[bit] == name { return bit }
+  }
+
+  none
+}
+
 // Turns the masks around, and follows their chains by Warshall's algorithm.
 fn find_causes(masks: [u64; bit_count]) -> [u64; bit_count] {
   claim is_covered(masks, result)

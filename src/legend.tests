@@ -37,3 +37,12 @@ test "a legend needs a fault" {
   expect Legend([]) fails NoFault {}
   expect Legend([status(0), status(63)]) fails NoFault {}
 }
+
+test "only a declared fault is found by its name" {
+  legend = Legend([
+    Declaration { bit: 0, name: "yawing", priority: none },
+    Declaration { bit: 63, name: "grid", priority: 1 },
+  ])
+  expect legend.find_fault("grid") == 63
+  expect legend.find_fault(each("yawing", legend.name(5), "")) is none
+}

@@ -18,6 +18,7 @@ import ./pieces { Cutter }
 import ./records { byte_order_mark, max_line_size }
 import ./report
 import ./seconds
+import ./words
 
 // Each piece costs a little for each of its turbines, and is read through a buffer that's small
 // enough to stay in the processor's cache.
@@ -43,7 +44,8 @@ data Options {
   chatter_window: WholeSeconds = 1m,  // the length of that window
   stoppages: Bool,                    // first list each stop, handover and restart
   monthly: Bool,                      // add each month's availability and charges
-}
+  excuse: List<Text>,                 // leave what's charged to this fault out of availability
+} where monthly or excuse.is_empty(), "--excuse needs --monthly"
 
 Options is cli.Cli {
   bits as "BITS",
@@ -52,11 +54,15 @@ Options is cli.Cli {
   settle as "--settle TIME",
   chatter_rises as "--chatter-rises N",
   chatter_window as "--chatter-window TIME",
-  stoppages as "-s --stoppages"
+  stoppages as "-s --stoppages",
+  excuse as "--excuse NAME"
 }
 
 // The input was read, and something in it is wrong.
 data BadInput { message: Text }
+
+// --excuse was given a name that isn't a declared fault's.
+data BadExcuse { name: Text }
 
 fn read_bits(path: Path) -> Legend {
   var draft = bits_file.Draft()
@@ -80,6 +86,16 @@ fn read_legend(file: cli.File) -> Legend {
       io.Error(error) => fail error
     }
   }
+}
+
+// Returns a bit for each fault that's named.
+fn find_excuses(legend: Legend, names: [Text]) -> u64 {
+  var excuses = u64(0)
+  for name in names {
+    excuses |= words.only(legend.find_fault(name) else fail BadExcuse { name })
+  }
+
+  excuses
 }
 
 // The logs that have been read so far. Each event is printed as soon as it's known, so that none
@@ -196,6 +212,7 @@ fn check_month_count(findings: Findings) {
 
 fn run(options: Options) {
   legend = Frozen.of(read_legend(options.bits))
+  excuses = find_excuses(legend, options.excuse)
   threshold = Threshold { rises: options.chatter_rises, window: options.chatter_window.seconds() }
   var inquiry = Inquiry {
     fleet: Fleet(
@@ -220,7 +237,7 @@ fn run(options: Options) {
   io.with_stdout(print => {
     if listing.has_listed { print("\n") }
     print(report.summary(findings))
-    if options.monthly { print("\n{report.by_month(findings, 0)}") }
+    if options.monthly { print("\n{report.by_month(findings, excuses)}") }
   })
 }
 
@@ -229,6 +246,7 @@ fn main() -> u8 {
   run(options) catch e {
     return match e {
       BadInput(bad) => io.report(1, "whostopped: {system.unquoted_line(bad.message)}")
+      BadExcuse(bad) => io.report(2, "whostopped: --excuse: {bad.name} isn't a declared fault")
       io.Error(error) => io.report(2, "whostopped: {error}")
     }
   }

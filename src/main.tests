@@ -200,8 +200,8 @@ const farm_bits = """
   5 overspeed 1
   """
 
-fn expect_farm_report(log: Str, options: Str, expected: Str) {
-  files = [("bits.txt", farm_bits.bytes), ("log.csv", log.bytes)]
+fn expect_farm_report(log: Str, options: Str, expected: Str, bits: Str = farm_bits) {
+  files = [("bits.txt", bits.bytes), ("log.csv", log.bytes)]
   scenarios.run(main, autostart: false, files: files, () => {
     expect run_command("bits.txt log.csv {options}") == CommandResult { stdout: expected }
   })
@@ -425,6 +425,227 @@ test "--settle has to be whole seconds, from 0s up" with scenarios {
   })
 }
 
+test "a trip that stays latched is charged to its cause, and a broken gearbox isn't"
+    with scenarios {
+  log = """
+    2024-03-01T06:00:00Z,T01,0x1
+    2024-03-01T06:10:00Z,T01,0x16
+    2024-03-01T06:12:00Z,T01,0x14
+    2024-03-01T06:20:00Z,T01,0x10
+    2024-03-01T06:25:00Z,T01,0x18
+    2024-03-01T06:35:00Z,T01,0x10
+    2024-03-01T06:40:00Z,T01,0x1
+    2024-03-01T06:50:00Z,T01,0x10
+    2024-03-01T06:51:30Z,T01,0x1
+    2024-03-01T07:00:00Z,T01,0x1
+    """
+  expected = """
+    2024-03-01T06:10:00Z  T01  stopped by grid_loss
+    2024-03-01T06:12:00Z  T01  handover from grid_loss to converter_trip
+    2024-03-01T06:20:00Z  T01  handover from converter_trip to brake_applied
+    2024-03-01T06:25:00Z  T01  handover from brake_applied to gearbox_hot
+    2024-03-01T06:35:00Z  T01  handover from gearbox_hot to brake_applied
+    2024-03-01T06:40:00Z  T01  restarted after 1800 s, first cause grid_loss
+    2024-03-01T06:50:00Z  T01  stopped by brake_applied
+    2024-03-01T06:51:30Z  T01  restarted after 90 s, first cause brake_applied
+
+    Period: 2024-03-01T06:00:00Z to 2024-03-01T07:00:00Z (3600 s)
+
+    Time by turbine
+    turbine  running_s  stopped_s  unknown_s  stoppages
+    T01           1710       1890          0          2
+
+    Downtime by cause
+    cause           blamed_s  share  took_over  began  began_s
+    brake_applied        690  36.5%          2      1       90
+    gearbox_hot          600  31.7%          1      0        0
+    converter_trip       480  25.4%          1      0        0
+    grid_loss            120   6.3%          0      1     1800
+
+    Chattering bits: none
+
+    Availability by month
+    month    running_s  down_s  excused_s  unknown_s  availability
+    2024-03       1710     990        900          0        63.33%
+
+    Charges by month
+    month    cause          excused  charged_s  share
+    2024-03  grid_loss      yes            900  47.6%
+    2024-03  gearbox_hot    no             900  47.6%
+    2024-03  brake_applied  no              90   4.8%
+
+    """
+  expect_farm_report(log, "-s --monthly --excuse grid_loss", expected)
+}
+
+test "a correction's seconds stay in their own month" with scenarios {
+  log = """
+    2024-02-29T23:50:00Z,T01,0x1
+    2024-02-29T23:59:30Z,T01,0x10
+    2024-02-29T23:59:50Z,T01,0x14
+    2024-03-01T00:00:30Z,T01,0x16
+    2024-03-01T00:05:00Z,T01,0x1
+    2024-03-01T00:10:00Z,T01,0x10
+    2024-03-01T00:11:01Z,T01,0x16
+    2024-03-01T00:15:00Z,T01,0x10
+    2024-03-01T00:16:00Z,T01,0x1
+    2024-03-01T00:30:00Z,T01,0x1
+    """
+  expected = """
+    2024-02-29T23:59:30Z  T01  stopped by brake_applied
+    2024-02-29T23:59:50Z  T01  first cause corrected from brake_applied to converter_trip
+    2024-03-01T00:00:30Z  T01  first cause corrected from converter_trip to grid_loss
+    2024-03-01T00:05:00Z  T01  restarted after 330 s, first cause grid_loss
+    2024-03-01T00:10:00Z  T01  stopped by brake_applied
+    2024-03-01T00:11:01Z  T01  handover from brake_applied to grid_loss
+    2024-03-01T00:15:00Z  T01  handover from grid_loss to brake_applied
+    2024-03-01T00:16:00Z  T01  restarted after 360 s, first cause brake_applied
+
+    Period: 2024-02-29T23:50:00Z to 2024-03-01T00:30:00Z (2400 s)
+
+    Time by turbine
+    turbine  running_s  stopped_s  unknown_s  stoppages
+    T01           1710        690          0          2
+
+    Downtime by cause
+    cause           blamed_s  share  took_over  began  began_s
+    grid_loss            509  73.8%          1      1      330
+    brake_applied        141  20.4%          1      1      360
+    converter_trip        40   5.8%          0      0        0
+
+    Chattering bits: none
+
+    Availability by month
+    month    running_s  down_s  excused_s  unknown_s  availability
+    2024-02        570       0         30          0       100.00%
+    2024-03       1140      61        599          0        94.92%
+
+    Charges by month
+    month    cause          excused  charged_s   share
+    2024-02  grid_loss      yes             30  100.0%
+    2024-03  grid_loss      yes            599   90.8%
+    2024-03  brake_applied  no              61    9.2%
+
+    """
+  expect_farm_report(log, "-s --monthly --excuse grid_loss", expected)
+}
+
+test "several faults can be excused, for several turbines" with scenarios {
+  log = """
+    2023-12-31T23:30:00Z,T02,0x1
+    2023-12-31T23:40:00Z,T02,0x16
+    2023-12-31T23:45:00Z,T01,0x1
+    2023-12-31T23:50:00Z,T02,0x10
+    2023-12-31T23:55:00Z,T01,0x20
+    2024-01-01T00:05:00Z,T01,0x1
+    2024-01-01T00:10:00Z,T02,0x10
+    2024-01-01T00:20:00Z,T02,0x1
+    2024-01-01T00:20:00Z,T01,0x1
+    2024-01-01T00:30:00Z,T01,0x1
+    """
+  expected = """
+    Period: 2023-12-31T23:30:00Z to 2024-01-01T00:30:00Z (3600 s)
+
+    Time by turbine
+    turbine  running_s  stopped_s  unknown_s  stoppages
+    T01           2100        600        900          1
+    T02            600       1200       1800          2
+
+    Downtime by cause
+    cause          blamed_s  share  took_over  began  began_s
+    grid_loss           600  33.3%          0      1      600
+    brake_applied       600  33.3%          1      1      600
+    overspeed           600  33.3%          0      1      600
+
+    Downtime by turbine and cause
+    turbine  cause          blamed_s   share  took_over  began  began_s
+    T01      overspeed           600  100.0%          0      1      600
+    T02      grid_loss           600   50.0%          0      1      600
+    T02      brake_applied       600   50.0%          1      1      600
+
+    Chattering bits: none
+
+    Availability by month
+    month    running_s  down_s  excused_s  unknown_s  availability
+    2023-12       1200       0        900       1500       100.00%
+    2024-01       1500     600        300       1200        71.42%
+
+    Availability by month and turbine
+    month    turbine  running_s  down_s  excused_s  unknown_s  availability
+    2023-12  T01            600       0        300        900       100.00%
+    2023-12  T02            600       0        600        600       100.00%
+    2024-01  T01           1500       0        300          0       100.00%
+    2024-01  T02              0     600          0       1200         0.00%
+
+    Charges by month
+    month    cause          excused  charged_s  share
+    2023-12  grid_loss      yes            600  66.7%
+    2023-12  overspeed      yes            300  33.3%
+    2024-01  brake_applied  no             600  66.7%
+    2024-01  overspeed      yes            300  33.3%
+
+    """
+  expect_farm_report(
+    log,
+    "--monthly --excuse grid_loss --excuse overspeed --excuse grid_loss",
+    expected,
+  )
+}
+
+test "a holder takes the charge even if it has the blame for no time" with scenarios {
+  bits = """
+    0 generating -
+    1 grid_loss 1 converter_trip feathered
+    2 converter_trip 3
+    3 feathered 4
+    5 overspeed 1
+    """
+  log = """
+    2024-03-01T06:00:00Z,T01,0x1
+    2024-03-01T06:10:00Z,T01,0xe
+    2024-03-01T06:11:00Z,T01,0xc
+    2024-03-01T06:13:00Z,T01,0x8
+    2024-03-01T06:17:00Z,T01,0x20
+    2024-03-01T06:17:00Z,T01,0x8
+    2024-03-01T06:24:00Z,T01,0x1
+    2024-03-01T06:30:00Z,T01,0x1
+    """
+  expected = """
+    2024-03-01T06:10:00Z  T01  stopped by grid_loss
+    2024-03-01T06:11:00Z  T01  handover from grid_loss to converter_trip
+    2024-03-01T06:13:00Z  T01  handover from converter_trip to feathered
+    2024-03-01T06:17:00Z  T01  handover from feathered to overspeed
+    2024-03-01T06:17:00Z  T01  handover from overspeed to feathered
+    2024-03-01T06:24:00Z  T01  restarted after 840 s, first cause grid_loss
+
+    Period: 2024-03-01T06:00:00Z to 2024-03-01T06:30:00Z (1800 s)
+
+    Time by turbine
+    turbine  running_s  stopped_s  unknown_s  stoppages
+    T01            960        840          0          1
+
+    Downtime by cause
+    cause           blamed_s  share  took_over  began  began_s
+    feathered            660  78.6%          2      0        0
+    converter_trip       120  14.3%          1      0        0
+    grid_loss             60   7.1%          0      1      840
+    overspeed              0   0.0%          1      0        0
+
+    Chattering bits: none
+
+    Availability by month
+    month    running_s  down_s  excused_s  unknown_s  availability
+    2024-03        960     420        420          0        69.56%
+
+    Charges by month
+    month    cause      excused  charged_s  share
+    2024-03  grid_loss  no             420  50.0%
+    2024-03  feathered  yes            420  50.0%
+
+    """
+  expect_farm_report(log, "-s --monthly --excuse feathered", expected, bits)
+}
+
 test "each month of the period has a row, even with no record" with scenarios {
   log = """
     2023-01-31T00:00:00Z,T01,0x1
@@ -530,6 +751,20 @@ test "a turbine that's first heard from as the period ends adds no month" with s
   with_tool(() => {
     log = "1969-12-31T23:59:50Z,A,0\n0,A,0\n0,B,1\n"
     expect run_command("bits --monthly", input: log).stdout.ends_with(expected)
+  })
+}
+
+test "--excuse needs --monthly, and a declared fault, before any log is read" with scenarios {
+  name = each("generating", "grid", "Grid_loss", "1", "st\u{f6}rung")
+  scenarios.run(main, autostart: false, files: [("bits", farm_bits.bytes)], () => {
+    expect run_command("bits missing --excuse grid_loss") == CommandResult {
+      exit_code: 2,
+      stderr: "whostopped: --excuse needs --monthly (see --help)\n",
+    }
+
+    result = run_command("bits missing --monthly --excuse grid_loss --excuse {name}")
+    expect result.exit_code == 2 and result.stdout == ""
+    expect result.stderr.contains(name) and result.stderr.ends_with("isn't a declared fault\n")
   })
 }
 
