@@ -776,6 +776,17 @@ test "the whole report matches the model's" (seed: u64) with scenarios {
   })
 }
 
+test "--monthly adds the model's tables, and changes nothing before them" (seed: u64)
+    with scenarios {
+  world = model.random_world(seed)
+  scenarios.run(main, autostart: false, files: [("bits", world.bits_file().bytes)], () => {
+    command = "bits --stoppages {world.options()}"
+    without = run_command(command, input: world.log()).stdout
+    printed = run_command("{command} {world.monthly_options()}", input: world.log()).stdout
+    expect printed.strip_prefix(without)?.words().list() == world.monthly_report().words().list()
+  })
+}
+
 // Adds comments, and gives each line any ending. Also returns whether a lone CR joins two lines.
 fn with_any_endings(text: Str, edit rng: random.Rng) -> (Text, Bool) {
   var lines = List<Str>()

@@ -16,10 +16,18 @@ pub type World {
   priorities: Map<Int, Int>,
   readings: List<Reading>,
   settle: Int,
+  excuses: List<Int>,
 }
 
 // A reading, with what was made of it.
-data Verdict { reading: Reading, since: Int, first_cause: Int?, holder: Int?, took_over: Bool }
+data Verdict {
+  reading: Reading,
+  since: Int,
+  first_cause: Int?,
+  holder: Int?,
+  took_over: Bool,
+  charged: Int?,
+}
 
 pub fn random_world(seed: u64) -> World {
   var rng = random.new(Int.wrap(seed)), order = copy faults[..]
@@ -32,7 +40,8 @@ pub fn random_world(seed: u64) -> World {
     }
   }
 
-  var readings = List<Reading>(), time = rng.below(10)
+  // Time 0 is the start of 1970, so many periods have two months.
+  var readings = List<Reading>(), time = rng.below(60) - 50
   turbine_count = 1 + rng.below(3)
   for _ in 0..1 + rng.below(120) {
     turbine = turbines[rng.below(turbine_count)]
@@ -43,11 +52,16 @@ pub fn random_world(seed: u64) -> World {
     readings.push(Reading { time, turbine, on })
   }
 
-  World { links, priorities, readings, settle: [0, 1, 2, 5, 60][rng.below(5)] }
+  settle = [0, 1, 2, 5, 60][rng.below(5)]
+  World { links, priorities, readings, settle, excuses: faults.filter(_ => rng.below(3) == 0) }
 }
 
 pub fn World.options(self) -> Text {
   "--max-gap {max_gap}s --settle {@settle}s --chatter-rises 3 --chatter-window {window}s"
+}
+
+pub fn World.monthly_options(self) -> Text {
+  "--monthly" + @excuses.map(bit => " --excuse b{bit}").join("")
 }
 
 pub fn World.bits_file(self) -> Text {
@@ -70,7 +84,8 @@ pub fn World.log(self) -> Text {
 }
 
 fn clock(time: Int) -> Text {
-  "1970-01-01T00:{(time / 60).zero_pad(2)}:{(time % 60).zero_pad(2)}Z"
+  hour = if time < 0 { "1969-12-31T23" } else { "1970-01-01T00" }
+  "{hour}:{(time.floor_mod(3600) / 60).zero_pad(2)}:{time.floor_mod(60).zero_pad(2)}Z"
 }
 
 fn World.leads_to(self, cause: Int, effect: Int) -> Bool {
@@ -95,6 +110,7 @@ fn World.judge(self, readings: [Reading]) -> List<Verdict> {
       first_cause: none,
       holder: none,
       took_over: false,
+      charged: none,
     }
 
     var roots = faults.filter(
@@ -108,6 +124,7 @@ fn World.judge(self, readings: [Reading]) -> List<Verdict> {
     if roots.min_by(bit => (came_on(readings, at, bit), @priorities[bit], bit)) is some(holder) {
       now.holder = holder
       now.first_cause = holder
+      now.charged = holder
       if previous is some(held) {
         before = verdicts[at - 1]
         now.since = before.since
@@ -116,6 +133,14 @@ fn World.judge(self, readings: [Reading]) -> List<Verdict> {
             and @leads_to(holder, held)) {
           now.first_cause = before.first_cause
           now.took_over = holder != held
+          if before.charged is some(charged) and @leads_to(charged, holder) {
+            now.charged = charged
+          }
+        } else {
+          for earlier in reverse 0..at {
+            if verdicts[earlier].holder is none or not follows_on(readings, earlier + 1) { break }
+            if verdicts[earlier].charged == held { verdicts[earlier].charged = holder }
+          }
         }
       }
     }
@@ -205,11 +230,17 @@ fn chatter_rows(story: Story) -> Text {
   text
 }
 
+fn World.period(self) -> (Int, Int) { (@readings[0].time, @readings[@readings.size - 1].time) }
+
+fn World.stories(self, start: Int, end: Int) -> List<Story> {
+  names = turbines.filter(name => @readings.any(reading => reading.turbine == name))
+  names.map(name => @story(name, start, end))
+}
+
 // The columns aren't aligned.
 pub fn World.report(self) -> Text {
-  (start, end) = (@readings[0].time, @readings[@readings.size - 1].time)
-  names = turbines.filter(name => @readings.any(reading => reading.turbine == name))
-  stories = names.map(name => @story(name, start, end))
+  (start, end) = @period()
+  stories = @stories(start, end)
   var text = "Period: {clock(start)} to {clock(end)} ({end - start} s)\n"
   text.add("Time by turbine turbine running_s stopped_s unknown_s stoppages\n")
   for story in stories {
@@ -231,4 +262,55 @@ pub fn World.report(self) -> Text {
   chatter = stories.map(story => chatter_rows(story)).join("")
   if chatter == "" { return "{text}Chattering bits: none" }
   "{text}Chattering bits turbine bit first_burst bursts rises falls\n{chatter}"
+}
+
+fn World.availability_row(self, label: Str, stories: [Story], length: Int) -> Text {
+  known = stories.flat_map(story => story.known)
+  running = known.count(verdict => verdict.holder is none)
+  excused = known.count(verdict => verdict.charged is some(bit) and @excuses.has(bit))
+  down = known.count(verdict => verdict.charged is some(bit) and not @excuses.has(bit))
+  row = "{label} {running} {down} {excused} {length * stories.size - known.size}"
+  if running + down == 0 { return "{row} -\n" }
+  hundredths = 10_000 * running / (running + down)
+  "{row} {hundredths / 100}.{hundredths / 10 % 10}{hundredths % 10}%\n"
+}
+
+fn World.charge_rows(self, month: Str, stories: [Story]) -> Text {
+  stopped = stories.flat_map(story => story.known.filter(verdict => verdict.holder is not none))
+  var text = ""
+  for bit in faults.sorted_by(bit => -stopped.count(verdict => verdict.charged == bit)) {
+    charged = stopped.count(verdict => verdict.charged == bit)
+    if charged == 0 { continue }
+    tenths = charged.mul_div(1000, stopped.size, :half_even) else panic("a second was stopped")
+    excused = if @excuses.has(bit) { "yes" } else { "no" }
+    text.add("{month} b{bit} {excused} {charged} {tenths / 10}.{tenths % 10}%\n")
+  }
+
+  text
+}
+
+// Returns what --monthly adds to the report.
+pub fn World.monthly_report(self) -> Text {
+  (start, end) = @period()
+  var farm = "", by_turbine = "", charges = ""
+  for (month, from, until) in [("1969-12", start, min(end, 0)), ("1970-01", max(start, 0), end)] {
+    if from >= until { continue }
+    stories = @stories(from, until)
+    farm.add(@availability_row(month, stories, until - from))
+    charges.add(@charge_rows(month, stories))
+    if stories.size == 1 { continue }
+    for story in stories {
+      by_turbine.add(@availability_row("{month} {story.name}", [story], until - from))
+    }
+  }
+
+  columns = "running_s down_s excused_s unknown_s availability\n"
+  var text = "Availability by month"
+    + if farm == "" { ": none\n" } else { " month {columns}{farm}" }
+  if by_turbine != "" {
+    text.add("Availability by month and turbine month turbine {columns}{by_turbine}")
+  }
+
+  if charges == "" { return "{text}Charges by month: none" }
+  "{text}Charges by month month cause excused charged_s share\n{charges}"
 }

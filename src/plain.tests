@@ -7,6 +7,7 @@ import ./chatter { Threshold }
 import ./digest { Digest }
 import ./stories { Entry }
 import ./fleet { BadLine, Fleet }
+import ./months
 import ./records
 import ./report
 import ./seconds
@@ -27,7 +28,9 @@ pub fn outcome(digests: [Digest], max_gap: Size) -> Text {
   }
 
   findings = farm.finish((name, event) => told.add("{name} {event}\n")) else return "no records"
-  told + report.summary(findings)
+  told.add(report.summary(findings))
+  if months.count(findings.start, findings.end) > months.max_count { return told }
+  told + report.by_month(findings, excuses: 1)
 }
 
 // Returns a digest for each line, which leaves nothing out.
