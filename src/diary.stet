@@ -1,5 +1,4 @@
 // One turbine's seconds in each month, and the faults that they're charged to.
-import ./ledger { State }
 import ./months { Month }
 import ./seconds { Second }
 import ./words { Bit, bit_count }
@@ -39,23 +38,27 @@ pub fn Diary.charged(self, month: Month, fault: Bit) -> Int {
   page.charged[fault]
 }
 
-// Whether it can be extended to this time with no more months than a report can have.
+// Whether it can reach this time with no more months than a report can have.
 pub inline fn Diary.has_room_until(self, until: Second) -> Bool {
   until <= @page_end or months.count(@start, until) <= months.max_count
 }
 
-// Records that the turbine was in this state from the diary's end until the given time.
-pub fn Diary.extend(edit self, until: Second, state: State) {
-  require until >= @end
+// Records that the turbine was stopped between these times, or running if no fault is charged.
+pub fn Diary.add(edit self, from: Second, until: Second, charged: Bit?) {
+  require @end <= from <= until
 
+  var at = Int(from)
   while until > @page_end {
-    @pages[@pages.size - 1].add(u32(@page_end - @end), state)
+    if at < @page_end {
+      @pages[@pages.size - 1].add(u32(@page_end - at), charged)
+      at = @page_end
+    }
+
     @pages.push(Page {})
-    @end = @page_end
     @page_end = months.start(@first + @pages.size)
   }
 
-  @pages[@pages.size - 1].add(u32(until - @end), state)
+  @pages[@pages.size - 1].add(u32(until - at), charged)
   @end = until
 }
 
@@ -70,15 +73,13 @@ pub fn Diary.move_charge(edit self, from: Bit, to: Bit) {
   for edit page in @pages[@stoppage_page..] { page.move_charge(from, to) }
 }
 
-inline fn Page.add(edit self, elapsed: u32, state: State) {
-  match state {
-    :running => @running += elapsed
-    :unknown => {}
-    :stopped(stoppage) => {
-      @stopped += elapsed
-      @charged[stoppage.charged] += elapsed
-      @latest[stoppage.charged] += elapsed
-    }
+inline fn Page.add(edit self, elapsed: u32, charged: Bit?) {
+  if charged is some(fault) {
+    @stopped += elapsed
+    @charged[fault] += elapsed
+    @latest[fault] += elapsed
+  } else {
+    @running += elapsed
   }
 }
 

@@ -5,7 +5,7 @@ import ./accounts { Account }
 import ./blame { OnSince }
 import ./chatter { Chatter, Threshold }
 import ./diary { Diary }
-import ./ledger { Ledger, State, Stoppage }
+import ./ledger { Ledger, Stoppage }
 import ./legend { Legend }
 import ./seconds { Second }
 import ./words { Bit, bit_count, has }
@@ -209,12 +209,13 @@ pub inline fn Turbine.observe(
 
   if time - @ledger.end > max_gap {
     @lose_track(edit events)
-    @pass_time(time, :unknown)
+    @ledger.extend(time, :unknown)
     @change_word(word, was_watched: false, edit events)
     return
   }
 
-  @pass_time(time, if @stoppage is some(stoppage) { :stopped(stoppage) } else { :running })
+  add_to_diary(edit @diary, @ledger.end, time, @stoppage?.charged)
+  @ledger.extend(time, if @stoppage is some(stoppage) { :stopped(stoppage) } else { :running })
   if word != @word { @change_word(word, was_watched: true, edit events) }
 }
 
@@ -242,10 +243,10 @@ pub fn Turbine.close(edit self, start: Second, end: Second, edit events: List<Ev
   @ledger.widen(start, end)
 }
 
-inline fn Turbine.pass_time(edit self, until: Second, state: State) {
-  @ledger.extend(until, state)
-  edit diary = @diary else return
-  if diary.has_room_until(until) { diary.extend(until, state) } else { @diary = none }
+// No report will be given of too many months, so a diary that would have them is dropped.
+inline fn add_to_diary(edit kept: Diary?, from: Second, until: Second, charged: Bit?) {
+  edit diary = kept else return
+  if diary.has_room_until(until) { diary.add(from, until, charged) } else { kept = none }
 }
 
 // Anything may happen in a gap, so nothing is carried across one.

@@ -151,6 +151,6 @@ test "no charge is moved or carried across a gap" {
 
 test "a diary is dropped once it would have too many months" {
   limit = months.start(months.of(0) + 1200)
-  expect follow([(0, 0), (limit, 0)]).0.diary is not none
-  expect follow([(0, 0), (limit + 1, 1), (limit + 2, 0)]).0.diary is none
+  expect follow([(0, 0), (limit - 1, 0), (limit, 0)]).0.diary is not none
+  expect follow([(0, 0), (limit, 0), (limit + 1, 1), (limit + 2, 0)]).0.diary is none
 }
