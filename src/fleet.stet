@@ -203,7 +203,16 @@ pub fn Fleet.add(edit self, digest: Digest, tell: fn(Str, Event)) {
     spec (before, start) = (self, at)
     at += @change_statuses(digest.source, digest.entries[at..])
     prove if is_next { is_one_to_one(@numberings[digest.source]) }
-    prove if is_next { @has_entered(before, names, digest.entries[start..at]) }
+    prove if is_next { @has_entered(before, names, digest.entries[start..at]) } by {
+      positions_are_names(
+        self,
+        before,
+        @numberings[digest.source],
+        names,
+        digest.entries[start..at],
+      )
+    }
+
     prove every number in 0..names.size {
       if is_next {
         @account(names[number]) == accounts.of_entries(
@@ -308,6 +317,29 @@ spec fn have_entered(
         and members[at].turbine.account()
           == accounts.of_entries(before[at].turbine.account(), entries, number, terms)
     })
+}
+
+// What holds by position holds by name. The last names may have no number yet.
+proof fn positions_are_names(
+  fleet: Fleet,
+  before: Fleet,
+  numbering: [Int],
+  names: [List<u8>],
+  entries: [Entry],
+) {
+  require fleet.positions == before.positions, numbering.size <= names.size
+  require every number, at in numbering { fleet.positions.get(names[number]) == at }
+  require every j in 0..names.size {
+    every i in 0..j { names[i] != names[j] }
+  }
+
+  require is_one_to_one(numbering)
+  require have_entered(fleet.members, before.members, numbering, entries, fleet.terms())
+  claim fleet.has_entered(before, names, entries)
+
+  prove every name: List<u8> {
+    names[..numbering.size].has(name) or fleet.account(name) == before.account(name)
+  }
 }
 
 inline fn Fleet.observe(edit self, position: Int, entry: Entry, tell: fn(Str, Event)) {

@@ -20,8 +20,17 @@ pub fn start(month: Int) -> Int {
   year_zero + 86_400 * (365 * (month / 12) + leap_days + days_before[month % 12])
 }
 
+pub proof fn starts_are_in_order(one: Int, other: Int) {
+  require 0 <= one <= 12 * 10_000, 0 <= other <= 12 * 10_000
+  claim if one <= other { start(one) <= start(other) }
+
+  if one < other { starts_are_in_order(one, other - 1) }
+}
+
 // Returns the month that holds this second.
 pub fn of(second: Second) -> Month {
+  claim start(result) <= second < start(result + 1)
+
   guess = (second - year_zero) / average_length
   if second < start(guess) {
     guess - 1

@@ -7,6 +7,7 @@ import ./chatter { Chatter, Threshold }
 import ./diary { Diary }
 import ./ledger { Ledger, Stoppage }
 import ./legend { Legend }
+import ./months { Month }
 import ./seconds { Second }
 import ./words { Bit, bit_count, has }
 
@@ -41,6 +42,21 @@ pub type Turbine {
   claim if @stoppage is some(stoppage) { blame.is_root(@legend, @word, stoppage.holder) }
   claim if @stoppage is some(stoppage) { stoppage.since <= @ledger.end }
   claim every bit in 0..bit_count { finished_seconds(@ledger, @stoppage, bit) >= 0 }
+  claim if @stoppage is some(stoppage) { answers_for(@legend, stoppage.charged, stoppage.holder) }
+  claim if @diary is some(diary) { is_diary_of(diary, @ledger) }
+
+// Whether the one is the other, or is among its causes.
+pub spec fn answers_for(legend: Legend, charged: Bit, blamed: Bit) -> Bool {
+  charged == blamed or has(legend.causes[blamed], charged)
+}
+
+// Whether its months add up to the ledger's totals, and lie within its time.
+pub spec fn is_diary_of(diary: Diary, ledger: Ledger) -> Bool {
+  ledger.start <= diary.start
+    and diary.end <= ledger.end
+    and diary.all_running() == ledger.running
+    and diary.all_stopped() == ledger.stopped
+}
 
 // What's left of a fault's `began_s` without the stoppage that's going on, if it's that one's first
 // cause. This should be the length of the finished stoppages that it began.
@@ -67,6 +83,7 @@ pub spec fn begins_with(legend: Legend, stoppage: Stoppage, time: Second, word: 
   first = stoppage.first_cause
   stoppage.since == time
     and stoppage.holder == first
+    and stoppage.charged == first
     and blame.is_root(legend, word, first)
     and every other in 0..bit_count {
       if blame.is_root(legend, word, other) {
@@ -90,6 +107,7 @@ pub fn Turbine.new(
   claim if result.stoppage is some(found) { begins_with(legend, found, time, word) }
   claim every bit in 0..bit_count { finished_seconds(result.ledger, result.stoppage, bit) == 0 }
   claim every bit in 0..bit_count { result.began[bit] == 0 and result.took_over[bit] == 0 }
+  claim (result.diary is not none) == is_monthly
 
   diary = if is_monthly { some(Diary(time)) } else { none }
   var turbine = Turbine { legend, settle, ledger: Ledger(time), diary, chatter: Chatter(threshold) }
@@ -205,6 +223,23 @@ pub inline fn Turbine.observe(
   claim every bit in 0..bit_count {
     @began[bit] - old @began[bit]
       == if (is_gap or @stoppage is none) and (old @stoppage)?.first_cause == bit { 1 } else { 0 }
+  }
+
+  // The charge stays while the blame is with a consequence of the charged fault, and otherwise goes
+  // with the blame. A corrected first cause always takes it.
+  claim if not is_gap and old @stoppage is some(before) and @stoppage is some(now) {
+    now.charged
+      == if now.first_cause == before.first_cause
+          and has(@legend.causes[now.holder], before.charged) {
+            before.charged
+          } else {
+            now.holder
+          }
+  }
+
+  // A diary is kept for as long as a report could be given of it.
+  claim if old @diary is not none and months.count(@ledger.start, time) <= months.max_count {
+    @diary is not none
   }
 
   if time - @ledger.end > max_gap {
