@@ -42,8 +42,25 @@ pub spec fn Diary.latest(self, month: Month, fault: Bit) -> Int {
   if @stoppage_page <= at < @pages.size { @pages[at].latest[fault] } else { 0 }
 }
 
+pub spec fn Diary.is_blank(self) -> Bool {
+  every month: Month {
+    @running(month) == 0
+      and every fault: Bit { @charged(month, fault) == 0 and @latest(month, fault) == 0 }
+  }
+}
+
+// Whether they have the same seconds in each month, and a correction would move the same ones.
+pub spec fn Diary.is_like(self, other: Diary) -> Bool {
+  every month: Month {
+    @running(month) == other.running(month) and every fault: Bit {
+      @charged(month, fault) == other.charged(month, fault)
+        and @latest(month, fault) == other.latest(month, fault)
+    }
+  }
+}
+
 pub fn Diary.new(start: Second) -> Diary {
-  claim result.all_running() == 0 and result.all_stopped() == 0
+  claim result.all_running() == 0 and result.all_stopped() == 0 and result.is_blank()
 
   first = months.of(start)
   Diary { start, end: start, first, page_end: months.start(first + 1) }

@@ -92,6 +92,23 @@ pub spec fn begins_with(legend: Legend, stoppage: Stoppage, time: Second, word: 
     }
 }
 
+// How a fault's charge in a month changes, as a stoppage lasts `added` more seconds of that month,
+// and then has this first cause.
+pub spec fn change_in_charge(
+  diary: Diary,
+  month: Month,
+  fault: Bit,
+  added: Int,
+  before: Stoppage,
+  first_cause: Bit,
+) -> Int {
+  moved = diary.latest(month, before.first_cause)
+    + if before.charged == before.first_cause { added } else { 0 }
+  (if fault == before.charged { added } else { 0 })
+    + (if fault == first_cause { moved } else { 0 })
+    - if fault == before.first_cause { moved } else { 0 }
+}
+
 // Starts from the turbine's first record.
 pub fn Turbine.new(
   legend: Frozen<Legend>,
@@ -108,6 +125,7 @@ pub fn Turbine.new(
   claim every bit in 0..bit_count { finished_seconds(result.ledger, result.stoppage, bit) == 0 }
   claim every bit in 0..bit_count { result.began[bit] == 0 and result.took_over[bit] == 0 }
   claim (result.diary is not none) == is_monthly
+  claim if result.diary is some(diary) { diary.is_blank() }
 
   diary = if is_monthly { some(Diary(time)) } else { none }
   var turbine = Turbine { legend, settle, ledger: Ledger(time), diary, chatter: Chatter(threshold) }
@@ -237,7 +255,36 @@ pub inline fn Turbine.observe(
           }
   }
 
-  // A diary is kept for as long as a report could be given of it.
+  // Each second goes to its own month, and a stopped one to the fault that was charged. Only a
+  // correction moves any, and those are all that this stoppage had charged to the old first cause.
+  claim if old @diary is some(earlier) and @diary is some(diary) {
+    every month: Month {
+      added = if is_gap { 0 } else { months.overlap(month, old @ledger.end, time) }
+      diary.running(month) == earlier.running(month) + (if was_stopped { 0 } else { added })
+        and every fault: Bit {
+          change = if not is_gap and old @stoppage is some(before) {
+            change_in_charge(
+              earlier,
+              month,
+              fault,
+              added,
+              before,
+              @stoppage?.first_cause else before.first_cause,
+            )
+          } else {
+            0
+          }
+
+          is_new = (is_gap or not was_stopped) and @stoppage is not none
+          diary.charged(month, fault) == earlier.charged(month, fault) + change
+            and diary.latest(month, fault)
+              == if is_new { 0 } else { earlier.latest(month, fault) + change }
+        }
+    }
+  }
+
+  // A diary is never begun late, and is kept for as long as a report could be given of it.
+  claim if old @diary is none { @diary is none }
   claim if old @diary is not none and months.count(@ledger.start, time) <= months.max_count {
     @diary is not none
   }
@@ -259,6 +306,7 @@ pub inline fn Turbine.observe(
 pub inline fn Turbine.change_statuses(edit self, time: Second, word: u64) {
   require word & @legend.faults == @word & @legend.faults
   claim @word == word and @stoppage == old @stoppage and @ledger == old @ledger
+  claim identical(@diary, old @diary)
 
   @chatter.count(time, words.edges(@word, word))
   @word = word
@@ -270,6 +318,7 @@ pub fn Turbine.close(edit self, start: Second, end: Second, edit events: List<Ev
   claim @ledger.start == start and @ledger.end == end
   claim @ledger.running == old @ledger.running and @ledger.by_holder == old @ledger.by_holder
   claim @ledger.by_first_cause == old @ledger.by_first_cause and @took_over == old @took_over
+  claim identical(@diary, old @diary)
   claim every bit in 0..bit_count {
     @began[bit] - old @began[bit] == if (old @stoppage)?.first_cause == bit { 1 } else { 0 }
   }

@@ -1,5 +1,5 @@
-// Why the records that a turbine never observes change none of its totals or events, and why its
-// settling time changes no blame.
+// Why the records that a turbine never observes change none of its totals or events, why its
+// settling time changes no blame, and why its diary changes no total or event.
 part of turbine
 
 // Whether they have the same totals, and will blame the same faults from now on.
@@ -41,6 +41,30 @@ pub fn shortcuts_change_nothing(
   prove plain.ledger == fast.ledger
   prove plain.began == fast.began and plain.took_over == fast.took_over
   proof_only(fast.is_like(plain) and fast_events == plain_events)
+}
+
+// Nor does it make a difference to any month. That the two end with the same stoppage was just
+// shown.
+pub fn shortcuts_change_no_month(
+  turbine: Turbine,
+  first: (Second, u64),
+  second: (Second, u64),
+) -> ProofOnly<Bool> {
+  require first.1 & turbine.legend.faults == turbine.word & turbine.legend.faults
+  claim result
+
+  var plain = copy turbine, fast = copy turbine, events = List<Event>()
+  plain.observe(first.0, first.1, Int.max_value(), edit events)
+  if first.1 != fast.word { fast.change_statuses(first.0, first.1) }
+  prove plain.stoppage == turbine.stoppage
+  prove if turbine.diary is none { plain.diary is none }
+  plain.observe(second.0, second.1, Int.max_value(), edit events)
+  fast.observe(second.0, second.1, Int.max_value(), edit events)
+  proof_only(
+    if plain.stoppage == fast.stoppage and plain.diary is some(one) and fast.diary is some(other) {
+      one.is_like(other)
+    }
+  )
 }
 
 // Whether they have the same `blamed_s` and the same running, stopped and unknown seconds, and will
@@ -108,4 +132,29 @@ pub fn any_settling_ends_alike(
   one.close(start, end, edit events)
   other.close(start, end, edit events)
   proof_only(one.blames_like(other))
+}
+
+// Turbines that are alike still are after any record, and tell the same events, whether or not each
+// has a diary.
+pub fn any_diary_stays_alike(
+  take one: Turbine,
+  take other: Turbine,
+  time: Second,
+  word: u64,
+  max_gap: Int,
+) -> ProofOnly<Bool> {
+  proved require one.is_like(other)
+  claim result
+
+  var events = List<Event>(), other_events = List<Event>()
+  one.observe(time, word, max_gap, edit events)
+  other.observe(time, word, max_gap, edit other_events)
+  prove every bit in 0..bit_count {
+    not has(one.legend.faults, bit) or one.on_since[bit] == other.on_since[bit]
+  }
+
+  prove one.stoppage == other.stoppage
+  prove one.ledger == other.ledger
+  prove one.began == other.began and one.took_over == other.took_over
+  proof_only(one.is_like(other) and events == other_events)
 }
