@@ -1,4 +1,6 @@
 // One turbine's seconds in each month, and the faults that they're charged to.
+part proofs/diary
+
 import ./months { Month }
 import ./seconds { Second }
 import ./words { Bit, bit_count }
@@ -36,6 +38,14 @@ pub spec fn Diary.all_running(self) -> Int { @pages.sum(page => page.running) }
 
 pub spec fn Diary.all_stopped(self) -> Int { @pages.sum(page => page.stopped) }
 
+pub spec fn Diary.running_before(self, month: Int) -> Int {
+  @pages[..min(max(month - @first, 0), @pages.size)].sum(page => page.running)
+}
+
+pub spec fn Diary.stopped_before(self, month: Int) -> Int {
+  @pages[..min(max(month - @first, 0), @pages.size)].sum(page => page.stopped)
+}
+
 // The part of `charged` that's the latest stoppage's.
 pub spec fn Diary.latest(self, month: Month, fault: Bit) -> Int {
   at = month - @first
@@ -66,9 +76,18 @@ pub fn Diary.new(start: Second) -> Diary {
   Diary { start, end: start, first, page_end: months.start(first + 1) }
 }
 
-pub fn Diary.running(self, month: Month) -> Int { @pages.get(month - @first)?.running else 0 }
+pub fn Diary.running(self, month: Month) -> Int {
+  claim result >= 0 and result == @running_before(month + 1) - @running_before(month)
 
-pub fn Diary.stopped(self, month: Month) -> Int { @pages.get(month - @first)?.stopped else 0 }
+  @pages.get(month - @first)?.running else 0
+}
+
+pub fn Diary.stopped(self, month: Month) -> Int {
+  claim result >= 0 and result == @stopped_before(month + 1) - @stopped_before(month)
+  claim result == range_list(0, bit_count).sum(fault => @charged(month, fault))
+
+  @pages.get(month - @first)?.stopped else 0
+}
 
 pub fn Diary.charged(self, month: Month, fault: Bit) -> Int {
   page = @pages.get(month - @first) else return 0

@@ -137,6 +137,9 @@ pub type Findings {
     member.turbine.ledger.running + member.turbine.ledger.stopped + member.turbine.ledger.unknown
       == @end - @start
   }
+  claim every member in @members {
+    member.turbine.ledger.start == @start and member.turbine.ledger.end == @end
+  }
 
 pub fn Fleet.new(
   take legend: Frozen<Legend>,

@@ -154,6 +154,12 @@ pub fn Legend.name(self, bit: Bit) -> Str { @names[bit] }
 // Returns the fault that has this name. A status is no fault, and nor is a bit that wasn't
 // declared.
 pub fn Legend.find_fault(self, name: Str) -> Bit? {
+  claim if result is some(fault) {
+    has(@faults, fault) and @name(fault) == name
+  } else {
+    every bit in 0..bit_count { not has(@faults, bit) or @name(bit) != name }
+  }
+
   for bit in 0..bit_count {
     if has(@faults, bit) and @names[bit] == name { return bit }
   }

@@ -1,7 +1,6 @@
 // Writes the findings for a person to read.
 import unicode
 import ./availability { Split }
-import ./diary { Diary }
 import ./fleet { Findings, Member }
 import ./legend { Legend }
 import ./months { Month }
@@ -113,12 +112,12 @@ fn undeclared_bits(undeclared: u64) -> Text {
 pub fn by_month(findings: Findings, excuses: u64) -> Text {
   require months.count(findings.start, findings.end) <= months.max_count
 
-  (start, end) = (findings.start, findings.end)
+  statements = findings.members.map(each => availability.by_month(each.turbine, excuses))
   var farm = List<List<Text>>(), turbines = List<List<Text>>(), charges = List<List<Text>>()
-  for month in months.of(start)..months.of(start) + months.count(start, end) {
+  for number in 0..months.count(findings.start, findings.end) {
+    month = months.of(findings.start) + number
     label = months.format(month)
-    splits =
-      findings.members.map(each => availability.split(diary_of(each), month, start, end, excuses))
+    splits = statements.map(statement => statement[number])
     farm.push([label] + split_cells(availability.total(splits)))
     for at, member in findings.members {
       turbines.push([label, member.name] + split_cells(splits[at]))
@@ -141,10 +140,6 @@ pub fn by_month(findings: Findings, excuses: u64) -> Text {
   sections.join("\n")
 }
 
-fn diary_of(member: Member) -> read Diary {
-  member.turbine.diary else panic("each turbine has a diary, unless there are too many months")
-}
-
 fn split_cells(split: Split) -> List<Text> {
   figure = split.availability().map(n => "{n / 100}.{(n % 100).zero_pad(2)}%") else "-"
   [split.running, split.down, split.excused, split.unknown].map(number => "{number}") + [figure]
@@ -152,10 +147,10 @@ fn split_cells(split: Split) -> List<Text> {
 
 // Returns a row for each fault that was charged a second in this month, the worst first.
 fn charge_rows(findings: Findings, month: Month, excuses: u64) -> List<List<Text>> {
-  stopped = findings.members.sum(each => diary_of(each).stopped(month))
+  stopped = findings.members.sum(each => each.turbine.kept_diary().stopped(month))
   charges = List.filled_by(bit_count, fault => Charge {
     fault,
-    charged: findings.members.sum(each => diary_of(each).charged(month, fault)),
+    charged: findings.members.sum(each => each.turbine.kept_diary().charged(month, fault)),
   })
 
   charges.filter(row => row.charged > 0).sorted_by(row => -row.charged).map(row => [

@@ -312,6 +312,10 @@ pub inline fn Turbine.change_statuses(edit self, time: Second, word: u64) {
   @word = word
 }
 
+pub fn Turbine.kept_diary(self) -> read Diary {
+  @diary else panic("a diary was asked for, and there aren't too many months")
+}
+
 // Ends the records, and counts the rest of the period as unknown.
 pub fn Turbine.close(edit self, start: Second, end: Second, edit events: List<Event>) {
   require start <= @ledger.start, end >= @ledger.end
