@@ -22,9 +22,11 @@ polls() {
   }'
 }
 
-# Runs the program on this many cores, and prints its peak memory in KB.
+# Runs the program on this many cores, with any further options, and prints its peak memory in KB.
 peak() {
-  STET_CORES=$1 env time -o measured -f %M "$PROGRAM" bits --stoppages > out 2>&1 || true
+  cores=$1
+  shift
+  STET_CORES=$cores env time -o measured -f %M "$PROGRAM" bits --stoppages "$@" > out 2>&1 || true
   tail -1 measured
 }
 
@@ -33,7 +35,7 @@ expect_run() {
   [ "$2" -le "$3" ] || { echo "$1: expected at most $3 KB, but it took $2"; exit 1; }
 }
 
-# Half a byte for each of the 4.5 million more records would break these first two limits.
+# Half a byte for each of the 4.5 million more records would break these first three limits.
 polls 50000 > short
 polls 500000 > long
 all_read='^T9  *yawing .* 250000  *245000$'
@@ -43,6 +45,9 @@ expect_run 'a pipe' "$(cat long | peak 1)" $limit "$all_read"
 
 limit=$(($(peak 1 < short) + 2048))
 expect_run 'a file' "$(peak 1 < long)" $limit "$all_read"
+
+limit=$(($(peak 1 --monthly < short) + 2048))
+expect_run 'a file, by month' "$(peak 1 --monthly < long)" $limit '^2017-10  *grid  *no '
 
 # How many of their 12 digests the cores fill depends on their timing.
 expect_run 'a file on four cores' "$(peak 4 < long)" 32768 "$all_read"
