@@ -139,7 +139,13 @@ pub fn Diary.add(edit self, from: Second, until: Second, charged: Bit?) {
     invariant @has_added(old self, from, @end, charged)
 
     @fill_page(from, @page_end, charged)
-    proof months.starts_are_in_order(months.of(until - 1) + 1, @first + @pages.size)
+
+    // These steps keep the search short.
+    prove @has_added(old self, from, @end, charged)
+    prove @first + @pages.size <= months.of(until - 1) by {
+      months.starts_are_in_order(months.of(until - 1) + 1, @first + @pages.size)
+    }
+
     @turn_page()
   }
 
@@ -149,6 +155,7 @@ pub fn Diary.add(edit self, from: Second, until: Second, charged: Bit?) {
 // Goes on to a time within the last page, and adds the seconds that aren't before `from`.
 inline fn Diary.fill_page(edit self, from: Second, until: Second, charged: Bit?) {
   proved require @end <= until <= @page_end
+  claim @start == old @start and @end == until and @page_end == old @page_end
   claim @has_added(old self, max(from, old @end), until, charged)
 
   since = max(from, @end)
@@ -158,6 +165,7 @@ inline fn Diary.fill_page(edit self, from: Second, until: Second, charged: Bit?)
 
 fn Diary.turn_page(edit self) {
   proved require @end == @page_end and @pages.size < months.max_count
+  claim @start == old @start and @end == old @end
   claim @has_added(old self, @end, @end, none)
 
   @pages.push(Page {})

@@ -8,14 +8,14 @@ pub type Month = Int where 0 <= it < 12 * 10_000
 pub const max_count = 1200
 
 const year_zero = -62_167_219_200
-const average_length = 2_629_746
+const average_length = 2_629_746  // No month starts more than a few days from where this puts it.
 const days_before = [0, 31, 59, 90, 120, 151, 181, 212, 243, 273, 304, 334]
 
 // Returns the month's first second. The one after the last month has a start too.
 pub fn start(month: Int) -> Int {
   require 0 <= month <= 12 * 10_000
 
-  februaries = (month + 10) / 12
+  februaries = (month + 10) / 12  // This many have ended, and the year 0 was a leap year.
   leap_days = (februaries + 3) / 4 - (februaries + 99) / 100 + (februaries + 399) / 400
   year_zero + 86_400 * (365 * (month / 12) + leap_days + days_before[month % 12])
 }
