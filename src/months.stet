@@ -43,9 +43,7 @@ pub fn of(second: Second) -> Month {
 
 // Returns how many months hold a second of this period, which doesn't include `until`.
 pub fn count(from: Second, until: Second) -> Int {
-  claim result >= 0 and (result == 0) == (from >= until) by {
-    if from < until { starts_are_in_order(of(until - 1) + 1, of(from)) }
-  }
+  claim result >= 0 and (result == 0) == (from >= until)
 
   if from < until { of(until - 1) - of(from) + 1 } else { 0 }
 }

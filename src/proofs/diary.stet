@@ -24,5 +24,4 @@ pub proof fn months_hold_all(diary: Diary, start: Second, end: Second) {
   }
 
   prove diary.pages[cut..].sum(page => page.running) == 0
-  prove diary.pages[cut..].sum(page => page.stopped) == 0
 }

@@ -57,7 +57,6 @@ pub fn shortcuts_change_no_month(
   plain.observe(first.0, first.1, Int.max_value(), edit events)
   if first.1 != fast.word { fast.change_statuses(first.0, first.1) }
   prove plain.stoppage == turbine.stoppage
-  prove if turbine.diary is none { plain.diary is none }
   plain.observe(second.0, second.1, Int.max_value(), edit events)
   fast.observe(second.0, second.1, Int.max_value(), edit events)
   proof_only(
@@ -113,6 +112,10 @@ pub fn any_settling_stays_alike(
   } else {
     one.observe(time, word, max_gap, edit events)
     other.observe(time, word, max_gap, edit events)
+
+    // These steps keep the search short.
+    prove every bit in 0..bit_count { one.on_since[bit] == other.on_since[bit] }
+    prove one.stoppage?.holder == other.stoppage?.holder
   }
 
   proof_only(one.blames_like(other))
@@ -155,6 +158,5 @@ pub fn any_diary_stays_alike(
 
   prove one.stoppage == other.stoppage
   prove one.ledger == other.ledger
-  prove one.began == other.began and one.took_over == other.took_over
   proof_only(one.is_like(other) and events == other_events)
 }
