@@ -1,7 +1,8 @@
 # Who Stopped the Turbine
 
 `whostopped` reads wind turbines' status words, and assigns every stopped second to the fault that
-was to blame. It prints downtime by cause, and lists the bits that chatter.
+was to blame. It prints downtime by cause, lists the bits that chatter, and can give each month's
+availability.
 
     stet build -o tmp/whostopped
     tmp/whostopped example/bits.txt example/log.csv --stoppages
@@ -38,10 +39,13 @@ Part of what that prints:
 | `--settle TIME` | 1m | How long after a stoppage's first record its first cause can be corrected |
 | `--chatter-rises N` | 3 | A bit chatters if it has a burst: N rises within the window |
 | `--chatter-window TIME` | 1m | The most time from a burst's first rise to its last |
+| `--monthly` | | Add each month's availability and charges, for up to 1,200 months |
+| `--excuse NAME` | | With `--monthly`, excuse what's charged to this fault. It can be repeated |
 
 A TIME is whole seconds, as in `90s` or `5m`, and only `--settle` can be `0s`.
 
-It exits with 1 if the input is wrong, and with 2 for a wrong option or a file that it can't use.
+It exits with 1 if the input is wrong or has too many months, and with 2 for a wrong option or a
+file that it can't use.
 
 **BITS** is UTF-8 text with a line for each bit, from 0, the least significant, to 63. Priority 1 is
 more urgent than 2, and `-` marks a status, which doesn't stop the turbine. A fault's consequences
@@ -87,6 +91,48 @@ several times, but never starts the time again.
 After that time it's a handover, and the first cause stays, even though it's a consequence. So **set
 `--settle` to at least the polling interval**, or a cause that shows in the next poll is too late.
 
+## Who is charged
+
+A service contract leaves out the stops that aren't the maker's doing. Neither column above will do
+for that: `blamed_s` misses a trip that stays latched after the grid is back, and `began_s` would
+excuse a broken gearbox because a grid dip came first. So each stopped second is also *charged* to
+one fault.
+
+- A stoppage starts with its first cause charged. Nothing is carried across a gap.
+- At a handover, the charge stays where it is if the new holder of the blame is a consequence of the
+  charged fault, directly or through a chain. Otherwise the new holder is charged from then on, even
+  if it holds the blame for no time.
+- A corrected first cause is charged from then on, and also gets every second that this stoppage had
+  charged to the old one. Those seconds stay in their own month.
+
+A second is *excused* if `--excuse` names the fault that it's charged to, and is otherwise *down*.
+
+    tmp/whostopped example/bits.txt example/log.csv --monthly --excuse grid_loss
+
+There, both turbines lose the grid at 06:10, and it's back at 06:18. T02's brake stays on for
+another minute. The brake is blamed for that, but it's a consequence of the grid loss, so all 540 s
+are excused. T01's gearbox has overheated meanwhile, which is no consequence of it. So only its
+first 480 s are excused, and the 720 s until it restarts are down. The report ends with:
+
+    Availability by month
+    month    running_s  down_s  excused_s  unknown_s  availability
+    2024-03       3000    1020       1020       2160        74.62%
+
+    Availability by month and turbine
+    month    turbine  running_s  down_s  excused_s  unknown_s  availability
+    2024-03  T01           2400     720        480          0        76.92%
+    2024-03  T02            600     300        540       2160        66.66%
+
+    Charges by month
+    month    cause        excused  charged_s  share
+    2024-03  grid_loss    yes           1020  50.0%
+    2024-03  gearbox_hot  no             720  35.3%
+    2024-03  overspeed    no             300  14.7%
+
+Availability is running / (running + down), or `-` if both are 0. It's rounded down, so a missed
+guarantee never looks met, and the farm's figure comes from its summed seconds. Months are calendar
+months in UTC, and only the period's seconds count.
+
 ## What's proved, and what's tested
 
 The program first boils a log down to the records that tell something new. It leaves out those that
@@ -125,6 +171,20 @@ line, and end at the totals that the report is printed from. The rules are numbe
   unknown seconds, whatever its settling time. That's proved of its first record, of each next one,
   and of the end.
 
+**Proved of months and charges** (rules 11, 12 and 13)
+- In each month, a turbine's running, down, excused and unknown seconds add up to the period's
+  seconds in that month, and none is negative. Over all months they match its totals.
+- At each record, the seconds since the last go to their own months, and the stopped ones to the
+  fault that was charged. That's the fault that was blamed or one of its causes, chosen by the rules
+  above. Only a correction moves any, and only those that this stoppage had charged to the old first
+  cause. They go to the new one, which is one of its causes.
+- Leaving out a repeat, or taking a change of statuses by a shortcut, alters no month.
+- A month's excused seconds are those charged to the excused faults, and the rest of its stopped
+  seconds are down. Its running and unknown seconds don't depend on what's excused.
+- After a turbine's first record, keeping its months changes no step, and none of its figures for
+  time or downtime. That the rest of the report is unchanged too is only tested.
+- Availability is rounded down, and is never 100.00% if a second was down.
+
 **Proved of where records go**
 - A record is counted for the turbine that it names, and for no other. A line that's compared, and
   not parsed, has its turbine's name, and the very bytes that were kept with that turbine's word.
@@ -144,11 +204,13 @@ cores are only tested.
 **Also only tested:** reading the bits file, finding the lines in a stretch of text, reading a
 line's time, name and word, accepting good input, refusing bad input with its line (rule 7), which
 fault has been on longest at a handover, that each turbine is given the `--settle` that was asked
-for, chatter and printing. The whole report is compared with a second-by-second model on generated
-logs. The fast ways to read a log, find bursts and list stoppages are each compared with a plain
-one. test/memory.sh measures memory (rule 6) on half a million records, on five million, on very
-long lines, on a log with no line feeds, and on a log that's given as BITS. It's skipped without GNU
-time.
+for, chatter and printing. So are the calendar, which is compared with the library's for every
+month, that `--monthly` and `--excuse` reach the turbines and the tables, the limit on a period's
+months, and adding up the farm's months. The whole report is compared with a second-by-second model
+on generated logs. The fast ways to read a log, find bursts and list stoppages are each compared
+with a plain one. test/memory.sh measures memory (rule 6) on half a million records, on five
+million, on very long lines, on a log with no line feeds, and on a log that's given as BITS. It's
+skipped without GNU time.
 
 ## Speed
 
@@ -169,6 +231,10 @@ nearly three times if every word is new.
 
 It took about 5 MB, for that year or for a fifth of it. A log in which most records are new, or
 follow a gap, took up to 18 MB, and 100,000 turbines took 6 KB each.
+
+With `--monthly`, that year took no longer, and a log in which nearly every record changes the
+faults took a tenth longer. Each turbine then needs about 1.4 KB more for each month, with its row
+of the report: 86 MB for 1,200 months of 50 turbines.
 
 src/main.counts has the branch counts that the build uses. After a change to the busiest code, take
 them again with `stet build --profile`, on one core, where counting is far quicker.
