@@ -1,7 +1,10 @@
 # Notes
 
 ## Open questions
-None.
+- Should a last word hold until `--until` however old it is? The ticket for that option gives no
+  limit, but rule 5 and SPEC.md say that a gap is unknown. So for now it holds only if WHEN is at
+  most `--max-gap` after it. Otherwise a logger that died on the 3rd would be running, or stopped,
+  for the rest of the month, in the figure that the contract is settled on.
 
 ## Rules that must always hold
 1. A turbine's running, stopped and unknown seconds add up exactly to the period covered. No second
@@ -9,7 +12,8 @@ None.
 2. Every stopped second is blamed on exactly one fault, which was on during that second.
 3. A consequence is never blamed while its declared cause is active.
 4. The fault that began the trouble keeps the blame until it clears or its own cause comes on.
-5. A gap in the records counts as unknown, and never as running or stopped.
+5. A gap in the records counts as unknown, and never as running or stopped. That includes one
+   between a turbine's last record and `--until`.
 6. Memory doesn't grow with the number of records. With `--monthly`, it grows with the months.
 7. Input that can't be understood is refused, with its line. It never gives a report.
 8. A stoppage's first cause only ever changes to one of its own causes, and only within the settling
@@ -24,6 +28,8 @@ None.
     that one's causes.
 13. `--excuse` only moves seconds from down to excused. Neither it nor `--monthly` changes anything
     that's printed without them.
+14. `--until` changes nothing about any second before a turbine's last record. The seconds that it
+    adds bring no rise, fall, handover or new stoppage.
 
 ## Other rules
 - A turbine is stopped while any bit that's declared as a fault is on. No "running" bit is read, so
@@ -34,13 +40,16 @@ None.
 - Priority only breaks ties: between faults in a stoppage's first record, and at a handover between
   those that came on in the same second. A more urgent fault doesn't take the blame from an
   unrelated one that came first, even by one record in the same second.
-- A gap is more than 15 minutes, or `--max-gap`, between two records of a turbine. All of that time
-  is unknown, and not just the excess.
-- The period runs from the earliest record to the latest, of any turbine. So a turbine whose logger
-  died is unknown from then on.
+- A gap is more than 15 minutes, or `--max-gap`, between two records of a turbine, or from its last
+  one to `--until`. All of that time is unknown, and not just the excess.
+- The period runs from the earliest record of any turbine to `--until`, or else to the latest. A
+  turbine whose logger died is unknown from then on.
+- With `--until`, a last word with no gap after it holds to the end, and is blamed and charged as at
+  that record. That goes for every turbine, even if WHEN is the second of the latest record. A
+  stoppage with a gap after it is listed at its last record, as one whose records broke off.
 - A fraction of a second is dropped. Records in the same second are taken in the order given, even
   if their fractions go back, and all but the last hold for no time, so a stoppage can last 0 s. So
-  does a turbine's last record. A leap second counts as the second after it.
+  does a turbine's last record, without `--until`. A leap second counts as the second after it.
 - A first cause is only corrected by a cause that takes the blame from it, which may be in the
   record where it clears. While another fault has the blame it stays, but it can still be corrected
   once it's been handed the blame back. An unrelated fault never becomes the first cause by
@@ -82,3 +91,8 @@ None.
   fault just after. Both exit with 2. Naming a fault twice is harmless.
 - "too many months" is told once all the logs are read, with exit code 1. So a bad line is told
   instead, and `--stoppages` has listed every step.
+- WHEN is read as a log's time is, so Unix seconds have no sign or fraction. A wrong one is refused
+  before BITS is read, with exit code 2.
+- "later than --until" is told once all the logs are read, with exit code 1. A bad line is told
+  instead, and it's told instead of "too many months". `--stoppages` has by then listed the steps of
+  every record, even the late ones, but no ending for a stoppage that's still going on.
