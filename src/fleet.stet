@@ -453,7 +453,7 @@ pub fn Fleet.finish(take self, tell: fn(Str, Event)) -> Findings? {
     }
 
     var events = List<Event>()
-    member.turbine.close(start, end, edit events)
+    member.turbine.close(start, end, max_hold: none, edit events)
     for event in events { tell(member.name, event) }
   }
 

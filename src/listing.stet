@@ -51,6 +51,8 @@ fn add_step(edit text: Text, legend: Legend, step: Step, time: Second) {
     :restarted(stoppage) => add_ending(edit text, legend, "restarted", stoppage, time)
     :lost(stoppage) =>
       add_ending(edit text, legend, "still stopped when the records broke off", stoppage, time)
+    :unfinished(stoppage) =>
+      add_ending(edit text, legend, "still stopped when the period ended", stoppage, time)
   }
 }
 

@@ -10,6 +10,8 @@ fn plain_line(legend: Legend, turbine_name: Str, event: Event) -> Text {
     :restarted(stoppage) => "restarted {plain_outcome(legend, stoppage, event.time)}"
     :lost(stoppage) =>
       "still stopped when the records broke off {plain_outcome(legend, stoppage, event.time)}"
+    :unfinished(stoppage) =>
+      "still stopped when the period ended {plain_outcome(legend, stoppage, event.time)}"
   }
 
   "{seconds.format(event.time)}  {turbine_name}  {what}\n"

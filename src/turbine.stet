@@ -17,7 +17,8 @@ pub type Step =
   | corrected(Bit, Bit)  // The first cause's own cause was reported within the settling time.
   | handover(Bit, Bit)
   | restarted(Stoppage)
-  | lost(Stoppage)  // The records broke off while it was stopped.
+  | lost(Stoppage)        // The records broke off while it was stopped.
+  | unfinished(Stoppage)  // It was still stopped when the period ended.
 
 pub data Event { time: Second, step: Step }
 
@@ -290,7 +291,7 @@ pub inline fn Turbine.observe(
   }
 
   if time - @ledger.end > max_gap {
-    @lose_track(edit events)
+    @stop_watching(is_period_over: false, edit events)
     @ledger.extend(time, :unknown)
     @change_word(word, was_watched: false, edit events)
     return
@@ -316,18 +317,31 @@ pub fn Turbine.kept_diary(self) -> read Diary {
   @diary else panic("a diary was asked for, and there aren't too many months")
 }
 
-// Ends the records, and counts the rest of the period as unknown.
-pub fn Turbine.close(edit self, start: Second, end: Second, edit events: List<Event>) {
+// Ends the records. The last word holds until the period's end, if there's a `max_hold` and that's
+// no further away. All other time outside the records is unknown.
+pub fn Turbine.close(
+  edit self,
+  start: Second,
+  end: Second,
+  max_hold: Size?,
+  edit events: List<Event>,
+) {
   require start <= @ledger.start, end >= @ledger.end
-  claim @ledger.start == start and @ledger.end == end
-  claim @ledger.running == old @ledger.running and @ledger.by_holder == old @ledger.by_holder
-  claim @ledger.by_first_cause == old @ledger.by_first_cause and @took_over == old @took_over
-  claim identical(@diary, old @diary)
+  claim @ledger.start == start and @ledger.end == end and @took_over == old @took_over
+  claim if max_hold is none {
+    @ledger.running == old @ledger.running
+      and @ledger.by_holder == old @ledger.by_holder
+      and @ledger.by_first_cause == old @ledger.by_first_cause
+      and identical(@diary, old @diary)
+  }
+
   claim every bit in 0..bit_count {
     @began[bit] - old @began[bit] == if (old @stoppage)?.first_cause == bit { 1 } else { 0 }
   }
 
-  @lose_track(edit events)
+  is_held = max_hold is some(limit) and end - @ledger.end <= limit
+  if is_held { @observe(end, @word, Int.max_value(), edit events) }
+  @stop_watching(is_period_over: is_held, edit events)
   @ledger.widen(start, end)
 }
 
@@ -337,11 +351,15 @@ inline fn add_to_diary(edit kept: Diary?, from: Second, until: Second, charged: 
   if diary.has_room_until(until) { diary.add(from, until, charged) } else { kept = none }
 }
 
-// Anything may happen in a gap, so nothing is carried across one.
-fn Turbine.lose_track(edit self, edit events: List<Event>) {
+// Ends any stoppage, at a gap or with the period. Anything may happen in a gap, so nothing is
+// carried across one.
+fn Turbine.stop_watching(edit self, is_period_over: Bool, edit events: List<Event>) {
   if @stoppage is some(stoppage) {
     @began[stoppage.first_cause] += 1
-    events.push(Event { time: @ledger.end, step: :lost(stoppage) })
+    events.push(Event {
+      time: @ledger.end,
+      step: if is_period_over { :unfinished(stoppage) } else { :lost(stoppage) },
+    })
   }
 
   @stoppage = none

@@ -5,8 +5,12 @@ const grid = 0
 const brake = 1
 const max_gap = 60
 
-// Follows these times and words to their end. Bit 3 is a status.
-fn follow(records: [(Int, Int)], settle: Size = 0) -> (Turbine, List<(Int, Step)>) {
+// Follows these times and words to their end, or to `until`. Bit 3 is a status.
+fn follow(
+  records: [(Int, Int)],
+  settle: Size = 0,
+  until: Second? = none,
+) -> (Turbine, List<(Int, Step)>) {
   legend = Frozen.of(bits_file.parse("0 grid 2 brake\n1 brake 1\n2 ice 3\n3 yawing -"))
   var events = List<Event>()
   var turbine = Turbine(
@@ -19,7 +23,8 @@ fn follow(records: [(Int, Int)], settle: Size = 0) -> (Turbine, List<(Int, Step)
     edit events,
   )
   for (time, word) in records[1..] { turbine.observe(time, u64(word), max_gap, edit events) }
-  turbine.close(turbine.ledger.start, turbine.ledger.end, edit events)
+  max_hold: Size? = if until is none { none } else { max_gap }
+  turbine.close(turbine.ledger.start, until else turbine.ledger.end, max_hold, edit events)
   (turbine, events.map(event => (Int(event.time), event.step)))
 }
 
@@ -153,4 +158,25 @@ test "a diary is dropped once it would have too many months" {
   limit = months.start(months.of(0) + 1200)
   expect follow([(0, 0), (limit - 1, 0), (limit, 0)]).0.diary is not none
   expect follow([(0, 0), (limit, 0), (limit + 1, 1), (limit + 2, 0)]).0.diary is none
+}
+
+test "a last word that's held lengthens the stoppage, with its blame and its charge" {
+  (turbine, steps) = follow([(-30, 0), (-20, 0b11), (-15, 0b10)], until: 25)
+  expect steps[2..]
+    == [(25, :unfinished(Stoppage { since: -20, first_cause: grid, holder: brake, charged: grid }))]
+  expect totals(turbine) == (10, 45, 0)
+  expect turbine.ledger.by_holder[..2] == [5, 40] and turbine.ledger.by_first_cause[..2] == [45, 0]
+  expect turbine.began[..2] == [1, 0] and turbine.took_over[..2] == [0, 1]
+  expect charges(turbine, -1) == [20, 0, 0] and charges(turbine, 0) == [25, 0, 0]
+  expect turbine.chatter.bits[..2].map(bit => (bit.rises, bit.falls)) == [(1, 1), (1, 0)]
+}
+
+test "a last word isn't held across a gap" {
+  expect totals(follow([(0, 0b1000)], until: 60).0) == (60, 0, 0)
+  expect totals(follow([(0, 0b1000)], until: 61).0) == (0, 0, 61)
+
+  (turbine, steps) = follow([(0, 0b01), (5, 0b01)], until: 66)
+  expect steps[1..]
+    == [(5, :lost(Stoppage { since: 0, first_cause: grid, holder: grid, charged: grid }))]
+  expect totals(turbine) == (0, 5, 61) and charges(turbine, 0) == [5, 0, 0]
 }

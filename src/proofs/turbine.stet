@@ -127,13 +127,14 @@ pub fn any_settling_ends_alike(
   take other: Turbine,
   start: Second,
   end: Second,
+  max_hold: Size?,
 ) -> ProofOnly<Bool> {
   proved require one.blames_like(other)
   claim result
 
   var events = List<Event>()
-  one.close(start, end, edit events)
-  other.close(start, end, edit events)
+  one.close(start, end, max_hold, edit events)
+  other.close(start, end, max_hold, edit events)
   proof_only(one.blames_like(other))
 }
 
