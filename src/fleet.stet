@@ -12,6 +12,9 @@ pub type Refusal = unreadable(records.Problem) | bad_name | out_of_order(Second)
 
 pub data BadLine { line: Int, refusal: Refusal }
 
+// The period was to end before the latest record.
+pub data EndsTooEarly { latest: Second }
+
 // A turbine takes 4 KB, so it's boxed, and isn't moved when the list grows or is sorted.
 pub data Member { name: Text, turbine: Box<Turbine> }
 
@@ -420,40 +423,52 @@ fn Fleet.enroll(edit self, first: Record) -> Int {
   position
 }
 
-spec fn Member.is_closing_of(self, account: Account) -> Bool {
+// `until` counts as one more record with the last word, so a gap before it is unknown.
+spec fn Member.is_closing_of(self, account: Account, until: Second?, terms: Terms) -> Bool {
+  closed = if until is some(end) { account.after_record(end, account.word, terms) } else { account }
   account.is_open
-    and @turbine.ledger.running == account.running
-    and @turbine.ledger.stopped == account.stopped
+    and @turbine.ledger.running == closed.running
+    and @turbine.ledger.stopped == closed.stopped
 }
 
-// Returns the turbines in order of name, or none if there were no records.
-pub fn Fleet.finish(take self, tell: fn(Str, Event)) -> Findings? {
-  // Each turbine keeps its totals. All the time that's added is unknown.
-  claim if result is some(findings) {
+// Returns the turbines in order of name, or none if there were no records. The period ends at
+// `until`, if that's given, and otherwise at the latest record.
+pub fn Fleet.finish(take self, until: Second?, tell: fn(Str, Event)) -> Findings? {
+  claim fails
+    == (until is some(end) and any member in old @members { member.turbine.ledger.end > end })
+  claim if succeeds { (result is none) == (old @members.size == 0) }
+
+  // Each turbine keeps its totals. All the time that's added is unknown, unless a last word holds.
+  claim if succeeds and result is some(findings) {
     findings.members.size == old @members.size and every member in findings.members {
-      member.is_closing_of((old self).account(member.name.bytes))
+      member.is_closing_of((old self).account(member.name.bytes), until, (old self).terms())
     }
-  } else {
-    old @members.size == 0
   }
 
-  // The period is no longer than the records: it begins and ends with some turbine's.
-  claim if result is some(findings) {
+  // The period begins with some turbine's records, and ends at `until` or else with some turbine's.
+  claim if succeeds and result is some(findings) {
     (any member in old @members { member.turbine.ledger.start == findings.start })
-      and any member in old @members { member.turbine.ledger.end == findings.end }
+      and if until is some(end) {
+        findings.end == end
+      } else {
+        any member in old @members { member.turbine.ledger.end == findings.end }
+      }
   }
 
   var members = take @members
   members.sort_by(member => member.name[..])
   start = try members.map(member => member.turbine.ledger.start).min()
-  end = try members.map(member => member.turbine.ledger.end).max()
+  latest = try members.map(member => member.turbine.ledger.end).max()
+  end = until else latest
+  if latest > end { fail EndsTooEarly { latest } }
+  max_hold = until.map(_ => @max_gap)
   for at, edit member in members {
     invariant every done in members[..at] {
       done.turbine.ledger.start == start and done.turbine.ledger.end == end
     }
 
     var events = List<Event>()
-    member.turbine.close(start, end, max_hold: none, edit events)
+    member.turbine.close(start, end, max_hold, edit events)
     for event in events { tell(member.name, event) }
   }
 

@@ -8,7 +8,7 @@ fn findings_of(log: [(Int, Str, Int)]) -> Findings? {
   for (time, name, word) in log { digester.add("{time},{name},{word}\n", edit whole) }
   digester.finish(edit whole)
   fleet.add(whole, (_, _) => {})
-  fleet.finish((_, _) => {})
+  fleet.finish(until: none, (_, _) => {})
 }
 
 test "turbines are followed apart, over one period" {

@@ -17,7 +17,7 @@ import ./months
 import ./pieces { Cutter }
 import ./records { byte_order_mark, max_line_size }
 import ./report
-import ./seconds
+import ./seconds { Second }
 import ./words
 
 // Each piece costs a little for each of its turbines, and is read through a buffer that's small
@@ -34,10 +34,24 @@ type WholeSeconds = Duration
 type SettlingTime = Duration
   where it >= 0s and it.micros() % 1_000_000 == 0, "has to be whole seconds, from 0s up"
 
+// A time on the command line, which is written as it is in a log.
+data When { second: Second }
+
+When is Shown {
+  fn text(self) -> Text { seconds.format(@second) }
+}
+
+When is FromText {
+  misfit = "must be a time such as 2024-03-01T12:00:00Z, or Unix seconds"
+
+  fn read(text: Str) -> When? { When { second: try seconds.parse(text) } }
+}
+
 // Assigns every second that a wind turbine was stopped to the fault that was to blame.
 data Options {
   bits: cli.File,                     // the bits' numbers, names, priorities and consequences
   logs: List<cli.FileOrDash>,         // lines of time,turbine,word (standard input if there's none)
+  until: When?,                       // end the period then, and not at the latest record
   max_gap: WholeSeconds = 15m,        // more than this between two records is unknown time
   settle: SettlingTime = 1m,          // a cause that's up to this late becomes the first cause
   chatter_rises: RiseCount = 3,       // a bit chatters if it rises N times in the window
@@ -50,6 +64,7 @@ data Options {
 Options is cli.Cli {
   bits as "BITS",
   logs as "LOG",
+  until as "--until WHEN",
   max_gap as "--max-gap TIME",
   settle as "--settle TIME",
   chatter_rises as "--chatter-rises N",
@@ -201,6 +216,16 @@ fn read_log(take inquiry: Inquiry, name: Str, path: Path?) -> Inquiry {
   }
 }
 
+fn end_period(take farm: Fleet, until: Second?, edit listing: Listing) -> Findings {
+  findings = farm.finish(until, (name, event) => listing.add(name, event)) catch early {
+    fail BadInput {
+      message: "the latest record, at {seconds.format(early.latest)}, is later than --until",
+    }
+  }
+
+  findings else fail BadInput { message: "there are no records" }
+}
+
 fn check_month_count(findings: Findings) {
   count = months.count(findings.start, findings.end)
   if count <= months.max_count { return }
@@ -229,9 +254,7 @@ fn run(options: Options) {
   for log in options.logs { inquiry = read_log(inquiry, log.text(), log.path()) }
 
   var listing = take inquiry.listing
-  findings = (take inquiry.fleet).finish((name, event) => listing.add(name, event))
-    else fail BadInput { message: "there are no records" }
-
+  findings = end_period(take inquiry.fleet, options.until?.second, edit listing)
   print_listing(edit listing)
   if options.monthly { check_month_count(findings) }
   io.with_stdout(print => {

@@ -768,6 +768,229 @@ test "--excuse needs --monthly, and a declared fault, before any log is read" wi
   })
 }
 
+test "a turbine that was running runs until --until" with scenarios {
+  log = """
+    2024-02-29T23:20:00Z,T01,0x1
+    2024-02-29T23:30:00Z,T01,0x20
+    2024-02-29T23:40:00Z,T01,0x1
+    2024-02-29T23:50:00Z,T01,0x1
+    """
+  expected = """
+    Period: 2024-02-29T23:20:00Z to 2024-03-01T00:00:00Z (2400 s)
+
+    Time by turbine
+    turbine  running_s  stopped_s  unknown_s  stoppages
+    T01           1800        600          0          1
+
+    Downtime by cause
+    cause      blamed_s   share  took_over  began  began_s
+    overspeed       600  100.0%          0      1      600
+
+    Chattering bits: none
+
+    Availability by month
+    month    running_s  down_s  excused_s  unknown_s  availability
+    2024-02       1800     600          0          0        75.00%
+
+    Charges by month
+    month    cause      excused  charged_s   share
+    2024-02  overspeed  no             600  100.0%
+
+    """
+  expect_farm_report(log, "--until 2024-03-01T00:00:00Z --monthly", expected)
+}
+
+test "a stoppage lasts until --until, and is blamed and charged as at its last record"
+    with scenarios {
+  log = """
+    2024-02-29T23:25:00Z,T01,0x1
+    2024-02-29T23:35:00Z,T01,0x16
+    2024-02-29T23:45:00Z,T01,0x10
+    2024-02-29T23:55:00Z,T01,0x10
+    """
+  expected = """
+    2024-02-29T23:35:00Z  T01  stopped by grid_loss
+    2024-02-29T23:45:00Z  T01  handover from grid_loss to brake_applied
+    2024-03-01T00:00:00Z  T01  still stopped when the period ended after 1500 s, first cause grid_loss
+
+    Period: 2024-02-29T23:25:00Z to 2024-03-01T00:00:00Z (2100 s)
+
+    Time by turbine
+    turbine  running_s  stopped_s  unknown_s  stoppages
+    T01            600       1500          0          1
+
+    Downtime by cause
+    cause          blamed_s  share  took_over  began  began_s
+    brake_applied       900  60.0%          1      0        0
+    grid_loss           600  40.0%          0      1     1500
+
+    Chattering bits: none
+
+    Availability by month
+    month    running_s  down_s  excused_s  unknown_s  availability
+    2024-02        600       0       1500          0       100.00%
+
+    Charges by month
+    month    cause      excused  charged_s   share
+    2024-02  grid_loss  yes           1500  100.0%
+
+    """
+  expect_farm_report(log, "--until 2024-03-01T00:00:00Z -s --monthly --excuse grid_loss", expected)
+}
+
+test "each turbine's last word holds, and the period's start doesn't move" with scenarios {
+  log = """
+    2024-02-29T23:40:00Z,T01,0x1
+    2024-02-29T23:42:00Z,T02,0x1
+    2024-02-29T23:50:00Z,T01,0x18
+    2024-02-29T23:52:00Z,T02,0x1
+    2024-02-29T23:57:00Z,T02,0x1
+    """
+  expected = """
+    Period: 2024-02-29T23:40:00Z to 2024-03-01T00:00:00Z (1200 s)
+
+    Time by turbine
+    turbine  running_s  stopped_s  unknown_s  stoppages
+    T01            600        600          0          1
+    T02           1080          0        120          0
+
+    Downtime by cause
+    cause        blamed_s   share  took_over  began  began_s
+    gearbox_hot       600  100.0%          0      1      600
+
+    Downtime by turbine and cause
+    turbine  cause        blamed_s   share  took_over  began  began_s
+    T01      gearbox_hot       600  100.0%          0      1      600
+
+    Chattering bits: none
+
+    Availability by month
+    month    running_s  down_s  excused_s  unknown_s  availability
+    2024-02       1680     600          0        120        73.68%
+
+    Availability by month and turbine
+    month    turbine  running_s  down_s  excused_s  unknown_s  availability
+    2024-02  T01            600     600          0          0        50.00%
+    2024-02  T02           1080       0          0        120       100.00%
+
+    Charges by month
+    month    cause        excused  charged_s   share
+    2024-02  gearbox_hot  no             600  100.0%
+
+    """
+  expect_farm_report(log, "--until 2024-03-01T00:00:00Z --monthly", expected)
+}
+
+test "the seconds until --until go to their own months, and its fraction is dropped"
+    with scenarios {
+  log = """
+    2024-02-29T23:46:00Z,T01,0x1
+    2024-02-29T23:55:00Z,T01,0x10
+    2024-02-29T23:55:30Z,T01,0x18
+    """
+  expected = """
+    2024-02-29T23:55:00Z  T01  stopped by brake_applied
+    2024-02-29T23:55:30Z  T01  first cause corrected from brake_applied to gearbox_hot
+    2024-03-01T00:04:00Z  T01  still stopped when the period ended after 540 s, first cause gearbox_hot
+
+    Period: 2024-02-29T23:46:00Z to 2024-03-01T00:04:00Z (1080 s)
+
+    Time by turbine
+    turbine  running_s  stopped_s  unknown_s  stoppages
+    T01            540        540          0          1
+
+    Downtime by cause
+    cause          blamed_s  share  took_over  began  began_s
+    gearbox_hot         510  94.4%          0      1      540
+    brake_applied        30   5.6%          0      0        0
+
+    Chattering bits: none
+
+    Availability by month
+    month    running_s  down_s  excused_s  unknown_s  availability
+    2024-02        540     300          0          0        64.28%
+    2024-03          0     240          0          0         0.00%
+
+    Charges by month
+    month    cause        excused  charged_s   share
+    2024-02  gearbox_hot  no             300  100.0%
+    2024-03  gearbox_hot  no             240  100.0%
+
+    """
+  expect_farm_report(log, "--until 2024-03-01T01:04:00.9+01:00 -s --monthly", expected)
+}
+
+test "--until can be the second of the latest record" with scenarios {
+  log = """
+    2024-02-29T23:40:00Z,T01,0x1
+    2024-02-29T23:50:00Z,T01,0x20
+    """
+  expected = """
+    2024-02-29T23:50:00Z  T01  stopped by overspeed
+    2024-02-29T23:50:00Z  T01  still stopped when the period ended after 0 s, first cause overspeed
+
+    Period: 2024-02-29T23:40:00Z to 2024-02-29T23:50:00Z (600 s)
+
+    Time by turbine
+    turbine  running_s  stopped_s  unknown_s  stoppages
+    T01            600          0          0          1
+
+    Downtime by cause
+    cause      blamed_s  share  took_over  began  began_s
+    overspeed         0      -          0      1        0
+
+    Chattering bits: none
+
+    """
+  expect_farm_report(log, "--until 1709250600 -s", expected)
+}
+
+test "a turbine's only record holds until --until" with scenarios {
+  log = """
+    2024-02-29T23:58:00Z,T01,0x6
+    """
+  expected = """
+    2024-02-29T23:58:00Z  T01  found stopped by grid_loss
+    2024-03-01T00:00:00Z  T01  still stopped when the period ended after 120 s, first cause grid_loss
+
+    Period: 2024-02-29T23:58:00Z to 2024-03-01T00:00:00Z (120 s)
+
+    Time by turbine
+    turbine  running_s  stopped_s  unknown_s  stoppages
+    T01              0        120          0          1
+
+    Downtime by cause
+    cause      blamed_s   share  took_over  began  began_s
+    grid_loss       120  100.0%          0      1      120
+
+    Chattering bits: none
+
+    """
+  expect_farm_report(log, "--until 2024-03-01T00:00:00Z -s", expected)
+}
+
+test "a record that's later than --until gives no report, even if it isn't the last line"
+    with scenarios {
+  log = """
+    2024-02-29T23:50:00Z,T01,0x1
+    2024-02-29T23:50:00Z,T02,0x1
+    2024-03-01T00:00:01Z,T01,0x1
+    2024-02-29T23:59:00Z,T02,0x1
+    """
+  scenarios.run(main, autostart: false, files: [("bits", farm_bits.bytes)], () => {
+    expect run_command("bits --until {each("2024-03-01T00:00:00Z", "0")}", input: log)
+      == refused("the latest record, at 2024-03-01T00:00:01Z, is later than --until")
+  })
+}
+
+test "--until has to be a time, before any file is read" with scenarios {
+  when = each("2024-03-01T00:00:00", "2024-03-01", "2023-02-29T00:00:00Z", "-1", "9.5", "5m", "")
+  with_tool(() => {
+    result = run_command("{each("bits", "missing")} --until={when}", input: "not a record\n")
+    expect result.exit_code == 2 and result.stdout == "" and result.stderr.contains("--until")
+  })
+}
+
 test "the whole report matches the model's" (seed: u64) with scenarios {
   world = model.random_world(seed)
   scenarios.run(main, autostart: false, files: [("bits", world.bits_file().bytes)], () => {

@@ -27,7 +27,8 @@ pub fn outcome(digests: [Digest], max_gap: Size) -> Text {
     }
   }
 
-  findings = farm.finish((name, event) => told.add("{name} {event}\n")) else return "no records"
+  findings =
+    farm.finish(until: none, (name, event) => told.add("{name} {event}\n")) else return "no records"
   told.add(report.summary(findings))
   if months.count(findings.start, findings.end) > months.max_count { return told }
   told + report.by_month(findings, excuses: 1)
