@@ -991,6 +991,59 @@ test "--until has to be a time, before any file is read" with scenarios {
   })
 }
 
+test "a turbine whose logger died isn't taken to be running or stopped until --until"
+    with scenarios {
+  log = "0,A,0\n0,B,1\n0,C,1\n99,A,0\n99,B,1\n100,C,1\n"
+  expected = """
+    1970-01-01T00:00:00Z  B  found stopped by grid
+    1970-01-01T00:00:00Z  C  found stopped by grid
+    1970-01-01T00:01:39Z  B  still stopped when the records broke off after 99 s, first cause grid
+    1970-01-01T00:16:40Z  C  still stopped when the period ended after 1000 s, first cause grid
+
+    Period: 1970-01-01T00:00:00Z to 1970-01-01T00:16:40Z (1000 s)
+
+    Time by turbine
+    turbine  running_s  stopped_s  unknown_s  stoppages
+    A               99          0        901          0
+    B                0         99        901          1
+    C                0       1000          0          1
+
+    """
+  with_tool(() => {
+    expect run_command("bits -s --until 1000", input: log).stdout.starts_with(expected)
+    expect run_command("bits --until 1000 --max-gap 901s", input: log).stdout
+      .contains("A             1000          0          0          0\n")
+  })
+}
+
+test "the limit of 1,200 months is for the period up to --until" with scenarios {
+  // The last word may hold all that time, or have a gap after it.
+  options = "--monthly --max-gap {each("15m", "1000000h")}"
+  log = "1924-03-31T23:59:59Z,A,1\n"
+  with_tool(() => {
+    expect run_command("bits {options} --until 2024-03-01T00:00:00Z", input: log).stdout
+      .contains("\n2024-02 ")
+    period = "1924-03-31T23:59:59Z to 2024-03-01T00:00:01Z"
+    expect run_command("bits {options} --until 2024-03-01T00:00:01Z", input: log)
+      == refused("too many months: {period} has 1201, and --monthly allows 1200")
+  })
+}
+
+test "a late record is told after the steps, unless a line is bad, and before too many months"
+    with scenarios {
+  log = "0000-01-01T00:00:00Z,A,0\n10,A,1\n"
+  with_tool(() => {
+    expect run_command("bits -s --monthly --until 9", input: log) == CommandResult {
+      ..refused("the latest record, at 1970-01-01T00:00:10Z, is later than --until"),
+      stdout: "1970-01-01T00:00:10Z  A  found stopped by grid\n",
+    }
+
+    expect run_command("bits --until 9", input: "{log}11,A")
+      == refused("-:3: expected three fields: time,turbine,word")
+    expect run_command("bits --until 9", input: "") == refused("there are no records")
+  })
+}
+
 test "the whole report matches the model's" (seed: u64) with scenarios {
   world = model.random_world(seed)
   scenarios.run(main, autostart: false, files: [("bits", world.bits_file().bytes)], () => {
@@ -1007,6 +1060,16 @@ test "--monthly adds the model's tables, and changes nothing before them" (seed:
     without = run_command(command, input: world.log()).stdout
     printed = run_command("{command} {world.monthly_options()}", input: world.log()).stdout
     expect printed.strip_prefix(without)?.words().list() == world.monthly_report().words().list()
+  })
+}
+
+test "with --until, the report and its months match the model's" (seed: u64) with scenarios {
+  // The model's longest step that isn't a gap is 4 s.
+  world = model.random_world(seed).ending_after(each(0, 2, 4, 5, 60))
+  scenarios.run(main, autostart: false, files: [("bits", world.bits_file().bytes)], () => {
+    result = run_command("bits {world.options()} {world.monthly_options()}", input: world.log())
+    expect result.stdout.words().list()
+      == "{world.report()} {world.monthly_report()}".words().list()
   })
 }
 

@@ -17,6 +17,7 @@ pub type World {
   readings: List<Reading>,
   settle: Int,
   excuses: List<Int>,
+  until: Int? = none,
 }
 
 // A reading, with what was made of it.
@@ -56,8 +57,14 @@ pub fn random_world(seed: u64) -> World {
   World { links, priorities, readings, settle, excuses: faults.filter(_ => rng.below(3) == 0) }
 }
 
+// Returns the same world, with a period that ends this long after its latest reading.
+pub fn World.ending_after(self, delay: Int) -> World {
+  World { ..self, until: @period().1 + delay }
+}
+
 pub fn World.options(self) -> Text {
   "--max-gap {max_gap}s --settle {@settle}s --chatter-rises 3 --chatter-window {window}s"
+    + (@until.map(end => " --until {clock(end)}") else "")
 }
 
 pub fn World.monthly_options(self) -> Text {
@@ -171,7 +178,9 @@ fn World.story(self, name: Str, start: Int, end: Int) -> Story {
   var story = Story { name, verdicts: @judge(readings), known: [], endings: [] }
   for second in start..end {
     at = readings.find_last_where(reading => reading.time <= second) else continue
-    if follows_on(readings, at + 1) { story.known.push(story.verdicts[at]) }
+    is_held =
+      at == readings.size - 1 and @until is some(when) and when <= readings[at].time + max_gap
+    if follows_on(readings, at + 1) or is_held { story.known.push(story.verdicts[at]) }
   }
 
   for at in 0..readings.size {
@@ -230,7 +239,9 @@ fn chatter_rows(story: Story) -> Text {
   text
 }
 
-fn World.period(self) -> (Int, Int) { (@readings[0].time, @readings[@readings.size - 1].time) }
+fn World.period(self) -> (Int, Int) {
+  (@readings[0].time, @until else @readings[@readings.size - 1].time)
+}
 
 fn World.stories(self, start: Int, end: Int) -> List<Story> {
   names = turbines.filter(name => @readings.any(reading => reading.turbine == name))

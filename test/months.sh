@@ -45,3 +45,11 @@ if [ $code != 1 ] || [ -s printed ] || ! grep -q 'too many months' errors; then
   echo "expected one more second to be too many months, but got $code: $(cat errors)"
   exit 1
 fi
+
+# Without the last poll, --until holds the brake for the last 30 s, but the grid never corrects it.
+grep -v '^3155760000,' log > short
+run short --until 2070-01-01T00:00:00Z > printed
+grep '^[0-9]' printed | tr -s ' ' | sort > held
+{ grep -v '^2069-12' expected; grep '^2069-12' held; } | sort | cmp - held
+grep -qx "2069-12 T7 $((31 * 84570)) $((31 * 600 + 30)) $((31 * 1230 - 30)) 0 99.29%" held
+grep -qx "2069-12 brake no $((20 * 30)) 0.1%" held

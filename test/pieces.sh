@@ -44,6 +44,13 @@ expect_text 'first cause corrected from brake to grid'
 expect_text 'handover from grid to brake'
 expect_text 'exit code 0'
 
+# A repeat that's left out of a piece still counts as its turbine's last record.
+cat log | run --until 2024-03-08T00:00:00Z --max-gap 30s > piped
+run log --until 2024-03-08T00:00:00Z --max-gap 30s | cmp - piped
+expect_text '2024-03-08T00:00:00Z  T1  still stopped when the period ended after 900 s'
+run log --until 2024-03-07T23:59:53Z > piped
+expect_text 'the latest record, at 2024-03-07T23:59:54Z, is later than --until'
+
 sed '700000s/0x0/0xg/' log > unreadable
 expect_same_either_way unreadable
 expect_text 'whostopped: -:700000: expected a word'
