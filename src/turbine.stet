@@ -327,16 +327,62 @@ pub fn Turbine.close(
   edit events: List<Event>,
 ) {
   require start <= @ledger.start, end >= @ledger.end
-  claim @ledger.start == start and @ledger.end == end and @took_over == old @took_over
-  claim if max_hold is none {
-    @ledger.running == old @ledger.running
-      and @ledger.by_holder == old @ledger.by_holder
-      and @ledger.by_first_cause == old @ledger.by_first_cause
-      and identical(@diary, old @diary)
+  spec last = old @ledger.end
+  spec reaches_end = max_hold is some(most) and end - last <= most
+  spec held = if reaches_end { end - last } else { 0 }
+  spec open = old @stoppage
+  claim @ledger.start == start and @ledger.end == end
+
+  // The held seconds are running, or are blamed as at the last record. No other second moves.
+  claim @ledger.running == old @ledger.running + if open is none { held } else { 0 }
+  claim @ledger.stopped == old @ledger.stopped + if open is none { 0 } else { held }
+  claim every bit in 0..bit_count {
+    @ledger.by_holder[bit] - old @ledger.by_holder[bit]
+      == if open?.holder == bit { held } else { 0 }
   }
 
   claim every bit in 0..bit_count {
-    @began[bit] - old @began[bit] == if (old @stoppage)?.first_cause == bit { 1 } else { 0 }
+    @ledger.by_first_cause[bit] - old @ledger.by_first_cause[bit]
+      == if open?.first_cause == bit { held } else { 0 }
+  }
+
+  // They go to their own months, and to the fault that was charged.
+  claim if not reaches_end { identical(@diary, old @diary) }
+  claim if old @diary is some(earlier) and @diary is some(diary) {
+    every month: Month {
+      added = if reaches_end { months.overlap(month, last, end) } else { 0 }
+      diary.running(month) == earlier.running(month) + (if open is none { added } else { 0 })
+        and every fault: Bit {
+          diary.charged(month, fault) - earlier.charged(month, fault)
+            == if open?.charged == fault { added } else { 0 }
+        }
+    }
+  }
+
+  claim if old @diary is not none and months.count(start, end) <= months.max_count {
+    @diary is not none
+  }
+
+  // A logger that has died is never credited with more than the limit.
+  claim @ledger.running + @ledger.stopped
+    <= old (@ledger.running + @ledger.stopped) + (max_hold else 0)
+
+  // Nothing rises, falls, takes over or begins. The only step is the end of an open stoppage.
+  claim identical(@chatter, old @chatter) and @took_over == old @took_over
+  claim if open is some(stoppage) {
+    events
+      == old events + [
+        Event {
+          time: if reaches_end { end } else { last },
+          step: if reaches_end { :unfinished(stoppage) } else { :lost(stoppage) },
+        },
+      ]
+  } else {
+    events == old events
+  }
+
+  claim every bit in 0..bit_count {
+    @began[bit] - old @began[bit] == if open?.first_cause == bit { 1 } else { 0 }
   }
 
   is_held = max_hold is some(limit) and end - @ledger.end <= limit

@@ -161,3 +161,20 @@ pub fn any_diary_stays_alike(
   prove one.ledger == other.ledger
   proof_only(one.is_like(other) and events == other_events)
 }
+
+// And they still are once the records have ended.
+pub fn any_diary_ends_alike(
+  take one: Turbine,
+  take other: Turbine,
+  start: Second,
+  end: Second,
+  max_hold: Size?,
+) -> ProofOnly<Bool> {
+  proved require one.is_like(other)
+  claim result
+
+  var events = List<Event>(), other_events = List<Event>()
+  one.close(start, end, max_hold, edit events)
+  other.close(start, end, max_hold, edit other_events)
+  proof_only(one.is_like(other) and events == other_events)
+}
