@@ -35,6 +35,7 @@ Part of what that prints:
 | Option | Default | Meaning |
 |-|-|-|
 | `-s`, `--stoppages` | | First list each stop, handover and restart |
+| `--until WHEN` | | End the period then, and not at the latest record |
 | `--max-gap TIME` | 15m | More than this between two records of a turbine is unknown time |
 | `--settle TIME` | 1m | How long after a stoppage's first record its first cause can be corrected |
 | `--chatter-rises N` | 3 | A bit chatters if it has a burst: N rises within the window |
@@ -42,10 +43,11 @@ Part of what that prints:
 | `--monthly` | | Add each month's availability and charges, for up to 1,200 months |
 | `--excuse NAME` | | With `--monthly`, excuse what's charged to this fault. It can be repeated |
 
-A TIME is whole seconds, as in `90s` or `5m`, and only `--settle` can be `0s`.
+A TIME is whole seconds, as in `90s` or `5m`, and only `--settle` can be `0s`. WHEN is written like
+a log's time.
 
-It exits with 1 if the input is wrong or has too many months, and with 2 for a wrong option or a
-file that it can't use.
+It exits with 1 if the input is wrong, has too many months or has a record later than `--until`, and
+with 2 for a wrong option or a file that it can't use.
 
 **BITS** is UTF-8 text with a line for each bit, from 0, the least significant, to 63. Priority 1 is
 more urgent than 2, and `-` marks a status, which doesn't stop the turbine. A fault's consequences
@@ -133,6 +135,28 @@ Availability is running / (running + down), or `-` if both are 0. It's rounded d
 guarantee never looks met, and the farm's figure comes from its summed seconds. Months are calendar
 months in UTC, and only the period's seconds count.
 
+## When the period ends
+
+The period runs from the earliest record to the latest. So a month's log, whose last poll is just
+before midnight, gives a report that's short of the month. `--until` ends the period at WHEN
+instead, and doesn't move its start. For a whole month, give the first second of the next one.
+
+Each turbine's last word then holds until WHEN. Those seconds are running if no fault is on.
+Otherwise they lengthen the stoppage, and are blamed and charged as at that record. With
+`--monthly`, they go to their own months, and those count toward the 1,200.
+
+    tmp/whostopped example/bits.txt example/log.csv --stoppages --until 2024-03-01T07:10:00Z
+
+That log ends at 07:00, five minutes into a stoppage of T02's, which is now listed as:
+
+    2024-03-01T07:10:00Z  T02  still stopped when the period ended after 900 s, first cause overspeed
+
+**A gap is still unknown.** If WHEN is more than `--max-gap` after a turbine's last record, all of
+that time is unknown, and any stoppage ends at that record. So a logger that has died doesn't count
+as running, or as stopped, for the rest of the month.
+
+WHEN may be the very second of the latest record. If any record is later, there's no report.
+
 ## What's proved, and what's tested
 
 The program first boils a log down to the records that tell something new. It leaves out those that
@@ -142,12 +166,12 @@ line, and end at the totals that the report is printed from. The rules are numbe
 
 **Proved of time** (rules 1 and 5)
 - Each turbine's running, stopped and unknown seconds add up exactly to the period, which runs from
-  the earliest record that was counted to the latest.
+  the earliest record that was counted to `--until`, or else to the latest.
 - The time from any record to its turbine's next is all unknown if it's over the limit. If not, it's
   stopped if a fault was on, and running if none was. That goes for records that were left out too,
   and the totals have caught up by the end of each pipe, and of each piece of a file.
 - No record is accepted from an earlier second than its turbine's last, and time outside a turbine's
-  records is unknown.
+  records is unknown, unless its last word holds until `--until`.
 
 **Proved of blame** (rules 2, 3 and 4)
 - Each stopped second is blamed on exactly one fault, which was on, while none of its causes was,
@@ -185,6 +209,14 @@ line, and end at the totals that the report is printed from. The rules are numbe
   time or downtime. That the rest of the report is unchanged too is only tested.
 - Availability is rounded down, and is never 100.00% if a second was down.
 
+**Proved of `--until`** (rules 5 and 14)
+- The time from a turbine's last record to WHEN is all unknown if it's over the limit on a gap. If
+  not, it's running if no fault was on. Otherwise it's stopped, and goes to the fault that had the
+  blame, the first cause and the fault that was charged. Each of those seconds is in its own month.
+- Ending the period changes a turbine's running, stopped, blamed and charged seconds in no other
+  way. It brings no rise, fall or handover, and its only step is the end of an open stoppage.
+- The period is refused exactly when a record that was counted is later than WHEN.
+
 **Proved of where records go**
 - A record is counted for the turbine that it names, and for no other. A line that's compared, and
   not parsed, has its turbine's name, and the very bytes that were kept with that turbine's word.
@@ -206,11 +238,11 @@ line's time, name and word, accepting good input, refusing bad input with its li
 fault has been on longest at a handover, that each turbine is given the `--settle` that was asked
 for, chatter and printing. So are the calendar, which is compared with the library's for every
 month, that `--monthly` and `--excuse` reach the turbines and the tables, the limit on a period's
-months, and adding up the farm's months. The whole report is compared with a second-by-second model
-on generated logs. The fast ways to read a log, find bursts and list stoppages are each compared
-with a plain one. test/memory.sh measures memory (rule 6) on half a million records, on five
-million, on very long lines, on a log with no line feeds, and on a log that's given as BITS. It's
-skipped without GNU time.
+months, adding up the farm's months, and reading WHEN and handing it on. The whole report is
+compared with a second-by-second model on generated logs, with and without `--until`. The fast ways
+to read a log, find bursts and list stoppages are each compared with a plain one. test/memory.sh
+measures memory (rule 6) on half a million records, on five million, on very long lines, on a log
+with no line feeds, and on a log that's given as BITS. It's skipped without GNU time.
 
 ## Speed
 
