@@ -159,90 +159,86 @@ WHEN may be the very second of the latest record. If any record is later, there'
 
 ## What's proved, and what's tested
 
-The program first boils a log down to the records that tell something new. It leaves out those that
-repeat their turbine's word with no gap before them, and marks the rest if they need no test for a
-gap. The proofs cover that step. They start from the time, name and word that were read from each
-line, and end at the totals that the report is printed from. The rules are numbered as in NOTES.md.
+The proofs are about each turbine's own figures. They start from the time, name and word that were
+read from each line. Reading those, adding up the farm's figures and printing the report are only
+tested. The rules are numbered as in NOTES.md.
 
 **Proved of time** (rules 1 and 5)
 - Each turbine's running, stopped and unknown seconds add up exactly to the period, which runs from
-  the earliest record that was counted to `--until`, or else to the latest.
-- The time from any record to its turbine's next is all unknown if it's over the limit. If not, it's
-  stopped if a fault was on, and running if none was. That goes for records that were left out too,
-  and the totals have caught up by the end of each pipe, and of each piece of a file.
-- No record is accepted from an earlier second than its turbine's last, and time outside a turbine's
-  records is unknown, unless its last word holds until `--until`.
+  the earliest record to `--until`, or else to the latest.
+- The time from a record to its turbine's next is all unknown if it's over the limit on a gap. If
+  not, it's stopped if a fault was on, and running if none was.
+- Time outside a turbine's records is unknown, unless its last word holds until `--until`.
+- A record is counted for the turbine that it names, and for no other. It's never accepted if it's
+  from an earlier second than that turbine's last.
 
 **Proved of blame** (rules 2, 3 and 4)
-- Each stopped second is blamed on exactly one fault, which was on, while none of its causes was,
-  directly or through a chain. Some fault can always be blamed. That's `blamed_s`, and not
-  `began_s`.
-- The faults and their priorities are those that were declared, and there's at least one. A fault's
-  causes are those that were declared and their chains, and no others.
-- Between gaps, a fault that's on keeps the blame, or passes it to one of its own causes.
-- Leaving out a repeat, or taking a change of statuses by a shortcut, alters no blame and no step.
-- XOR finds exactly the bits that rose and fell.
+- Each stopped second is in exactly one fault's `blamed_s`. That fault was on, and none of its
+  causes was, directly or through a chain. There's always such a fault.
+- Between gaps, the fault that has the blame keeps it while it's on, unless one of its own causes
+  takes it.
+- The faults and their priorities are those that were read from BITS, and there's at least one. A
+  fault's causes are those that were declared and their chains, and no others.
 
 **Proved of first causes** (rules 8, 9 and 10)
-- A stoppage starts with the most urgent fault that can be blamed in its first record, and then the
-  lowest bit, as its first cause.
-- That changes exactly when one of its own causes takes the blame from it within the settling time,
+- A stoppage's first cause starts as the most urgent fault that can be blamed in its first record.
+  A tie goes to the lowest bit.
+- It changes exactly when one of its own causes takes the blame from it within the settling time,
   counted from the stoppage's start. Every other change of blame in a stoppage counts once in
   `took_over`, and nothing else does.
 - The stoppage and all its seconds go to its final first cause, in `began` and `began_s`, and no
   other fault keeps any of them.
-- Given the same records, a turbine has the same `blamed_s`, and the same running, stopped and
-  unknown seconds, whatever its settling time. That's proved of its first record, of each next one,
-  and of the end.
+- The settling time never changes `blamed_s`, or the running, stopped and unknown seconds.
 
 **Proved of months and charges** (rules 11, 12 and 13)
 - In each month, a turbine's running, down, excused and unknown seconds add up to the period's
   seconds in that month, and none is negative. Over all months they match its totals.
-- At each record, the seconds since the last go to their own months, and the stopped ones to the
-  fault that was charged. That's the fault that was blamed or one of its causes, chosen by the rules
-  above. Only a correction moves any, and only those that this stoppage had charged to the old first
-  cause. They go to the new one, which is one of its causes.
-- Leaving out a repeat, or taking a change of statuses by a shortcut, alters no month.
+- Each second goes to its own month. A stopped one is charged as "Who is charged" says, which is
+  always to the fault that's blamed for it or to one of that one's causes. Only a corrected first
+  cause moves a charge afterward.
 - A month's excused seconds are those charged to the excused faults, and the rest of its stopped
   seconds are down. Its running and unknown seconds don't depend on what's excused.
-- After a turbine's first record, keeping its months changes no step, and none of its figures for
-  time or downtime. That the rest of the report is unchanged too is only tested.
+- After a turbine's first record, `--monthly` changes none of its stops, handovers or restarts, and
+  none of its figures for time or downtime.
 - Availability is rounded down, and is never 100.00% if a second was down.
 
 **Proved of `--until`** (rules 5 and 14)
 - The time from a turbine's last record to WHEN is all unknown if it's over the limit on a gap. If
-  not, it's running if no fault was on. Otherwise it's stopped, and goes to the fault that had the
-  blame, the first cause and the fault that was charged. Each of those seconds is in its own month.
-- Ending the period changes a turbine's running, stopped, blamed and charged seconds in no other
-  way. It brings no rise, fall or handover, and its only step is the end of an open stoppage.
-- The period is refused exactly when a record that was counted is later than WHEN.
+  not, it's running if no fault was on. Otherwise it lengthens the stoppage, and is blamed and
+  charged as at that record. Each of those seconds goes to its own month.
+- No other running, stopped, blamed or charged second changes, and there's no rise, fall, handover
+  or new stoppage.
+- WHEN is refused as too early exactly when a record is later.
 
-**Proved of where records go**
-- A record is counted for the turbine that it names, and for no other. A line that's compared, and
-  not parsed, has its turbine's name, and the very bytes that were kept with that turbine's word.
-- A file's pieces hold each line exactly once, if nothing rewrites the file meanwhile. The core that
-  collects them is handed each in order, and isn't told to stop before the last.
+**Proved of the ways that it saves time**
+- It skips a record that only repeats its turbine's word, and does less for one that only changes
+  statuses. Neither changes any time, blame or charge, or any stop, handover or restart.
+- A file of over 512 KB is cut into pieces for the cores. The pieces hold each line exactly once, if
+  nothing rewrites the file meanwhile, and they're handed back in order.
 
-**Proved of memory** (part of rule 6)
-- However many pieces a core reads, their buffer stays within twice the limit on a line.
+**Where the proofs stop.** Blame, first causes and charges are proved one record at a time. The
+rules of time are also proved over all the records of a pipe or a small file, and over each piece of
+a large file. Passing the pieces between cores is only tested, though every run checks that no piece
+or turbine was missed. Going from one log to the next is only tested too.
 
-**Where the proofs stop.** For a pipe or a small file, the proofs about time are joined into one,
-over all the records that were read. That all of its bytes are read is only tested. For a large
-file, each piece is proved to be counted rightly if its core's earlier pieces were, with the same
-limit on a gap. That none of a core's turbines was missed on the way is checked on every piece, and
-that every piece was collected is checked on every file. The loops that carry the pieces between
-cores are only tested.
+**Only tested**
+- Reading BITS and the logs: that no line is missed, that its time, name and word are read rightly,
+  that good input is accepted, and that bad input is refused with its line (rule 7).
+- That the options are read and handed on as they were given, including `--max-gap`, `--settle`,
+  `--until` and `--excuse`. The proofs hold for whatever values they're handed.
+- Which fault takes over at a handover, if several could.
+- That the lines of `--stoppages` tell what was counted.
+- Chatter, with its counts of rises and falls. Only finding which bits changed is proved.
+- Every sum over the farm, including its downtime by cause and its availability, and every share.
+- The calendar, the limit of 1,200 months, and that `--monthly` leaves the rest of the report alone.
+- That memory doesn't grow with the records (rule 6). It's only proved that the buffer for a large
+  file's pieces stays within twice the limit on a line.
 
-**Also only tested:** reading the bits file, finding the lines in a stretch of text, reading a
-line's time, name and word, accepting good input, refusing bad input with its line (rule 7), which
-fault has been on longest at a handover, that each turbine is given the `--settle` that was asked
-for, chatter and printing. So are the calendar, which is compared with the library's for every
-month, that `--monthly` and `--excuse` reach the turbines and the tables, the limit on a period's
-months, adding up the farm's months, and reading WHEN and handing it on. The whole report is
-compared with a second-by-second model on generated logs, with and without `--until`. The fast ways
-to read a log, find bursts and list stoppages are each compared with a plain one. test/memory.sh
-measures memory (rule 6) on half a million records, on five million, on very long lines, on a log
-with no line feeds, and on a log that's given as BITS. It's skipped without GNU time.
+The whole report is compared with a second-by-second model on generated logs, with and without
+`--until`. The fast ways to read a log, find bursts and list stoppages are each compared with a
+plain one, and the calendar with the library's for every month. test/memory.sh measures memory on
+half a million records, on five million, on very long lines, on a log with no line feeds, and on a
+log that's given as BITS. It's skipped without GNU time.
 
 ## Speed
 
