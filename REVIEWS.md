@@ -41,3 +41,56 @@ example/bits.txt and one turbine, and the times are on one day.
    month's log first supplies them.
 6. **Logs that overlap by just one second aren't refused.** If a stop and its restart are both in
    that second, the stoppage is counted twice. No seconds are added.
+
+## 2027-01-07, of 0cc4f2d
+
+**No bug was found.** The code is as it was for the review above, so this one looked elsewhere.
+
+### What was tried
+- About 35,000 logs of up to 700 turbines in a fixed order, each with a few bytes or lines changed,
+  dropped, doubled or swapped. Each was read as a file, on 1 to 8 cores, and as a pipe. Both always
+  gave the same report or refusal as with a space before each line, which turns the fast reader off.
+- About 60,000 logs of one turbine against a new second-by-second model, each with its own BITS of
+  up to 64 bits, with dense chains and tied priorities. Every step, blame, charge and burst matched.
+- A reader or a writer that stalls for 130 s, non-blocking pipes, a late named pipe, a suspended
+  run, a terminal, a socket that's reset, closed streams, and 250 large files with a limit of 40
+  open. Each gave the right report, or failed with exit code 2. `--stoppages` keeps up with a live
+  pipe.
+- Odd spellings of options and of times, and BITS from a pipe or with a byte order mark.
+- Thirteen logs of 2 million records, shaped to defeat the fast reader or to load chatter and the
+  months. None took over 3 s.
+
+### For the owner to decide
+These follow the written rules too, but could hurt. The worst is first, and the six above are still
+open. They use example/bits.txt and one turbine, on one day, with `--monthly --excuse grid_loss`.
+Cases 2 to 7 start with `0x1` at 06:00.
+
+1. **With polls 30 s apart or more, the default settings can never find chatter.** Three rises take
+   at least four intervals, and the window is 1m. A day of `0x1` and `0x3` in turn, every 30 s, has
+   1,440 rises and gives "Chattering bits: none". `--chatter-window 2m` finds 480 bursts. README.md
+   says to fit `--settle` to the polling interval, but not this.
+2. **A fault that comes and goes during a grid loss leaves no trace, and its latched trip is
+   excused.** The grid is lost at 06:10 (`0x210`), the gearbox is hot from 06:12 (`0x290`) to 06:17
+   (`0x210`), and the brake stays on (`0x200` at 06:18 and 06:30) until 06:40. All 1,800 s are
+   excused, and gearbox_hot is in no step or table. Had it outlasted the grid loss by a second, the
+   last 1,320 s would be down.
+3. **One word of all ones, as a logger may write for a failed read, can excuse a whole stop.** The
+   converter trips (`0x220` at 06:10, 06:11 and 06:25) until 06:40, which gives 25.00%. Add `0xffff`
+   at 06:10:30, and it's 100.00%, with grid_loss as the first cause. The only sign is the line on
+   undeclared bits.
+4. **A consequence can stay the first cause, though its cause came within the settling time.** With
+   `0x20` at 06:10:00, `0x200` a second later, `0x210` a second after that and a restart at 06:20,
+   converter_trip keeps `began` and all 600 s of `began_s`. The grid loss took the blame from the
+   brake, and not from it.
+5. **Records that are out of order within a second aren't refused.** With `0x1` at 06:10:00.9, then
+   `0x80` at 06:10:00.1 and `0x1` at 06:20, a stop of 0.8 s counts as 600 s down.
+6. **Hexadecimal without `0x` is read as decimal, if no word has a letter.** `0200` at 06:10 is
+   blamed on gearbox_hot and not on the brake. Again the only sign is the line on undeclared bits.
+7. **A name with a no-break space after it is another turbine,** which looks the same in the report.
+   If the records of a stop have one, at 06:05 and 06:10, and the restart at 06:15 doesn't, there
+   are two rows for T01, and one of them shows 100.00%.
+
+Two sentences of NOTES.md say a little too much, though neither is likely to hurt anyone.
+- Rule 6: memory does grow with a bit's rises, up to `--chatter-rises` of them within the window.
+  With 100000000 and `365d`, 2 million random words of 50 turbines took over 500 MB.
+- Text after a lone CR isn't refused "anywhere in BITS". A line that starts with one is accepted.
