@@ -143,6 +143,10 @@ fn World.judge(self, readings: [Reading]) -> List<Verdict> {
           if before.charged is some(charged) and @leads_to(charged, holder) {
             now.charged = charged
           }
+
+          if @before_interruption(readings, verdicts, holder) is some(earlier) {
+            now.charged = earlier.charged
+          }
         } else {
           for earlier in reverse 0..at {
             if verdicts[earlier].holder is none or not follows_on(readings, earlier + 1) { break }
@@ -163,6 +167,20 @@ fn World.judge(self, readings: [Reading]) -> List<Verdict> {
   }
 
   verdicts
+}
+
+// Looks back from the next reading for the last verdict that blamed this fault. Returns it if the
+// fault then lost the blame to one of its causes, after the settling time, and hasn't cleared
+// since.
+fn World.before_interruption(self, readings: [Reading], verdicts: [Verdict], bit: Int) -> Verdict? {
+  last = try verdicts.find_last_where(verdict => verdict.holder == bit)
+  loss = try verdicts.get(last + 1)
+  for at in last + 1..=verdicts.size {
+    if not (follows_on(readings, at) and readings[at].on.has(bit)) { return none }
+  }
+
+  is_late = loss.reading.time > loss.since + @settle
+  if is_late and @leads_to(try loss.holder, bit) { verdicts[last] } else { none }
 }
 
 fn is_stopped_after(readings: [Reading], verdicts: [Verdict], at: Int) -> Bool {

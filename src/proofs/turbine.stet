@@ -1,5 +1,6 @@
 // Why the records that a turbine never observes change none of its totals or events, why its
-// settling time changes no blame, and why its diary changes no total or event.
+// settling time changes no blame, why its diary changes no total or event, and why a passing fault
+// can't take the charge for the rest of a stoppage.
 part of turbine
 
 // Whether they have the same totals, and will blame the same faults from now on.
@@ -177,4 +178,27 @@ pub fn any_diary_ends_alike(
   one.close(start, end, max_hold, edit events)
   other.close(start, end, max_hold, edit other_events)
   proof_only(one.is_like(other) and events == other_events)
+}
+
+// Gives a turbine any records that come after its stoppage has settled, with no gap, and in which
+// the fault that has the blame stays on. Whatever came and went, if that fault has the blame at the
+// end, then the same fault is charged as at the start.
+pub fn interruptions_change_no_charge(
+  take turbine: Turbine,
+  start: Stoppage,
+  records: [(Second, u64)],
+) -> ProofOnly<Bool> {
+  require turbine.stoppage == start
+  require every (time, word) in records {
+    time - start.since > turbine.settle and has(word, start.holder)
+  }
+
+  claim result
+
+  var events = List<Event>()
+  for (time, word) in records { turbine.observe(time, word, Int.max_value(), edit events) }
+
+  proof_only(
+    turbine.stoppage is some(end) and (end.holder != start.holder or end.charged == start.charged)
+  )
 }
