@@ -30,6 +30,9 @@
     that's printed without them.
 14. `--until` changes nothing about any second before a turbine's last record. The seconds that it
     adds bring no rise, fall, handover or new stoppage.
+15. If a fault loses the blame to one of its causes after the settling time, and gets it back with no
+    clear, gap or restart between, the charge returns to where it was just before. No second that
+    has passed moves, and what's excused makes no difference.
 
 ## Other rules
 - A turbine is stopped while any bit that's declared as a fault is on. No "running" bit is read, so
@@ -80,6 +83,8 @@
   downtime is also given for each, with shares of that turbine's own stopped time.
 - A corrected first cause gives up all that its stoppage had charged to it, even from before it
   became the first cause. What the stoppage charged to other faults stays with them.
+- A fault that loses the blame within the settling time, or at exactly that time, isn't interrupted,
+  even if that's a handover and not a correction. When it gets the blame back, it's a plain handover.
 - Excusing a fault doesn't excuse its consequences, where they're charged themselves.
 - Each month of the period has its rows, earliest first, even if it has no record. A period that
   ends just as a month starts doesn't include it, and one of 0 s has no months.

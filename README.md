@@ -104,6 +104,11 @@ one fault.
 - At a handover, the charge stays where it is if the new holder of the blame is a consequence of the
   charged fault, directly or through a chain. Otherwise the new holder is charged from then on, even
   if it holds the blame for no time.
+- But an interruption doesn't keep the charge. If a fault loses the blame to one of its causes after
+  the settling time, and gets it back without having cleared, the charge goes back to where it was
+  just before that fault lost it. That holds whoever had the blame meanwhile, and for several faults
+  in turn, but not across a gap. No second that has passed moves. So a grid dip during a converter's
+  repair is only charged for its own seconds.
 - A corrected first cause is charged from then on, and also gets every second that this stoppage had
   charged to the old one. Those seconds stay in their own month.
 
@@ -190,12 +195,14 @@ tested. The rules are numbered as in NOTES.md.
   other fault keeps any of them.
 - The settling time never changes `blamed_s`, or the running, stopped and unknown seconds.
 
-**Proved of months and charges** (rules 11, 12 and 13)
+**Proved of months and charges** (rules 11, 12, 13 and 15)
 - In each month, a turbine's running, down, excused and unknown seconds add up to the period's
   seconds in that month, and none is negative. Over all months they match its totals.
 - Each second goes to its own month. A stopped one is charged as "Who is charged" says, which is
   always to the fault that's blamed for it or to one of that one's causes. Only a corrected first
   cause moves a charge afterward.
+- Once a stoppage has settled, a fault that has the blame and stays on comes back with the same
+  charge, after any number of records with no gap, whatever else came and went.
 - A month's excused seconds are those charged to the excused faults, and the rest of its stopped
   seconds are down. Its running and unknown seconds don't depend on what's excused.
 - After a turbine's first record, `--monthly` changes none of its stops, handovers or restarts, and

@@ -30,6 +30,10 @@ pub type Turbine {
   pub readonly word: u64 = 0,
   on_since: OnSince = [0; bit_count],
   pub readonly stoppage: Stoppage? = none,
+  // The faults that lost the blame to one of their causes after the settling time, and have neither
+  // cleared nor had it back. For each of those, the fault that was charged just before.
+  interrupted: u64 = 0,
+  charged_before: [Bit; bit_count] = [0; bit_count],
   pub readonly ledger: Ledger,
   // The same time by month, if that was asked for and there aren't too many months.
   pub readonly diary: Diary?,
@@ -42,9 +46,24 @@ pub type Turbine {
   claim if @stoppage is some(stoppage) { blame.is_fair(@legend, @word, stoppage.holder) }
   claim if @stoppage is some(stoppage) { blame.is_root(@legend, @word, stoppage.holder) }
   claim if @stoppage is some(stoppage) { stoppage.since <= @ledger.end }
+  claim if @stoppage is some(stoppage) and @ledger.end - stoppage.since <= @settle {
+    @interrupted == 0
+  }
   claim every bit in 0..bit_count { finished_seconds(@ledger, @stoppage, bit) >= 0 }
   claim if @stoppage is some(stoppage) { answers_for(@legend, stoppage.charged, stoppage.holder) }
+  claim every bit in 0..bit_count {
+    if has(@interrupted, bit) {
+      has(@word & @legend.faults, bit)
+        and @stoppage?.holder != bit
+        and answers_for(@legend, @charged_before[bit], bit)
+    }
+  }
   claim if @diary is some(diary) { is_diary_of(diary, @ledger) }
+
+// Where the charge would go back to, if this fault were handed the blame.
+pub spec fn Turbine.charge_on_return(self, fault: Bit) -> Bit? {
+  if has(@interrupted, fault) { @charged_before[fault] } else { none }
+}
 
 // Whether the one is the other, or is among its causes.
 pub spec fn answers_for(legend: Legend, charged: Bit, blamed: Bit) -> Bool {
@@ -125,6 +144,7 @@ pub fn Turbine.new(
   claim if result.stoppage is some(found) { begins_with(legend, found, time, word) }
   claim every bit in 0..bit_count { finished_seconds(result.ledger, result.stoppage, bit) == 0 }
   claim every bit in 0..bit_count { result.began[bit] == 0 and result.took_over[bit] == 0 }
+  claim every fault: Bit { result.charge_on_return(fault) is none }
   claim (result.diary is not none) == is_monthly
   claim if result.diary is some(diary) { diary.is_blank() }
 
@@ -244,16 +264,34 @@ pub inline fn Turbine.observe(
       == if (is_gap or @stoppage is none) and (old @stoppage)?.first_cause == bit { 1 } else { 0 }
   }
 
-  // The charge stays while the blame is with a consequence of the charged fault, and otherwise goes
-  // with the blame. A corrected first cause always takes it.
+  // A corrected first cause always takes the charge, and an interrupted fault brings back the one
+  // from before. Otherwise it stays while the blame is with a consequence of the charged fault, or
+  // else goes with the blame.
   claim if not is_gap and old @stoppage is some(before) and @stoppage is some(now) {
     now.charged
-      == if now.first_cause == before.first_cause
-          and has(@legend.causes[now.holder], before.charged) {
-            before.charged
-          } else {
-            now.holder
-          }
+      == if now.first_cause != before.first_cause {
+        now.holder
+      } else if (old self).charge_on_return(now.holder) is some(earlier) {
+        earlier
+      } else if has(@legend.causes[now.holder], before.charged) {
+        before.charged
+      } else {
+        now.holder
+      }
+  }
+
+  // A fault is interrupted from when it loses the blame after the settling time, until it clears or
+  // has the blame again, or there's a gap.
+  claim every fault: Bit {
+    if is_gap or not has(word, fault) or @stoppage?.holder == fault {
+      @charge_on_return(fault) is none
+    } else if old @stoppage is some(before)
+        and before.holder == fault
+        and time - before.since > @settle {
+      @charge_on_return(fault) == before.charged
+    } else {
+      @charge_on_return(fault) == (old self).charge_on_return(fault)
+    }
   }
 
   // Each second goes to its own month, and a stopped one to the fault that was charged. Only a
@@ -409,6 +447,7 @@ fn Turbine.stop_watching(edit self, is_period_over: Bool, edit events: List<Even
   }
 
   @stoppage = none
+  @interrupted = 0
   @word = 0
 }
 
@@ -418,6 +457,7 @@ fn Turbine.change_word(edit self, word: u64, was_watched: Bool, edit events: Lis
   note_rises(edit @on_since, edges.rising, time)
   if was_watched { @chatter.count(time, edges) }
   @word = word
+  @interrupted &= word
 
   if word & @legend.faults == 0 {
     ended = @stoppage else return
@@ -445,7 +485,19 @@ fn Turbine.change_word(edit self, word: u64, was_watched: Bool, edit events: Lis
       events.push(Event { time, step: :corrected(before.holder, holder) })
     }
     some(before) => {
-      charged = charge_after_handover(@legend, before.charged, holder)
+      charged = if has(@interrupted, holder) {
+        @charged_before[holder]
+      } else {
+        charge_after_handover(@legend, before.charged, holder)
+      }
+
+      // A holder that's still on can only have lost the blame to one of its causes.
+      if has(word, before.holder) and time - before.since > @settle {
+        @interrupted |= words.only(before.holder)
+        @charged_before[before.holder] = before.charged
+      }
+
+      @interrupted &= ~words.only(holder)
       @stoppage = Stoppage { ..before, holder, charged }
       @took_over[holder] += 1
       events.push(Event { time, step: :handover(before.holder, holder) })

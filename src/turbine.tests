@@ -126,13 +126,28 @@ test "the charge stays with a cause while its consequence has the blame" {
   expect charged_after([0, 0b011, 0, 0b010]) == brake
 }
 
-test "any other holder is charged, and the charge doesn't go back" {
+test "any other holder is charged, and a consequence that comes on later doesn't undo that" {
   expect charged_after([0, 0b001, 0b100]) == 2
   expect charged_after([0, 0b001, 0b100, 0b010]) == brake
 }
 
 test "a late cause is charged, whether it's a correction or a handover" {
-  expect charged_after([0, 0b010, 0b011, 0b010], settle: each(0, 60)) == grid
+  expect charged_after([0, 0b010, 0b011], settle: each(0, 60)) == grid
+}
+
+test "it only keeps the charge afterward if it came within the settling time" {
+  expect charged_after([0, 0b010, 0b011, 0b010], settle: each(1, 60)) == grid
+  expect charged_after([0, 0b010, 0b011, 0b010], settle: 0) == brake
+}
+
+test "a handover within the settling time is no interruption" {
+  expect charged_after([0, 0b100, 0b010, 0b011, 0b010], settle: 2) == grid
+  expect charged_after([0, 0b100, 0b010, 0b011, 0b010], settle: 1) == brake
+}
+
+test "an interruption ends if the fault clears, or the turbine restarts" {
+  expect charged_after([0, 0b010, 0b011, 0b001, 0b011, 0b010]) == grid
+  expect charged_after([0, 0b010, 0b011, 0, 0b011, 0b010]) == grid
 }
 
 // Returns what's charged to the three faults in the month of this time.
@@ -152,6 +167,11 @@ test "a correction moves this stoppage's charge to the old first cause, and no o
 test "no charge is moved or carried across a gap" {
   log = [(0, 0b10), (5, 0b10), (100, 0b10), (102, 0b11), (110, 0b10), (200, 0b10), (203, 0)]
   expect charges(follow(log, settle: 3600).0, 0) == [10, 8, 0]
+}
+
+test "nor does a charge go back across a gap" {
+  log = [(0, 0b10), (5, 0b11), (100, 0b11), (102, 0b10), (110, 0)]
+  expect charges(follow(log).0, 0) == [10, 5, 0]
 }
 
 test "a diary is dropped once it would have too many months" {

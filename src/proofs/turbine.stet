@@ -3,12 +3,13 @@
 // can't take the charge for the rest of a stoppage.
 part of turbine
 
-// Whether they have the same totals, and will blame the same faults from now on.
+// Whether they have the same totals, and will blame and charge the same faults from now on.
 spec fn Turbine.is_like(self, other: Turbine) -> Bool {
   identical(@legend, other.legend)
     and @settle == other.settle
     and @word == other.word
     and @stoppage == other.stoppage
+    and (every fault: Bit { @charge_on_return(fault) == other.charge_on_return(fault) })
     and @ledger == other.ledger
     and @began == other.began
     and @took_over == other.took_over
@@ -196,7 +197,18 @@ pub fn interruptions_change_no_charge(
   claim result
 
   var events = List<Event>()
-  for (time, word) in records { turbine.observe(time, word, Int.max_value(), edit events) }
+  for (time, word) in records {
+    invariant turbine.settle == old turbine.settle
+    invariant turbine.stoppage is some(now)
+      and now.since == start.since
+      and if now.holder == start.holder {
+        now.charged == start.charged
+      } else {
+        turbine.charge_on_return(start.holder) == start.charged
+      }
+
+    turbine.observe(time, word, Int.max_value(), edit events)
+  }
 
   proof_only(
     turbine.stoppage is some(end) and (end.holder != start.holder or end.charged == start.charged)
