@@ -207,6 +207,56 @@ fn expect_farm_report(log: Str, options: Str, expected: Str, bits: Str = farm_bi
   })
 }
 
+test "by default, three rises within two minutes are a burst" with scenarios {
+  log = """
+    2024-03-01T06:00:00Z,T01,0x1
+    2024-03-01T06:00:00Z,T02,0x1
+    2024-03-01T06:00:30Z,T01,0x21
+    2024-03-01T06:00:30Z,T02,0x21
+    2024-03-01T06:01:00Z,T01,0x1
+    2024-03-01T06:01:00Z,T02,0x1
+    2024-03-01T06:01:30Z,T01,0x21
+    2024-03-01T06:01:30Z,T02,0x21
+    2024-03-01T06:02:00Z,T01,0x1
+    2024-03-01T06:02:00Z,T02,0x1
+    2024-03-01T06:02:30Z,T01,0x21
+    2024-03-01T06:02:31Z,T02,0x21
+    2024-03-01T06:03:00Z,T01,0x1
+    2024-03-01T06:03:01Z,T02,0x1
+    """
+  expected = """
+    Period: 2024-03-01T06:00:00Z to 2024-03-01T06:03:01Z (181 s)
+
+    Time by turbine
+    turbine  running_s  stopped_s  unknown_s  stoppages
+    T01             90         90          1          3
+    T02             91         90          0          3
+
+    Downtime by cause
+    cause      blamed_s   share  took_over  began  began_s
+    overspeed       180  100.0%          0      6      180
+
+    Downtime by turbine and cause
+    turbine  cause      blamed_s   share  took_over  began  began_s
+    T01      overspeed        90  100.0%          0      3       90
+    T02      overspeed        90  100.0%          0      3       90
+
+    Chattering bits
+    turbine  bit        first_burst           bursts  rises  falls
+    T01      overspeed  2024-03-01T06:00:30Z       1      3      3
+
+    """
+  expect_farm_report(log, "", expected)
+}
+
+test "a day of flipping at every 30 s poll is 480 bursts" with scenarios {
+  log = List.filled_by(2881, poll => "{30 * poll},A,{poll % 2}\n").join("")
+  with_tool(() => {
+    expect run_command("bits", input: log).stdout
+      .ends_with("A        grid  1970-01-01T00:00:30Z     480   1440   1440\n")
+  })
+}
+
 // The brake is reported a second before the grid loss that caused it.
 const late_grid_loss = """
   2024-03-01T06:00:00Z,T01,0x01
