@@ -257,6 +257,33 @@ test "a day of flipping at every 30 s poll is 480 bursts" with scenarios {
   })
 }
 
+type PollingInterval = Int where 1 <= it <= 900
+type Rises = Int where 2 <= it <= 1000
+
+// Whether a bit that flips at every poll, until it has risen this often, is listed.
+fn is_flipping_listed(interval: Int, rises: Int, options: Str) -> Bool {
+  log = List.filled_by(2 * rises, poll => "{interval * poll},A,{poll % 2}\n").join("")
+  run_command("bits {options}", input: log).stdout.contains("first_burst")
+}
+
+test "the defaults find the fastest chatter at any polling interval up to 30 s" with scenarios {
+  with_tool(() => {
+    for interval in 1..=30 { expect is_flipping_listed(interval, 3, "") }
+  })
+}
+
+test "N rises are seen in a window of 2 * (N - 1) polling intervals, and in no less" (
+  interval: PollingInterval,
+  rises: Rises,
+) with scenarios {
+  least = 2 * (rises - 1) * interval
+  options = "--chatter-rises {rises} --chatter-window"
+  with_tool(() => {
+    expect is_flipping_listed(interval, rises, "{options} {least}s")
+    expect not is_flipping_listed(interval, rises, "{options} {least - 1}s")
+  })
+}
+
 // The brake is reported a second before the grid loss that caused it.
 const late_grid_loss = """
   2024-03-01T06:00:00Z,T01,0x01
