@@ -39,12 +39,16 @@ Part of what that prints:
 | `--max-gap TIME` | 15m | More than this between two records of a turbine is unknown time |
 | `--settle TIME` | 1m | How long after a stoppage's first record its first cause can be corrected |
 | `--chatter-rises N` | 3 | A bit chatters if it has a burst: N rises within the window |
-| `--chatter-window TIME` | 1m | The most time from a burst's first rise to its last |
+| `--chatter-window TIME` | 2m | The most time from a burst's first rise to its last |
 | `--monthly` | | Add each month's availability and charges, for up to 1,200 months |
 | `--excuse NAME` | | With `--monthly`, excuse what's charged to this fault. It can be repeated |
 
 A TIME is whole seconds, as in `90s` or `5m`, and only `--settle` can be `0s`. WHEN is written like
 a log's time.
+
+**Fit `--chatter-window` to the polling interval.** A bit has to fall between two rises, so N rises
+can only be seen in a window of at least 2 × (N − 1) polling intervals. The defaults suit polls that
+are up to 30 s apart.
 
 It exits with 1 if the input is wrong, has too many months or has a record later than `--until`, and
 with 2 for a wrong option or a file that it can't use.

@@ -55,7 +55,7 @@ data Options {
   max_gap: WholeSeconds = 15m,        // more than this between two records is unknown time
   settle: SettlingTime = 1m,          // a cause that's up to this late becomes the first cause
   chatter_rises: RiseCount = 3,       // a bit chatters if it rises N times in the window
-  chatter_window: WholeSeconds = 1m,  // the length of that window
+  chatter_window: WholeSeconds = 2m,  // the length of that window
   stoppages: Bool,                    // first list each stop, handover and restart
   monthly: Bool,                      // add each month's availability and charges
   excuse: List<Text>,                 // leave what's charged to this fault out of availability
