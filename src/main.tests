@@ -1272,6 +1272,55 @@ test "a late record is told after the steps, unless a line is bad, and before to
   })
 }
 
+test "records that are out of order within a second are refused" with scenarios {
+  log = """
+    2024-03-01T06:00:00Z,T01,0x1
+    2024-03-01T06:10:00.9Z,T01,0x1
+    2024-03-01T06:10:00.1Z,T01,0x8
+    2024-03-01T06:20:00Z,T01,0x1
+    """
+  scenarios.run(main, autostart: false, files: [("bits", farm_bits.bytes)], () => {
+    expect run_command("bits", input: log)
+      == refused("-:3: this turbine already has a later record, at 2024-03-01T06:10:00Z")
+  })
+}
+
+test "fractions are compared as numbers, for one turbine, and never a leap second's"
+    with scenarios {
+  log = """
+    2016-12-31T23:50:00Z,T01,0x1
+    2016-12-31T23:55:00.50Z,T01,0x8
+    2016-12-31T23:55:00.1Z,T02,0x1
+    2016-12-31T23:55:00.5Z,T01,0x18
+    2016-12-31T23:55:00Z,T01,0x10
+    2016-12-31T23:59:60.9Z,T01,0x1
+    2017-01-01T00:00:00.1Z,T01,0x1
+    2017-01-01T00:05:00.0Z,T02,0x1
+    """
+  expected = """
+    Period: 2016-12-31T23:50:00Z to 2017-01-01T00:05:00Z (900 s)
+
+    Time by turbine
+    turbine  running_s  stopped_s  unknown_s  stoppages
+    T01            300        300        300          1
+    T02            600          0        300          0
+
+    Downtime by cause
+    cause          blamed_s   share  took_over  began  began_s
+    brake_applied       300  100.0%          1      0        0
+    gearbox_hot           0    0.0%          0      1      300
+
+    Downtime by turbine and cause
+    turbine  cause          blamed_s   share  took_over  began  began_s
+    T01      brake_applied       300  100.0%          1      0        0
+    T01      gearbox_hot           0    0.0%          0      1      300
+
+    Chattering bits: none
+
+    """
+  expect_farm_report(log, "", expected)
+}
+
 test "the whole report matches the model's" (seed: u64) with scenarios {
   world = model.random_world(seed)
   scenarios.run(main, autostart: false, files: [("bits", world.bits_file().bytes)], () => {
