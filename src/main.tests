@@ -1,6 +1,7 @@
 // These tests run the real main on a simulated machine.
 import random
 import server/scenarios { CommandResult, run_command }
+import ./fractions
 import ./model
 
 fn with_tool(scene: fn()) {
@@ -1319,6 +1320,27 @@ test "fractions are compared as numbers, for one turbine, and never a leap secon
 
     """
   expect_farm_report(log, "", expected)
+}
+
+test "the first record out of order is refused, in either log, and fractions count for no time" (
+  seed: u64,
+  cut: u16,
+) with scenarios {
+  polls = fractions.random_polls(seed)
+  lines = polls.lines()
+  first_size = Int(cut) % (lines.size + 1)
+  with_tool(() => {
+    scenarios.write_file("first", lines[..first_size].join(""))
+    result = run_command("bits -s first -", input: lines[first_size..].join(""))
+    if polls.first_line_out_of_order() is some(line) {
+      place = if line <= first_size { "first:{line}" } else { "-:{line - first_size}" }
+      expect result.exit_code == 1 and not result.stdout.contains("Period")
+      expect result.stderr.starts_with("whostopped: {place}: this turbine already has a later")
+    } else {
+      expect result.exit_code == 0
+      expect result == run_command("bits -s", input: polls.lines_without_fractions().join(""))
+    }
+  })
 }
 
 test "the whole report matches the model's" (seed: u64) with scenarios {

@@ -1,3 +1,4 @@
+import ./fractions
 import ./plain
 
 fn digests(
@@ -41,6 +42,15 @@ test "any log gives the plain outcome, in pieces of any size" (seed: u64, piece:
   plain.Sample { log, max_gap } = plain.random_sample(seed)
   expect plain.outcome(digests(log, max_gap, 200 + Int(piece), 1 + Int(buffer)), max_gap)
     == plain.outcome(plain.digests(log), max_gap)
+}
+
+test "a record out of order is found in pieces of any size" (seed: u64, piece: u16, buffer: u16) {
+  polls = fractions.random_polls(seed)
+  log = polls.lines().join("")
+  told = plain.outcome(digests(log, 900, 40 + Int(piece), 1 + Int(buffer)), 900)
+  expect told == plain.outcome(plain.digests(log), 900)
+  expect told.cut_text("BadLine \{ line: ").1?.cut(',').0.to_int()
+    == polls.first_line_out_of_order()
 }
 
 test "a line may be as long as the limit, and no longer" {
