@@ -50,9 +50,12 @@
 - With `--until`, a last word with no gap after it holds to the end, and is blamed and charged as at
   that record. That goes for every turbine, even if WHEN is the second of the latest record. A
   stoppage with a gap after it is listed at its last record, as one whose records broke off.
-- A fraction of a second is dropped. Records in the same second are taken in the order given, even
-  if their fractions go back, and all but the last hold for no time, so a stoppage can last 0 s. So
-  does a turbine's last record, without `--until`. A leap second counts as the second after it.
+- Records in the same second are taken in the order given, and all but the last hold for no time, so
+  a stoppage can last 0 s. So does a turbine's last record, without `--until`. A leap second counts
+  as the second after it.
+- A fraction is only compared with that of the turbine's previous record, in any log. So one with no
+  fraction, or a leap second, lets the next have any. The refusal gives the whole second. WHEN's
+  fraction is never compared.
 - A first cause is only corrected by a cause that takes the blame from it, which may be in the
   record where it clears. While another fault has the blame it stays, but it can still be corrected
   once it's been handed the blame back. An unrelated fault never becomes the first cause by

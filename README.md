@@ -71,6 +71,10 @@ to 1 MiB.
 
     2024-03-01T06:10:00Z,T01,0x270
 
+A fraction of a second counts for no time. But if a record and its turbine's previous one are in the
+same second and both give a fraction, it's out of order if that goes back. Nine digits at most are
+compared, as numbers, and a leap second's fraction never is.
+
 A last line with no line feed counts as whole. So beware of a log that's still being written: it may
 be cut inside its last word, and `0x270` read as `0x2` would show a restart that never was.
 
@@ -235,6 +239,7 @@ or turbine was missed. Going from one log to the next is only tested too.
 **Only tested**
 - Reading BITS and the logs: that no line is missed, that its time, name and word are read rightly,
   that good input is accepted, and that bad input is refused with its line (rule 7).
+- That a record is refused if its fraction goes back within a second, and only then.
 - That the options are read and handed on as they were given, including `--max-gap`, `--settle`,
   `--until` and `--excuse`. The proofs hold for whatever values they're handed.
 - Which fault takes over at a handover, if several could.

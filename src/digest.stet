@@ -7,6 +7,7 @@ import ./facts { holds }
 import ./records { Record, name_in }
 import ./rounds { Rota }
 import ./scanner { Scanner }
+import ./seconds { Fraction, is_earlier_in_second, no_fraction }
 import ./stories { Entry, Trail }
 import ./tracks { Track, absent, tail_width, window }
 
@@ -14,6 +15,9 @@ pub data Digest {
   // The digester that it came from.
   source: Size = 0,
   entries: List<Entry> = [],
+  // The fraction of each entry that has a `line` or catches up, at that entry's position. They're
+  // kept apart, and the list may stop short, so that they cost nothing in a log that has none.
+  fractions: List<Fraction> = [],
   // The turbines that its digester had numbered already, and the names of those it first met here.
   earlier_count: Size = 0,
   earlier_names: ProofOnly<List<List<u8>>> = proof_only([]),
@@ -53,6 +57,15 @@ pub spec fn Digest.is_at_line_start(self) -> Bool {
   @text.size == 0 or @text[@text.size - 1] == '\n'
 }
 
+pub inline fn Digest.fraction(self, at: Int) -> Fraction { @fractions.get(at) else no_fraction }
+
+// Gives the last entry its fraction.
+inline fn Digest.note_fraction(edit self, fraction: Fraction) {
+  if fraction == no_fraction { return }
+  @fractions.grow_to(@entries.size - 1, no_fraction)
+  @fractions.push(fraction)
+}
+
 // Empties it for a new stretch, and keeps its memory.
 pub fn Digest.reset(edit self) {
   claim @is_blank()
@@ -71,6 +84,7 @@ pub fn Digest.clear(edit self) {
 
   @trail = proof_only(Trail { ..@trail, used: @trail.used + @entries })
   @entries.clear()
+  @fractions.clear()
   @names.clear()
   @line_count = 0
   @problem = none
@@ -241,13 +255,13 @@ type GapLimit = ProofOnly<Int>
 inline fn Digest.keep(edit self, entry: Entry, limit: GapLimit) {
   spec heard = old @trail.heard(entry.turbine, limit)
   proved require @trail.is_told_by(@entries, limit)
-  proved require (entry.line == 0) == heard.is_followed_at(entry.time, limit)
+  proved require entry.line != 0 or heard.is_followed_at(entry.time, limit)
   proved require entry.line == 0 or @trail.told(@entries, entry.turbine) == heard
   claim @trail.is_told_by(@entries, limit)
   claim @trail.is_next(old @trail, entry.turbine, entry.time, entry.word, limit)
 
   @entries.push(entry)
-  @trail = proof_only(@trail.noting(entry.turbine, entry.time, entry.word))
+  @trail = proof_only(@trail.noting(entry.turbine, entry.time, entry.word, entry.line != 0))
 }
 
 inline fn Digest.leave_out(edit self, turbine: u32, time: Int, word: u64, limit: GapLimit) {
@@ -257,7 +271,7 @@ inline fn Digest.leave_out(edit self, turbine: u32, time: Int, word: u64, limit:
   claim @trail.is_told_by(@entries, limit)
   claim @trail.is_next(old @trail, turbine, time, word, limit)
 
-  @trail = proof_only(@trail.noting(turbine, time, word))
+  @trail = proof_only(@trail.noting(turbine, time, word, is_made_break: false))
 }
 
 // Repeats the turbine's latest record, which brings its ledger up to that time.
@@ -272,15 +286,19 @@ inline fn Digest.catch_up(edit self, track: Track, turbine: u32, limit: GapLimit
 
   entry = Entry { time: track.time, word: track.word, turbine, line: 0 }
   @entries.push(entry)
+  @note_fraction(track.fraction)
 }
 
-// One comparison rules out both a gap and a step back in time.
-inline fn follows_on(track: Track, time: Int, max_gap: Size) -> Bool {
+// One comparison rules out both a gap and a step back to an earlier second.
+inline fn follows_on(track: Track, time: Int, fraction: Fraction, max_gap: Size) -> Bool {
   claim if -(1 << 40) < time < 1 << 40 and track.time > -(1 << 40) {
-    result == (0 <= time - track.time <= max_gap)
+    result
+      == (0 <= time - track.time <= max_gap
+        and not is_earlier_in_second(time, fraction, track.time, track.fraction))
   }
 
   u64.wrap(time -% track.time) <= u64(max_gap)
+    and not is_earlier_in_second(time, fraction, track.time, track.fraction)
 }
 
 inline fn hint_slot(tail: [u8]) -> Int {
@@ -299,8 +317,9 @@ fn Digester.add_line(edit self, line: [u8], edit digest: Digest) {
   // The trail gets just the record that was parsed, under the number for its name.
   claim every Scanner.parse returned read {
     if read is some(record) {
-      @numbers.get(record.turbine) is some(number)
-        and digest.trail == (old digest.trail).noting(number, record.time, record.word)
+      @numbers.get(record.turbine) is some(number) and any is_break: Bool {
+        digest.trail == (old digest.trail).noting(number, record.time, record.word, is_break)
+      }
     } else {
       digest.trail == old digest.trail
     }
@@ -312,22 +331,23 @@ fn Digester.add_line(edit self, line: [u8], edit digest: Digest) {
     return
   }
 
-  Record { time, turbine: name, word } = parsed else return
+  Record { time, fraction, turbine: name, word } = parsed else return
   turbine = @find(name) else @enroll(name, edit digest)
   @tracks[@last].follower = turbine
   @last = turbine
   limit: GapLimit = proof_only(@max_gap)
   edit track = @tracks[turbine]
-  if not follows_on(track, time, @max_gap) {
+  if not follows_on(track, time, fraction, @max_gap) {
     digest.break_off(track, turbine, edit @present, limit)
     digest.keep(Entry { time, word, turbine, line: u32(digest.line_count) }, limit)
+    digest.note_fraction(fraction)
   } else if word != track.word {
     digest.keep(Entry { time, word, turbine, line: 0 }, limit)
   } else {
     digest.leave_out(turbine, time, word, limit)
   }
 
-  (track.time, track.word) = (time, word)
+  (track.time, track.fraction, track.word) = (time, fraction, word)
   track.remember(line.cut(',').1 else panic("a record has three fields"))
   if track.can_match() { @hints[hint_slot(track.tail)] = turbine }
 }
@@ -390,7 +410,7 @@ simd fn Digester.skim(edit self, text: [u8], start: Size, edit digest: Digest) -
 
     line = text[at..at + window]
     if not pattern.fits(line) { break }
-    time = pattern.time_of(line)
+    (time, fraction) = (pattern.time_of(line), pattern.fraction_of(line))
     tail = line[pattern.size..pattern.size + tail_width]
     var turbine = known[last].follower, differences = known[turbine].differences(tail)
     if differences & known[turbine].name_mask != 0 {
@@ -404,11 +424,12 @@ simd fn Digester.skim(edit self, text: [u8], start: Size, edit digest: Digest) -
 
     edit track = known[turbine]
     is_new = differences & track.line_mask != 0
-    if not follows_on(track, time, max_gap) {
+    if not follows_on(track, time, fraction, max_gap) {
       before = copy track
       if is_new and not track.read_word(line, pattern.size) { break }
       digest.break_off(before, turbine, edit @present, limit)
       digest.keep(Entry { time, word: track.word, turbine, line: u32(line_count + 1) }, limit)
+      digest.note_fraction(fraction)
     } else if is_new {
       if not track.read_word(line, pattern.size) { break }
       digest.keep(Entry { time, word: track.word, turbine, line: 0 }, limit)
@@ -420,7 +441,7 @@ simd fn Digester.skim(edit self, text: [u8], start: Size, edit digest: Digest) -
     proof tracks.names_are_alike(tail, track.tail, track.word_at)
     holds(proof_only(name_in(tail) == @numbers.keys()[turbine]))
     holds(proof_only(track.owns(tail) and tracks.start_alike(tail, track.tail, track.tail_size)))
-    track.time = time
+    (track.time, track.fraction) = (time, fraction)
     at += pattern.size + track.tail_size
     line_count += 1
     last = turbine

@@ -75,6 +75,40 @@ test "a gap or a step back is found in any round" {
   expect_plain_outcome(rounds_log(numbers, word => "0x{word.hex(16)}"), each(90, 119, 120))
 }
 
+// Nine turbines are polled four times a second, and the later ones' clocks are a little behind.
+fn quick_lines(round_count: Int) -> List<Text> {
+  List.filled_by(9 * round_count, line => {
+    (round, turbine) = (line / 9, line % 9)
+    "2024-03-01T06:00:0{round / 4}.{(round % 4 * 250 + 20 - turbine).zero_pad(3)}Z,T{turbine},0\n"
+  })
+}
+
+test "rounds in the same second are taken whole, if no turbine's fraction goes back" {
+  lines = quick_lines(10)
+  var digester = Digester(0, 900), digest = Digest {}
+  digester.add(lines[..18].join(""), edit digest)
+  rounds = lines[18..].join("")
+  expect digester.take_rounds(rounds + "#".repeat(window), edit digest) == rounds.size
+}
+
+test "a fraction that goes back is found in any line of any round" {
+  lines = quick_lines(10)
+  for at in 0..lines.size {
+    var changed = copy lines
+    changed[at] = "{lines[at][..20]}000{lines[at][23..]}"
+    told = plain.outcome([whole(changed.join("") + "#".repeat(window), 900)], 900)
+    is_first_in_second = at / 9 % 4 == 0
+    expect told.starts_with(
+      if is_first_in_second { "Period" } else { "BadLine \{ line: {at + 1}," }
+    )
+  }
+}
+
+test "a record with no fraction, even one that's left out, lets the next have any" {
+  log = padded(["00:00.9Z,A,0", "00:00Z,A,0", "00:00.1Z,A,{each(0, 1)}"])
+  expect plain.outcome([whole(log, 60)], 60).contains("Period")
+}
+
 // The fourth round is taken whole. Its lines 0, 3 and 8 are its first, a new word and its last.
 test "a round with any one byte changed gives the plain outcome" {
   set_time_limit(120s)

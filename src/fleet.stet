@@ -5,7 +5,7 @@ import ./digest { Digest }
 import ./stories { Entry, Reading }
 import ./legend { Legend }
 import ./records { Record }
-import ./seconds { Second }
+import ./seconds { Fraction, Second, is_earlier_in_second, no_fraction }
 import ./turbine { Event, Turbine }
 
 pub type Refusal = unreadable(records.Problem) | bad_name | out_of_order(Second)
@@ -16,7 +16,8 @@ pub data BadLine { line: Int, refusal: Refusal }
 pub data EndsTooEarly { latest: Second }
 
 // A turbine takes 4 KB, so it's boxed, and isn't moved when the list grows or is sorted.
-pub data Member { name: Text, turbine: Box<Turbine> }
+// Whenever an entry with a `line` comes, `fraction` is that of the turbine's previous record.
+pub data Member { name: Text, turbine: Box<Turbine>, fraction: Fraction = no_fraction }
 
 pub type Fleet {
   legend: Frozen<Legend>,
@@ -239,6 +240,7 @@ pub fn Fleet.add(edit self, digest: Digest, tell: fn(Str, Event)) {
     }
 
     entry = digest.entries.get(at) else break
+    fraction = digest.fraction(at)
     at += 1
     if entry.turbine == @numberings[digest.source].size {
       name = digest.names.get(met) else panic("each new turbine has a name")
@@ -254,7 +256,7 @@ pub fn Fleet.add(edit self, digest: Digest, tell: fn(Str, Event)) {
       @numberings[digest.source].push(position)
     }
 
-    @observe(@numberings[digest.source][entry.turbine], entry, tell)
+    @observe(@numberings[digest.source][entry.turbine], entry, fraction, tell)
   }
 
   if met != digest.names.size { panic("each new turbine has an entry") }
@@ -348,7 +350,13 @@ proof fn positions_are_names(
   }
 }
 
-inline fn Fleet.observe(edit self, position: Int, entry: Entry, tell: fn(Str, Event)) {
+inline fn Fleet.observe(
+  edit self,
+  position: Int,
+  entry: Entry,
+  fraction: Fraction,
+  tell: fn(Str, Event),
+) {
   require 0 <= position < @members.size
   spec name = old @members[position].name.bytes
   spec before = (old self).account(name)
@@ -362,9 +370,12 @@ inline fn Fleet.observe(edit self, position: Int, entry: Entry, tell: fn(Str, Ev
 
   edit member = @members[position]
   latest = member.turbine.ledger.end
-  if entry.time < latest {
+  if entry.time < latest
+      or (is_earlier_in_second(entry.time, fraction, latest, member.fraction) and entry.line != 0) {
     fail BadLine { line: @line_count + entry.line, refusal: :out_of_order(latest) }
   }
+
+  member.fraction = fraction
 
   // A new turbine sees its first record again here, which changes nothing.
   max_gap = if entry.line == 0 { Int.max_value() } else { @max_gap }

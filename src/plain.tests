@@ -46,6 +46,7 @@ pub fn digests(log: [u8]) -> List<Digest> {
     Digest {
       source,
       entries: [Entry { time: record.time, word: record.word, turbine: 0, line: 1 }],
+      fractions: [record.fraction],
       names: [copy record.turbine],
       line_count: 1,
     }

@@ -1,5 +1,5 @@
 // Reads the lines of a log. Each is `time,turbine,word`.
-import ./seconds { Second }
+import ./seconds { Fraction, Second, no_fraction }
 import ./words
 
 // A log may start with this, which is no part of its first line.
@@ -8,7 +8,7 @@ pub const byte_order_mark = "\u{feff}"
 // The most bytes before a line feed. A line is held whole while it's read, so it needs a limit.
 pub const max_line_size = 1 << 20
 
-pub data Record { time: Second, turbine: [u8], word: u64 }
+pub data Record { time: Second, fraction: Fraction = no_fraction, turbine: [u8], word: u64 }
 
 pub table Problem | message: Str {
   bad_fields      | "expected three fields: time,turbine,word"
@@ -49,6 +49,7 @@ pub fn parse(line: [u8]) -> Record? {
 
   Record {
     time: seconds.parse(time) else fail Problem.bad_time,
+    fraction: seconds.parse_fraction(time),
     turbine,
     word: words.parse(word) else fail Problem.bad_word,
   }

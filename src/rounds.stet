@@ -2,12 +2,14 @@
 //
 // Each line of such a round is where it was in the last, so none has to be searched for. And if the
 // times never go back, and two rounds together take no longer than a gap, then no turbine can have
-// a gap. So a time is only worked out for a line whose word is new.
+// a gap. So a time is only worked out for a line whose word is new. Fractions are only compared in
+// a second that two rounds share.
 part proofs/rounds
 
 import masks
 import ./records { name_in }
 import ./scanner
+import ./seconds { Fraction }
 import ./stamps { Pattern }
 import ./stories { Entry, Trail }
 import ./tracks { Track, tail_width, window }
@@ -99,7 +101,14 @@ pub simd fn Rota.take_rounds(
     invariant trail.records.size == old trail.records.size + round_count * @seat_count
 
     round = text[at..at + @size + window]
+    previous_end = @latest
     if not @check(round, pattern, max_gap) { break }
+    if pattern.has_fraction()
+        and @earliest == previous_end
+        and not @keeps_order_in_second(text, at, pattern, known) {
+      break
+    }
+
     spec poll = Poll { ..poll, now: times_at(pattern, round, offsets) }
     prove every i in 0..turbines.size { poll.now[i] == time_at(pattern, text, at + offsets[i]) }
 
@@ -160,8 +169,10 @@ pub simd fn Rota.take_rounds(
         taken.line_count += 1
         taken.last = turbine
         known[turbine].time = read_time(pattern, text, at + offset)
+        known[turbine].fraction = read_fraction(pattern, text, at + offset)
       } else if at > 0 {
         known[turbine].time = read_time(pattern, text, at - @size + offset)
+        known[turbine].fraction = read_fraction(pattern, text, at - @size + offset)
       }
     }
   }
@@ -173,6 +184,10 @@ inline fn read_time(pattern: Pattern, text: [u8], offset: Int) -> Int {
   claim result == time_at(pattern, text, offset) and -(1 << 40) < result < 1 << 40
 
   pattern.time_of(text[offset..offset + window])
+}
+
+inline fn read_fraction(pattern: Pattern, text: [u8], offset: Int) -> Fraction {
+  pattern.fraction_of(text[offset..offset + window])
 }
 
 // Seats the turbines that follow `last`, until it's reached again. Returns false if they make no
@@ -313,6 +328,38 @@ inline fn Rota.check(edit self, round: [u8], pattern: Pattern, max_gap: Size) ->
   true
 }
 
+// For a round at `at` that begins in the second where the last one ended. Returns whether no line's
+// fraction goes back from its turbine's last in that second.
+inline fn Rota.keeps_order_in_second(
+  self,
+  text: [u8],
+  at: Int,
+  pattern: Pattern,
+  known: [Track],
+) -> Bool {
+  first_key = pattern.order_key(text[at..at + window])
+  for bench in @benches[..@bench_count] {
+    for seat in 0..bench.seat_count {
+      (turbine, offset) = (bench.turbines[seat], at + bench.offsets[seat])
+      line = text[offset..offset + window]
+
+      // The lines are in order, so the rest are from later seconds too.
+      if pattern.order_key(line) != first_key { return true }
+      fraction = if at > 0 {
+        read_fraction(pattern, text, offset - @size)
+      } else {
+        known[turbine].fraction
+      }
+
+      if pattern.fraction_of(line) >= fraction { continue }
+      second = if at > 0 { read_time(pattern, text, offset - @size) } else { known[turbine].time }
+      if second == @earliest { return false }
+    }
+  }
+
+  true
+}
+
 // Returns the offset of the first line that differs in more than a word of the same size, if any.
 inline fn Rota.read_changes(
   edit self,
@@ -402,7 +449,7 @@ inline fn Rota.read_changes(
       entry = Entry { time: read_time(pattern, round, offset), word, turbine, line: 0 }
       proof may_change(poll, @row.words, trail, entries, first + seat, entry)
       entries.push(entry)
-      trail = proof_only(trail.noting(turbine, entry.time, word))
+      trail = proof_only(trail.noting(turbine, entry.time, word, is_made_break: false))
       @row = proof_only(Row { ..@row, words: @row.words.with_item_at(first + seat, word) })
       spec reached = first + seat + 1
     }

@@ -44,6 +44,7 @@ inline fn Scanner.parse_with_head(edit self, line: [u8], head: [u8]) -> Record? 
   prove every k in 0..@pattern.size - 1 { line[k] != ',' }
   Record {
     time: @pattern.time_of(head),
+    fraction: @pattern.fraction_of(head),
     turbine: line[@pattern.size..comma].trim(),
     word: try parse_word(line, comma + 1, line.size),
   }

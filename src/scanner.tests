@@ -3,7 +3,7 @@ import codec
 // Returns all that a caller could tell about how a line was read.
 fn outcome(read: fn() -> Record? fails records.Problem) -> Text {
   record = (read() catch problem { return problem.name }) else return "skipped"
-  "{record.time} {codec.hex(record.turbine)} {record.word}"
+  "{record.time} {record.fraction} {codec.hex(record.turbine)} {record.word}"
 }
 
 fn expect_same(edit scanner: Scanner, line: [u8]) {
@@ -17,6 +17,7 @@ const usual_lines: List<Text> = [
   "9999-12-31T23:59:59Z,T,0",
   "1709273400,T01,624",
   "2024-03-01 06:10:07.250+05:30, T 1 , 0x270\r",
+  "2016-12-31T23:59:50.1234567891Z,T,0",
   "0000-01-01T00:00:00Z,T,0b1",
   "253402299999,T,0x1",
   "00000000,T,0",

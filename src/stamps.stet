@@ -5,14 +5,13 @@
 part proofs/stamps
 
 import masks
-import ./seconds { Second }
+import ./seconds { Fraction, Second, no_fraction, point_at }
 
 // The most bytes that a pattern can cover, with its comma.
 pub const width = 32
 
-// Where an RFC 3339 timestamp has the hour's second digit, and where any fraction begins.
+// Where an RFC 3339 timestamp has the hour's second digit.
 const hour_at = 12
-const point_at = 19
 
 // A text fits if each of its bytes is from `low` to `low + span`. Its time is then `base`, plus
 // what the digits that vary are worth. Those are in the 8 bytes from `digits_at`.
@@ -28,6 +27,9 @@ pub type Pattern {
   field_mask: u64,
   // A factor that adds up the fields' seconds in the top 16 bits of its product.
   weights: u64,
+  // Which of the eight bytes after the point are a fraction's digits, and whether the ninth is.
+  fraction_mask: u64 = 0,
+  ninth_mask: u8 = 0,
 }
 
 // Whether the text starts with a time that fits the pattern.
@@ -92,6 +94,9 @@ inline fn of_timestamp(text: [u8]) -> Pattern? {
     for at in point_at + 1..text.size {
       if not text[at].is_digit() { break }
       pattern.allow_digit(at, 9)
+      place = at - point_at
+      if place <= 8 { pattern.fraction_mask |= u64(0xff) << (64 - 8 * place) }
+      if place == 9 { pattern.ninth_mask = 0xff }
     }
   }
 
@@ -151,6 +156,19 @@ pub inline fn Pattern.time_of(self, text: [u8]) -> Int {
   digits = text.load_le64(@digits_at) & 0x0f0f_0f0f_0f0f_0f0f
   fields = (digits *% 0x0a01) & @field_mask
   @base + Int((fields *% @weights) >> 48)
+}
+
+pub inline fn Pattern.has_fraction(self) -> Bool { @fraction_mask != 0 }
+
+// Returns the fraction of a text that fits.
+pub inline fn Pattern.fraction_of(self, text: [u8]) -> Fraction {
+  require text.size >= width
+
+  if not @has_fraction() { return no_fraction }
+  seconds.fraction_of_digits(
+    text.load_be64(point_at + 1) & @fraction_mask,
+    text[point_at + 9] & @ninth_mask,
+  )
 }
 
 // To test many texts with no branch, gather each into an `excess` that starts as zeros, and then

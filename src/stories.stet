@@ -10,8 +10,9 @@ import ./seconds { Second }
 // Otherwise no record was left out since then, and `line` is this one's, counting from 1.
 pub data Entry { time: Second, word: u64, turbine: u32, line: u32 }
 
-// Any record that a digester has read, whether or not it made an entry of it.
-pub spec data Reading { turbine: Int, time: Int, word: u64 }
+// Any record that a digester has read, whether or not it made an entry of it. It may make a break
+// of any record, as it does of one whose fraction goes back, since the fleet checks those itself.
+pub spec data Reading { turbine: Int, time: Int, word: u64, is_made_break: Bool }
 
 // A record that has a new word, or is a break: the first record, or one after a gap or a step back
 // in time. A break also has the time of the record before it.
@@ -30,8 +31,9 @@ pub spec fn Story.is_followed_at(self, time: Int, max_gap: Int) -> Bool {
   @time is some(latest) and 0 <= time - latest <= max_gap
 }
 
-pub spec fn Story.after_record(self, time: Int, word: u64, max_gap: Int) -> Story {
-  if not @is_followed_at(time, max_gap) {
+pub spec fn Story.after_record(self, record: Reading, max_gap: Int) -> Story {
+  (time, word) = (record.time, record.word)
+  if record.is_made_break or not @is_followed_at(time, max_gap) {
     return Story {
       turns: @turns + [Turn { time, word, is_break: true, previous: @time }],
       word,
@@ -64,7 +66,7 @@ pub spec fn of_records(records: [Reading], turbine: Int, max_gap: Int) -> Story 
 
   last = records.last() else return Story {}
   before = of_records(records[..records.size - 1], turbine, max_gap)
-  if last.turbine == turbine { before.after_record(last.time, last.word, max_gap) } else { before }
+  if last.turbine == turbine { before.after_record(last, max_gap) } else { before }
 }
 
 pub spec fn of_entries(start: Story, entries: [Entry], turbine: Int) -> Story {
@@ -85,8 +87,8 @@ pub spec fn Trail.told(self, entries: [Entry], turbine: Int) -> Story {
   of_entries(of_entries(Story {}, @used, turbine), entries, turbine)
 }
 
-pub spec fn Trail.noting(self, turbine: Int, time: Int, word: u64) -> Trail {
-  Trail { ..self, records: @records + [Reading { turbine, time, word }] }
+pub spec fn Trail.noting(self, turbine: Int, time: Int, word: u64, is_made_break: Bool) -> Trail {
+  Trail { ..self, records: @records + [Reading { turbine, time, word, is_made_break }] }
 }
 
 // Whether it has one more record than the trail before, and that's this one.

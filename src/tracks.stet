@@ -2,6 +2,7 @@
 import masks
 import ./records { name_in }
 import ./scanner
+import ./seconds { Fraction, no_fraction }
 import ./stamps
 import ./stories { Story, Trail }
 import ./words { has }
@@ -28,6 +29,7 @@ pub type Track {
   // The turbine that last came next. Logs tend to keep one order, or to stay on one turbine.
   pub follower: u32,
   pub time: Int = absent,
+  pub fraction: Fraction = no_fraction,
   pub word: u64 = 0,
 }
   claim if @line_mask == matches_nothing {

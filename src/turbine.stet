@@ -28,12 +28,11 @@ pub type Turbine {
   pub readonly settle: Size,
   // The latest record's word. Its faults have been on since the ledger's end, or earlier.
   pub readonly word: u64 = 0,
+  // The faults that lost the blame to one of their causes after the settling time, and have neither
+  // cleared nor had it back.
+  interrupted: u64 = 0,
   on_since: OnSince = [0; bit_count],
   pub readonly stoppage: Stoppage? = none,
-  // The faults that lost the blame to one of their causes after the settling time, and have neither
-  // cleared nor had it back. For each of those, the fault that was charged just before.
-  interrupted: u64 = 0,
-  charged_before: [Bit; bit_count] = [0; bit_count],
   pub readonly ledger: Ledger,
   // The same time by month, if that was asked for and there aren't too many months.
   pub readonly diary: Diary?,
@@ -41,6 +40,8 @@ pub type Turbine {
   // For each fault, how many finished stoppages it began, and how often it was handed the blame.
   pub readonly began: [Int; bit_count] = [0; bit_count],
   pub readonly took_over: [Int; bit_count] = [0; bit_count],
+  // For each fault that's interrupted, the one that was charged just before.
+  charged_before: [Bit; bit_count] = [0; bit_count],
 }
   claim (@stoppage is none) == (@word & @legend.faults == 0)
   claim if @stoppage is some(stoppage) { blame.is_fair(@legend, @word, stoppage.holder) }

@@ -59,6 +59,23 @@ sed '800000s/^2024/2023/' log > backward
 expect_same_either_way backward
 expect_text 'whostopped: -:800000: this turbine already has a later record'
 
+# Each turbine is polled ten times a second, so most pieces begin partway through a second.
+awk 'BEGIN {
+  for (poll = 0; poll < 20000; poll++) {
+    for (turbine = 0; turbine < 50; turbine++) {
+      printf "2024-03-01T06:%02d:%02d.%d%02dZ,T%d,%d\n", poll / 600, poll / 10 % 60, poll % 10,
+        turbine, turbine, poll % 3000 < 100
+    }
+  }
+}' > quick
+expect_same_either_way quick
+expect_text 'exit code 0'
+sed 's/\.[0-9]*Z/Z/' quick | run | cmp - piped
+
+sed '800000s/\.9/.7/' quick > backward
+expect_same_either_way backward
+expect_text 'whostopped: -:800000: this turbine already has a later record'
+
 # Each log's lines are counted from 1, and its turbines are the last one's.
 run log log > piped
 expect_text 'whostopped: log:1: this turbine already has a later record'

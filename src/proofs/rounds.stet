@@ -250,7 +250,8 @@ spec fn Poll.noting(self, trail: Trail, words: [u64], from: Int, to: Int) -> Tra
   claim result.records.size == trail.records.size + to - from
 
   if from == to { return trail }
-  @noting(trail, words, from, to - 1).noting(@turbines[to - 1], @now[to - 1], words[to - 1])
+  @noting(trail, words, from, to - 1)
+    .noting(@turbines[to - 1], @now[to - 1], words[to - 1], is_made_break: false)
 }
 
 proof fn may_pass_over(
@@ -283,7 +284,7 @@ proof fn may_change(
   claim poll.has_reached(
     at + 1,
     words.with_item_at(at, entry.word),
-    trail.noting(entry.turbine, entry.time, entry.word),
+    trail.noting(entry.turbine, entry.time, entry.word, is_made_break: false),
     entries + [entry],
   )
 }
