@@ -104,6 +104,22 @@ test "a fraction that goes back is found in any line of any round" {
   }
 }
 
+// A longer word ends a round partway, and the lines before it are then their turbines' latest.
+test "so is one that only just goes back, after a round that was cut short" {
+  lines = quick_lines(8)
+  for at in 45..lines.size {
+    var changed = copy lines
+    earlier = lines[at - 9][20..23].to_int() else panic("it has three digits")
+    changed[at] = "{lines[at][..20]}{(earlier - 1).zero_pad(3)}{lines[at][23..]}"
+    for longer in at - 8..at {
+      var log = copy changed
+      log[longer] = lines[longer].replace(",0", ",00")
+      told = plain.outcome([whole(log.join("") + "#".repeat(window), 900)], 900)
+      expect told.starts_with("BadLine \{ line: {at + 1},")
+    }
+  }
+}
+
 test "a record with no fraction, even one that's left out, lets the next have any" {
   log = padded(["00:00.9Z,A,0", "00:00Z,A,0", "00:00.1Z,A,{each(0, 1)}"])
   expect plain.outcome([whole(log, 60)], 60).contains("Period")
