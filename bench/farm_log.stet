@@ -15,6 +15,7 @@ data Options {
   jitter: Bool,        // polls come up to 2 s late, so the turbines' order keeps changing
   ragged: Bool,        // names and words have no leading zeros
   unix: Bool,          // times are Unix seconds, and words are decimal
+  fractions: Bool,     // times have milliseconds
 }
 
 Options is cli.Cli {
@@ -83,9 +84,9 @@ fn main() -> u8 {
           print("{line.time},{name},{line.word}\n")
         } else {
           digits = line.word.hex(if options.ragged { 1 } else { 16 })
-          print(
-            "{time.Timestamp.of(Moment.from_seconds(line.time)).format_fixed(0)},{name},0x{digits}\n"
-          )
+          millis = 1000 * line.time + line.turbine * 37 % 1000
+          stamp = time.Timestamp.of(Moment.from_ms(millis))
+          print("{stamp.format_fixed(if options.fractions { 3 } else { 0 })},{name},0x{digits}\n")
         }
       }
 
