@@ -104,6 +104,19 @@ test "bad input is refused with its line, and gives no report" with scenarios {
   })
 }
 
+const padded_name = "a turbine's name can't begin or end with a space, even one that can't be seen"
+
+test "a no-break space after a name doesn't make a second turbine" with scenarios {
+  log = """
+    2024-03-01T06:00:00Z,T01,0x1
+    2024-03-01T06:05:00Z,T01\u{a0},0x8
+    2024-03-01T06:15:00Z,T01,0x1
+    """
+  with_tool(() => {
+    expect run_command("bits", input: log) == refused("-:2: {padded_name}")
+  })
+}
+
 test "bits that declare no fault are refused before any log is read" with scenarios {
   with_tool(() => {
     scenarios.write_file(
