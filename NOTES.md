@@ -72,7 +72,10 @@
   the file but no line. If a line is wrong as well, that's told instead.
 - A bit that isn't declared stops nothing, and the report names it if it was ever on.
 - A log may have blank lines, lines that start with #, and the header `time,turbine,word`, anywhere.
-  Spaces around a field are ignored. Quotes have no special meaning, and a time needs its zone.
+  Spaces, tabs, form feeds and CRs around a field are ignored. Quotes have no special meaning, and a
+  time needs its zone.
+- The rule on blanks at a name's ends is only for turbines. A bit's name that's misspelled that way
+  is refused wherever it's used, as any unknown name is.
 - A line ends in LF or CR LF. Text after a lone CR is refused in a comment, or anywhere in BITS.
 - A line may have 1 MiB before its line feed, in a log or in BITS, even if it's a comment. Names
   have no further limit, though each row of a table is padded to the longest.

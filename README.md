@@ -71,6 +71,9 @@ to 1 MiB.
 
     2024-03-01T06:10:00Z,T01,0x270
 
+ASCII spaces around a field are ignored. A turbine's name that begins or ends with any other Unicode
+white space, U+200B or U+FEFF is refused. Names are otherwise compared byte for byte.
+
 A fraction of a second counts for no time. But if a record and its turbine's previous one are in the
 same second and both give a fraction, it's out of order if that goes back. Nine digits at most are
 compared, as numbers, and a leap second's fraction never is.

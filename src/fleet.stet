@@ -8,7 +8,7 @@ import ./records { Record }
 import ./seconds { Fraction, Second, is_earlier_in_second, no_fraction }
 import ./turbine { Event, Turbine }
 
-pub type Refusal = unreadable(records.Problem) | bad_name | out_of_order(Second)
+pub type Refusal = unreadable(records.Problem) | bad_name | padded_name | out_of_order(Second)
 
 pub data BadLine { line: Int, refusal: Refusal }
 
@@ -489,5 +489,12 @@ pub fn Fleet.finish(take self, until: Second?, tell: fn(Str, Event)) -> Findings
 fn check_name(bytes: [u8]) -> Text {
   name = bytes.utf8() else fail Refusal.bad_name
   if name.is_empty() or name.chars.any(c => c.is_unsafe_to_print()) { fail Refusal.bad_name }
+
+  // Such a name would get a row of its own, which looks like another turbine's.
+  chars = name.char_list()
+  if is_blank(chars[0]) or is_blank(chars[chars.size - 1]) { fail Refusal.padded_name }
   name
 }
+
+// Unicode doesn't count the two spaces that have no width as white space.
+fn is_blank(c: Char) -> Bool { c.is_space() or c is '\u{200b}' | '\u{feff}' }
