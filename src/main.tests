@@ -83,6 +83,21 @@ test "chattering bits are listed, by the options' threshold" with scenarios {
   })
 }
 
+test "--chatter-rises is from 2 to 1000, and any other is refused before a log is read"
+    with scenarios {
+  with_tool(() => {
+    for rises in [2, 1000] {
+      expect run_command("bits january --chatter-rises {rises}").exit_code == 0
+    }
+
+    for rises in ["1001", "100000000", "99999999999999999999", "1", "0", "-3"] {
+      result = run_command("bits -s - --chatter-rises={rises}", input: "0,A,1\nnot a record\n")
+      expect result.exit_code == 2 and result.stdout == ""
+      expect result.stderr.contains("--chatter-rises")
+    }
+  })
+}
+
 test "bits that nobody declared are pointed out" with scenarios {
   with_tool(() => {
     expect run_command("bits", input: "0,A,0x8000000000000004").stdout
