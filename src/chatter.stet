@@ -26,6 +26,7 @@ pub type Flurry {
   // The rises before the latest that may yet be part of a burst.
   earlier: Deque<Second> = Deque(),
 }
+  claim @earlier.size < 1000  // That's whatever the records and the options are.
 
 pub type Chatter {
   threshold: Threshold,

@@ -49,6 +49,12 @@ expect_run 'a file' "$(peak 1 < long)" $limit "$all_read"
 limit=$(($(peak 1 --monthly < short) + 2048))
 expect_run 'a file, by month' "$(peak 1 --monthly < long)" $limit '^2017-10  *grid  *no '
 
+# These options keep the most rises, and keep them longest.
+widest='--chatter-rises 1000 --chatter-window 365d --settle 365d --max-gap 365d --monthly'
+limit=$(($(peak 1 $widest < short) + 2048))
+expect_run 'a file, with the widest options' "$(peak 1 $widest < long)" $limit \
+  '^T9  *yawing .* 250  *250000  *249999$'
+
 # How many of their 12 digests the cores fill depends on their timing.
 expect_run 'a file on four cores' "$(peak 4 < long)" 32768 "$all_read"
 
