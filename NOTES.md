@@ -14,7 +14,8 @@
 4. The fault that began the trouble keeps the blame until it clears or its own cause comes on.
 5. A gap in the records counts as unknown, and never as running or stopped. That includes one
    between a turbine's last record and `--until`.
-6. Memory doesn't grow with the number of records. With `--monthly`, it grows with the months.
+6. Memory doesn't grow with the number of records, whatever the options. With `--monthly`, it grows
+   with the months.
 7. Input that can't be understood is refused, with its line. It never gives a report.
 8. A stoppage's first cause only ever changes to one of its own causes, and only within the settling
    time.

@@ -38,7 +38,7 @@ Part of what that prints:
 | `--until WHEN` | | End the period then, and not at the latest record |
 | `--max-gap TIME` | 15m | More than this between two records of a turbine is unknown time |
 | `--settle TIME` | 1m | How long after a stoppage's first record its first cause can be corrected |
-| `--chatter-rises N` | 3 | A bit chatters if it has a burst: N rises within the window |
+| `--chatter-rises N` | 3 | A bit chatters if it has a burst: N rises within the window. N is from 2 to 1000 |
 | `--chatter-window TIME` | 2m | The most time from a burst's first rise to its last |
 | `--monthly` | | Add each month's availability and charges, for up to 1,200 months |
 | `--excuse NAME` | | With `--monthly`, excuse what's charged to this fault. It can be repeated |
@@ -251,13 +251,14 @@ or turbine was missed. Going from one log to the next is only tested too.
 - Every sum over the farm, including its downtime by cause and its availability, and every share.
 - The calendar, the limit of 1,200 months, and that `--monthly` leaves the rest of the report alone.
 - That memory doesn't grow with the records (rule 6). It's only proved that the buffer for a large
-  file's pieces stays within twice the limit on a line.
+  file's pieces stays within twice the limit on a line, and that a bit keeps the times of at most
+  1000 rises.
 
 The whole report is compared with a second-by-second model on generated logs, with and without
 `--until`. The fast ways to read a log, find bursts and list stoppages are each compared with a
 plain one, and the calendar with the library's for every month. test/memory.sh measures memory on
-half a million records, on five million, on very long lines, on a log with no line feeds, and on a
-log that's given as BITS. It's skipped without GNU time.
+half a million records and on five million, also with the options that keep the most, on very long
+lines, on a log with no line feeds, and on a log that's given as BITS. It's skipped without GNU time.
 
 ## Speed
 

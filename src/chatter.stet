@@ -2,7 +2,8 @@
 import ./seconds { Second }
 import ./words { Bit, Edges, bit_count }
 
-pub type RiseCount = Int where it >= 2
+// A bit keeps the times of nearly this many rises, so without a limit, memory could follow the log.
+pub type RiseCount = Int where 2 <= it <= 1000
 
 // A burst is this many rises of a bit, with at most `window` seconds from the first to the last.
 pub data Threshold { rises: RiseCount, window: Size }
