@@ -1,10 +1,7 @@
 # Notes
 
 ## Open questions
-- Should a last word hold until `--until` however old it is? The ticket for that option gives no
-  limit, but rule 5 and SPEC.md say that a gap is unknown. So for now it holds only if WHEN is at
-  most `--max-gap` after it. Otherwise a logger that died on the 3rd would be running, or stopped,
-  for the rest of the month, in the figure that the contract is settled on.
+None.
 
 ## Rules that must always hold
 1. A turbine's running, stopped and unknown seconds add up exactly to the period covered. No second
@@ -48,8 +45,8 @@
   one to `--until`. All of that time is unknown, and not just the excess.
 - The period runs from the earliest record of any turbine to `--until`, or else to the latest. A
   turbine whose logger died is unknown from then on.
-- With `--until`, a last word with no gap after it holds to the end, and is blamed and charged as at
-  that record. That goes for every turbine, even if WHEN is the second of the latest record. A
+- A last word holds until `--until` only if that's within `--max-gap`, and is then blamed and charged
+  as at that record. That goes for every turbine, even if WHEN is the second of the latest record. A
   stoppage with a gap after it is listed at its last record, as one whose records broke off.
 - Records in the same second are taken in the order given, and all but the last hold for no time, so
   a stoppage can last 0 s. So does a turbine's last record, without `--until`. A leap second counts
@@ -77,7 +74,8 @@
   time needs its zone.
 - The rule on blanks at a name's ends is only for turbines. A bit's name that's misspelled that way
   is refused wherever it's used, as any unknown name is.
-- A line ends in LF or CR LF. Text after a lone CR is refused in a comment, or anywhere in BITS.
+- A line ends in LF or CR LF. A lone CR with text on both sides of it is refused in a log's comment,
+  and in any line of BITS. One at either end of a line is ignored, as a space is.
 - A line may have 1 MiB before its line feed, in a log or in BITS, even if it's a comment. Names
   have no further limit, though each row of a table is padded to the longest.
 - A last line with no line feed is whole.

@@ -173,6 +173,14 @@ as running, or as stopped, for the rest of the month.
 
 WHEN may be the very second of the latest record. If any record is later, there's no report.
 
+## Limits
+
+- Nothing is known from before the first record. For a whole month, and for the charge of a stop
+  that began earlier, give the previous month's log first.
+- A fault that never holds the blame is never charged, such as one that comes and goes during a grid
+  loss.
+- Every word is believed, even the all ones that a logger may write for a failed read.
+
 ## What's proved, and what's tested
 
 The proofs are about each turbine's own figures. They start from the time, name and word that were

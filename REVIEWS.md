@@ -1,5 +1,8 @@
 # Reviews
 
+The owner has settled every case in the two reviews of 2027-01-07. Case 2 of the first was changed,
+and so were cases 1, 5 and 7 of the second, and its point about memory. The rest stay as built.
+
 ## 2027-01-07, of db37c1d
 
 **No bug was found.**
