@@ -492,6 +492,9 @@ fn Turbine.change_word(edit self, word: u64, was_watched: Bool, edit events: Lis
         charge_after_handover(@legend, before.charged, holder)
       }
 
+      // This step keeps the search short.
+      prove answers_for(@legend, charged, holder)
+
       // A holder that's still on can only have lost the blame to one of its causes.
       if has(word, before.holder) and time - before.since > @settle {
         @interrupted |= words.only(before.holder)
