@@ -164,6 +164,8 @@ pub fn Digester.add(edit self, text: [u8], edit digest: Digest) {
   var at = 0
   while at < text.size and digest.problem is none {
     invariant @is_in_step(digest) and digest.trail.used == old digest.trail.used
+
+    // Each turbine that's met is named in the digest.
     invariant digest.all_names() == @names()
 
     if @wait <= 0 { at += @take_rounds(text[at..], edit digest) }

@@ -95,6 +95,8 @@ pub simd fn Rota.take_rounds(
     invariant @is_laid_out() and @row.turbines == turbines and @row.offsets == offsets
     invariant @is_copied_from(known)
     invariant poll.start == old trail and poll.max_gap == max_gap and poll.turbines == turbines
+
+    // The trail has every line of the earlier rounds, and none of this one.
     invariant poll.has_reached(0, @row.words, trail, entries)
     invariant are_within(poll.before, @earliest, @latest)
     invariant stop == 0 and reached == 0 and round_count >= 0 and at == round_count * @size
@@ -248,6 +250,7 @@ inline fn Rota.lay_out(edit self, known: [Track], last: u32, time_size: Size, ro
   prove every j in 0..count {
     every i in 0..j { row.turbines[i] != row.turbines[j] }
   } by {
+    // Otherwise the walk would never have come back to `last`.
     never_returns(row.turbines, known, last, i, j)
   }
 
@@ -286,6 +289,8 @@ inline fn Rota.check(edit self, round: [u8], pattern: Pattern, max_gap: Size) ->
   var excess = [u8(0); stamps.width], key = u64(0)
   for number, edit bench in @benches[..@bench_count] {
     invariant @is_laid_out() and @has_changes_in_seats(number)
+
+    // The earlier benches' lines have all been compared with their tails.
     invariant every done in 0..number {
       @benches[done].is_compared(round, pattern, @benches[done].changed)
     }

@@ -33,6 +33,12 @@ pub fn shortcuts_change_nothing(
   var fast = copy turbine, fast_events = List<Event>()
   if first.1 != fast.word { fast.change_statuses(first.0, first.1) }
   prove plain.stoppage == fast.stoppage and plain_events == fast_events
+
+  // A status is never interrupted, so the same faults still are.
+  prove every fault: Bit {
+    plain.charge_on_return(fault) == fast.charge_on_return(fault)
+  }
+
   prove every bit in 0..bit_count {
     not has(fast.legend.faults, bit) or plain.on_since[bit] == fast.on_since[bit]
   }
@@ -198,7 +204,6 @@ pub fn interruptions_change_no_charge(
 
   var events = List<Event>()
   for (time, word) in records {
-    invariant turbine.settle == old turbine.settle
     invariant turbine.stoppage is some(now)
       and now.since == start.since
       and if now.holder == start.holder {
