@@ -28,8 +28,8 @@ None.
     that's printed without them.
 14. `--until` changes nothing about any second before a turbine's last record. The seconds that it
     adds bring no rise, fall, handover or new stoppage.
-15. If a fault loses the blame to one of its causes after the settling time, and gets it back with no
-    clear, gap or restart between, the charge returns to where it was just before. No second that
+15. If a fault loses the blame to one of its causes after the settling time, and gets it back with
+    no clear, gap or restart between, the charge returns to where it was just before. No second that
     has passed moves, and what's excused makes no difference.
 
 ## Other rules
@@ -45,9 +45,10 @@ None.
   one to `--until`. All of that time is unknown, and not just the excess.
 - The period runs from the earliest record of any turbine to `--until`, or else to the latest. A
   turbine whose logger died is unknown from then on.
-- A last word holds until `--until` only if that's within `--max-gap`, and is then blamed and charged
-  as at that record. That goes for every turbine, even if WHEN is the second of the latest record. A
-  stoppage with a gap after it is listed at its last record, as one whose records broke off.
+- A last word holds until `--until` only if that's within `--max-gap`, and is then blamed and
+  charged as at that record. That goes for every turbine, even if WHEN is the second of the latest
+  record. A stoppage with a gap after it is listed at its last record, as one whose records broke
+  off.
 - Records in the same second are taken in the order given, and all but the last hold for no time, so
   a stoppage can last 0 s. So does a turbine's last record, without `--until`. A leap second counts
   as the second after it.
@@ -89,7 +90,7 @@ None.
 - A corrected first cause gives up all that its stoppage had charged to it, even from before it
   became the first cause. What the stoppage charged to other faults stays with them.
 - A fault that loses the blame within the settling time, or at exactly that time, isn't interrupted,
-  even if that's a handover and not a correction. When it gets the blame back, it's a plain handover.
+  even if that's a handover and not a correction. Getting the blame back is a plain handover.
 - Excusing a fault doesn't excuse its consequences, where they're charged themselves.
 - Each month of the period has its rows, earliest first, even if it has no record. A period that
   ends just as a month starts doesn't include it, and one of 0 s has no months.

@@ -38,7 +38,7 @@ Part of what that prints:
 | `--until WHEN` | | End the period then, and not at the latest record |
 | `--max-gap TIME` | 15m | More than this between two records of a turbine is unknown time |
 | `--settle TIME` | 1m | How long after a stoppage's first record its first cause can be corrected |
-| `--chatter-rises N` | 3 | A bit chatters if it has a burst: N rises within the window. N is from 2 to 1000 |
+| `--chatter-rises N` | 3 | A bit chatters if it has a burst: N rises, from 2 to 1000, within the window |
 | `--chatter-window TIME` | 2m | The most time from a burst's first rise to its last |
 | `--monthly` | | Add each month's availability and charges, for up to 1,200 months |
 | `--excuse NAME` | | With `--monthly`, excuse what's charged to this fault. It can be repeated |
@@ -242,15 +242,16 @@ tested. The rules are numbered as in NOTES.md.
 - A file of over 512 KB is cut into pieces for the cores. The pieces hold each line exactly once, if
   nothing rewrites the file meanwhile, and they're handed back in order.
 
-**Where the proofs stop.** Blame, first causes and charges are proved one record at a time. The
-rules of time are also proved over all the records of a pipe or a small file, and over each piece of
-a large file. Passing the pieces between cores is only tested, though every run checks that no piece
-or turbine was missed. Going from one log to the next is only tested too.
+**Where the proofs stop.** Blame, first causes and charges are proved one record at a time, and the
+return of a charge over any run of one turbine's records. The rules of time are also proved over all
+the records of a pipe or a small file, and over each piece of a large file. Passing the pieces
+between cores is only tested, though every run checks that no piece or turbine was missed. Going
+from one log to the next is only tested too.
 
 **Only tested**
 - Reading BITS and the logs: that no line is missed, that its time, name and word are read rightly,
   that good input is accepted, and that bad input is refused with its line (rule 7).
-- That a record is refused if its fraction goes back within a second, and only then.
+- Comparing fractions within a second, and refusing a name that has a blank at either end.
 - That the options are read and handed on as they were given, including `--max-gap`, `--settle`,
   `--until` and `--excuse`. The proofs hold for whatever values they're handed.
 - Which fault takes over at a handover, if several could.
@@ -266,7 +267,8 @@ The whole report is compared with a second-by-second model on generated logs, wi
 `--until`. The fast ways to read a log, find bursts and list stoppages are each compared with a
 plain one, and the calendar with the library's for every month. test/memory.sh measures memory on
 half a million records and on five million, also with the options that keep the most, on very long
-lines, on a log with no line feeds, and on a log that's given as BITS. It's skipped without GNU time.
+lines, on a log with no line feeds, and on a log that's given as BITS. It's skipped without GNU
+time.
 
 ## Speed
 
@@ -283,10 +285,13 @@ This times it on a year of 50 turbines that are polled every 30 seconds, which i
 Measured by hand, on four shared cores with the file in memory, that took 0.17 to 0.35 s as the
 machine's load varied, with or without `--stoppages`. About half of it goes on copying the file's
 2.4 GB from the kernel. It takes about twice as long if the turbines' order keeps changing, and
-nearly three times if every word is new.
+nearly three times if every word is new. With milliseconds in its times (`--fractions`), the year
+took about as long. Ten polls a second took a quarter longer for each line, as every fraction is
+then compared.
 
 It took about 5 MB, for that year or for a fifth of it. A log in which most records are new, or
-follow a gap, took up to 18 MB, and 100,000 turbines took 6 KB each.
+follow a gap, took up to 21 MB, and 100,000 turbines took 6 KB each. With `--chatter-rises 1000` and
+a window of a year, random 64-bit words took 1 MB for each turbine, however long the log was.
 
 With `--monthly`, that year took no longer, and a log in which nearly every record changes the
 faults took a tenth longer. Each turbine then needs about 1.4 KB more for each month, with its row
