@@ -33,77 +33,69 @@ None.
     has passed moves, and what's excused makes no difference.
 
 ## Other rules
-- A turbine is stopped while any bit that's declared as a fault is on. No "running" bit is read, so
-  a stop for low wind or for service has to be declared as a fault to count.
-- Once the first cause has cleared, a consequence that's still on takes the blame by a handover.
-- `began_s` says what began a stoppage, and `charged_s` who answers for it. Neither is blame: rules
-  2 and 3 are about `blamed_s`.
+Neither SPEC.md nor README.md gives these.
+
+**Time**
+- No "running" bit is read, so a stop for low wind or for service has to be declared as a fault to
+  count.
+- Records in the same second are taken in the order given, and all but the last hold for no time, so
+  a stoppage can last 0 s. A leap second counts as the second after it.
+- A gap ends a stoppage, which is listed at its last record, as one whose records broke off. If
+  faults are on after a gap, or in a turbine's first record, a new stoppage is "found". It settles
+  from that record, and its faults are taken to have come on together, with no rise counted. No fall
+  is counted across a gap either.
+- With `--until`, every turbine's last word holds, even if WHEN is the second of the latest record.
+
+**Blame and charges**
 - Priority only breaks ties: between faults in a stoppage's first record, and at a handover between
   those that came on in the same second. A more urgent fault doesn't take the blame from an
   unrelated one that came first, even by one record in the same second.
-- A gap is more than 15 minutes, or `--max-gap`, between two records of a turbine, or from its last
-  one to `--until`. All of that time is unknown, and not just the excess.
-- The period runs from the earliest record of any turbine to `--until`, or else to the latest. A
-  turbine whose logger died is unknown from then on.
-- A last word holds until `--until` only if that's within `--max-gap`, and is then blamed and
-  charged as at that record. That goes for every turbine, even if WHEN is the second of the latest
-  record. A stoppage with a gap after it is listed at its last record, as one whose records broke
-  off.
-- Records in the same second are taken in the order given, and all but the last hold for no time, so
-  a stoppage can last 0 s. So does a turbine's last record, without `--until`. A leap second counts
-  as the second after it.
+- A first cause can be corrected in the record where it clears. It can't be while another fault has
+  the blame, but can again once it's been handed the blame back. It then gives up all that its
+  stoppage had charged to it, even from before it became the first cause.
+- A fault that loses the blame within the settling time, or at exactly that time, isn't interrupted,
+  even if that's a handover and not a correction. Getting the blame back is a plain handover.
+
+**Input**
+- A log may have blank lines, lines that start with #, and the header `time,turbine,word`, anywhere.
+  Quotes have no special meaning, and a time needs its zone. Unix seconds have no sign or fraction.
+- A line ends in LF or CR LF. Tabs, form feeds and CRs around a log's field are ignored, as spaces
+  are, and so is a CR at either end of any line. A lone CR with text on both sides of it is refused
+  in a log's comment, and in any line of BITS.
+- The limit of 1 MiB before a line feed is also for comments and for BITS. Names have no other.
 - A fraction is only compared with that of the turbine's previous record, in any log. So one with no
   fraction, or a leap second, lets the next have any. The refusal gives the whole second. WHEN's
   fraction is never compared.
-- A first cause is only corrected by a cause that takes the blame from it, which may be in the
-  record where it clears. While another fault has the blame it stays, but it can still be corrected
-  once it's been handed the blame back. An unrelated fault never becomes the first cause by
-  settling, however urgent it is.
-- A fault has a row if it was blamed for a second, began a stoppage or took one over. So one that
-  was corrected in the second that it came on may have none.
-- A gap ends a stoppage. If faults are on after it, a new stoppage is "found", with those faults
-  taken to have come on together. The same goes for a turbine's first record. A found stoppage
-  settles from the record that it's found in.
-- No rise or fall is counted across a gap, or in a turbine's first record.
-- Any bit can chatter, whether it's a fault or not. No rise is part of two bursts. `rises` and
-  `falls` count all of the bit's edges, in a burst or not.
-- BITS that declares no fault is refused before any log is read, with exit code 1. The message names
-  the file but no line. If a line is wrong as well, that's told instead.
 - A bit that isn't declared stops nothing, and the report names it if it was ever on.
-- A log may have blank lines, lines that start with #, and the header `time,turbine,word`, anywhere.
-  Spaces, tabs, form feeds and CRs around a field are ignored. Quotes have no special meaning, and a
-  time needs its zone.
-- The rule on blanks at a name's ends is only for turbines. A bit's name that's misspelled that way
-  is refused wherever it's used, as any unknown name is.
-- A line ends in LF or CR LF. A lone CR with text on both sides of it is refused in a log's comment,
-  and in any line of BITS. One at either end of a line is ignored, as a space is.
-- A line may have 1 MiB before its line feed, in a log or in BITS, even if it's a comment. Names
-  have no further limit, though each row of a table is padded to the longest.
-- A last line with no line feed is whole.
-- A log may hold no record, but a run in which none does is refused.
 - A file of over 512 KB is read up to the size that it had when it was opened. If it's found to have
   shrunk, the run fails with exit code 2.
+
+**Refusals**
+- Of several things that are wrong, the first of these is told:
+  1. A wrong option, such as a bad WHEN or `--excuse` without `--monthly`.
+  2. A bad line of BITS.
+  3. BITS that declares no fault. This exits with 1, and names the file but no line.
+  4. An `--excuse` that isn't a declared fault, which exits with 2. Naming one twice is harmless.
+  5. A bad line of a log.
+  6. No record in any log, which exits with 1. It's fine for just some logs to have none.
+  7. A record that's later than `--until`.
+  8. Too many months.
 - `--stoppages` prints each step as soon as it's known, so its lines are in order of time for each
-  turbine, but not always between turbines. Those printed before a bad line stay printed.
-- Turbines are listed by name, and causes by blamed seconds and then by bit. With several turbines,
+  turbine, but not always between turbines, and they stay printed after a refusal. By a bad line, it
+  has listed the steps before that line. By "later than --until", it has listed every record's, but
+  no ending for a stoppage that's still going on. By "too many months", it has listed them all.
+
+**The report**
+- Turbines are listed by name, and causes by their seconds, the most first, and then by bit. Each
+  row of a table is padded to the longest name.
+- A fault has a row of downtime if it was blamed for a second, began a stoppage or took one over. So
+  one that was corrected in the second that it came on may have none. With several turbines,
   downtime is also given for each, with shares of that turbine's own stopped time.
-- A corrected first cause gives up all that its stoppage had charged to it, even from before it
-  became the first cause. What the stoppage charged to other faults stays with them.
-- A fault that loses the blame within the settling time, or at exactly that time, isn't interrupted,
-  even if that's a handover and not a correction. Getting the blame back is a plain handover.
-- Excusing a fault doesn't excuse its consequences, where they're charged themselves.
+- Any bit can chatter, whether it's a fault or not. No rise is part of two bursts. `rises` and
+  `falls` count all of the bit's edges, in a burst or not.
 - Each month of the period has its rows, earliest first, even if it has no record. A period that
-  ends just as a month starts doesn't include it, and one of 0 s has no months.
-- "Availability by month and turbine" is only given if there are several turbines and a month. It
-  lists every turbine in every month, by name.
-- A fault has a row in "Charges by month" if it was charged a second in that month, the most seconds
-  first and then the lowest bit. Its share is of that month's stopped seconds.
-- `--excuse` without `--monthly` is refused before BITS is read, and a name that isn't a declared
-  fault just after. Both exit with 2. Naming a fault twice is harmless.
-- "too many months" is told once all the logs are read, with exit code 1. So a bad line is told
-  instead, and `--stoppages` has listed every step.
-- WHEN is read as a log's time is, so Unix seconds have no sign or fraction. A wrong one is refused
-  before BITS is read, with exit code 2.
-- "later than --until" is told once all the logs are read, with exit code 1. A bad line is told
-  instead, and it's told instead of "too many months". `--stoppages` has by then listed the steps of
-  every record, even the late ones, but no ending for a stoppage that's still going on.
+  ends just as a month starts doesn't include it, and one of 0 s has no months. "Availability by
+  month and turbine" is only given if there are several turbines and a month, and lists every
+  turbine in every month.
+- A fault has a row in "Charges by month" if it was charged a second in that month. Its share is of
+  that month's stopped seconds.
