@@ -4,14 +4,31 @@ import server/scenarios { CommandResult, run_command }
 import ./fractions
 import ./model
 
-fn with_tool(scene: fn()) {
-  files = [
-    ("bits", "0 grid 1 brake\n1 brake 2\n"),
-    ("circle", "0 grid 1 grid\n"),
-    ("january", "time,turbine,word\n0,A,0\n10,A,3\n"),
-    ("february", "time,turbine,word\r\n15,A,2\r\n30,A,0"),
+const farm_bits = """
+  0 generating -
+  1 grid_loss 1 converter_trip
+  2 converter_trip 3 brake_applied
+  3 gearbox_hot 2 brake_applied
+  4 brake_applied 9
+  5 overspeed 1
+  """
+
+// Runs the scene on a machine that has the file `bits`, and two short logs with one stoppage.
+fn with_farm(bits: Str = farm_bits, scene: fn()) {
+  files: [(Str, [u8])] = [
+    ("bits", bits.bytes),
+    ("january", "time,turbine,word\n0,A,0\n10,A,0x12\n".bytes),
+    ("february", "time,turbine,word\r\n15,A,0x10\r\n30,A,0".bytes),
   ]
-  scenarios.run(main, autostart: false, files: files.map(x => (x.0, x.1.bytes)), scene)
+  scenarios.run(main, autostart: false, files: files, scene)
+}
+
+// Expects just this output for a log in a file.
+fn expect_report(log: Str, options: Str, expected: Str, bits: Str = farm_bits) {
+  with_farm(bits, () => {
+    scenarios.write_file("log", log)
+    expect run_command("bits log {options}") == CommandResult { stdout: expected }
+  })
 }
 
 fn refused(message: Str) -> CommandResult {
@@ -27,30 +44,30 @@ test "a stoppage is followed from one log into the next" with scenarios {
     A               10         20          0          1
 
     Downtime by cause
-    cause  blamed_s  share  took_over  began  began_s
-    brake        15  75.0%          1      0        0
-    grid          5  25.0%          0      1       20
+    cause          blamed_s  share  took_over  began  began_s
+    brake_applied        15  75.0%          1      0        0
+    grid_loss             5  25.0%          0      1       20
 
     Chattering bits: none
 
     """
-  with_tool(() => {
+  with_farm(() => {
     expect run_command("bits january february") == CommandResult { stdout: expected }
-    expect run_command("bits january -", input: "15,A,2\n30,A,0\n").stdout == expected
+    expect run_command("bits january -", input: "15,A,0x10\n30,A,0\n").stdout == expected
   })
 }
 
 test "--stoppages lists each kind of step before the report" with scenarios {
-  log = "0,A,0\n1,A,2\n1,A,3\n5,A,2\n9,A,0\n9,B,1\n20,B,1\n"
+  log = "0,A,0\n1,A,0x10\n1,A,0x12\n5,A,0x10\n9,A,0\n9,B,0x2\n20,B,0x2\n"
   steps = """
-    1970-01-01T00:00:01Z  A  stopped by brake
-    1970-01-01T00:00:01Z  A  first cause corrected from brake to grid
-    1970-01-01T00:00:05Z  A  handover from grid to brake
-    1970-01-01T00:00:09Z  A  restarted after 8 s, first cause grid
-    1970-01-01T00:00:09Z  B  found stopped by grid
-    1970-01-01T00:00:20Z  B  still stopped when the records broke off after 11 s, first cause grid
+    1970-01-01T00:00:01Z  A  stopped by brake_applied
+    1970-01-01T00:00:01Z  A  first cause corrected from brake_applied to grid_loss
+    1970-01-01T00:00:05Z  A  handover from grid_loss to brake_applied
+    1970-01-01T00:00:09Z  A  restarted after 8 s, first cause grid_loss
+    1970-01-01T00:00:09Z  B  found stopped by grid_loss
+    1970-01-01T00:00:20Z  B  still stopped when the records broke off after 11 s, first cause grid_loss
     """
-  with_tool(() => {
+  with_farm(() => {
     summary = run_command("bits", input: log).stdout
     expect run_command("bits --stoppages", input: log)
       == CommandResult { stdout: "{steps}\n\n{summary}" }
@@ -58,7 +75,7 @@ test "--stoppages lists each kind of step before the report" with scenarios {
 }
 
 test "--max-gap sets how long a word is trusted" with scenarios {
-  with_tool(() => {
+  with_farm(() => {
     log = "0,A,0\n900,A,0\n1801,A,0\n"
     expect run_command("bits", input: log).stdout.contains("900          0        901")
     expect run_command("bits --max-gap 1h", input: log).stdout
@@ -68,14 +85,14 @@ test "--max-gap sets how long a word is trusted" with scenarios {
 }
 
 test "chattering bits are listed, by the options' threshold" with scenarios {
-  log = "0,A,0\n1,A,2\n2,A,0\n30,A,2\n31,A,0\n61,A,2\n"
+  log = "0,A,0\n1,A,0x10\n2,A,0\n30,A,0x10\n31,A,0\n61,A,0x10\n"
   listed = """
     Chattering bits
-    turbine  bit    first_burst           bursts  rises  falls
-    A        brake  1970-01-01T00:00:01Z       1      3      2
+    turbine  bit            first_burst           bursts  rises  falls
+    A        brake_applied  1970-01-01T00:00:01Z       1      3      2
 
     """
-  with_tool(() => {
+  with_farm(() => {
     expect run_command("bits", input: log).stdout.ends_with(listed)
     stricter = each("--chatter-rises 4", "--chatter-window 59s")
     expect run_command("bits {stricter}", input: log).stdout.ends_with("Chattering bits: none\n")
@@ -85,13 +102,13 @@ test "chattering bits are listed, by the options' threshold" with scenarios {
 
 test "--chatter-rises is from 2 to 1000, and any other is refused before a log is read"
     with scenarios {
-  with_tool(() => {
+  with_farm(() => {
     for rises in [2, 1000] {
       expect run_command("bits january --chatter-rises {rises}").exit_code == 0
     }
 
     for rises in ["1001", "100000000", "99999999999999999999", "1", "0", "-3"] {
-      result = run_command("bits -s - --chatter-rises={rises}", input: "0,A,1\nnot a record\n")
+      result = run_command("bits -s - --chatter-rises={rises}", input: "0,A,0x2\nnot a record\n")
       expect result.exit_code == 2 and result.stdout == ""
       expect result.stderr.contains("--chatter-rises")
     }
@@ -99,14 +116,15 @@ test "--chatter-rises is from 2 to 1000, and any other is refused before a log i
 }
 
 test "bits that nobody declared are pointed out" with scenarios {
-  with_tool(() => {
-    expect run_command("bits", input: "0,A,0x8000000000000004").stdout
-      .ends_with("as faults: 2, 63\n")
+  with_farm(() => {
+    expect run_command("bits", input: "0,A,0x8000000000000040").stdout
+      .ends_with("as faults: 6, 63\n")
   })
 }
 
 test "bad input is refused with its line, and gives no report" with scenarios {
-  with_tool(() => {
+  with_farm(() => {
+    scenarios.write_file("circle", "0 grid 1 grid\n")
     expect run_command("circle january")
       == refused("circle:1: grid is its own consequence, directly or through other faults")
     expect run_command("bits february january")
@@ -127,24 +145,24 @@ test "a no-break space after a name doesn't make a second turbine" with scenario
     2024-03-01T06:05:00Z,T01\u{a0},0x8
     2024-03-01T06:15:00Z,T01,0x1
     """
-  with_tool(() => {
+  with_farm(() => {
     expect run_command("bits", input: log) == refused("-:2: {padded_name}")
   })
 }
 
 test "bits that declare no fault are refused before any log is read" with scenarios {
-  with_tool(() => {
+  with_farm(() => {
     scenarios.write_file(
       "calm",
       each("", "# bit name priority\n", "# bit name priority\n0 generating -\n1 yawing -\n"),
     )
-    expect run_command("calm {each("january", "missing", "-")} -s", input: "0,A,1\n")
+    expect run_command("calm {each("january", "missing", "-")} -s", input: "0,A,0x2\n")
       == refused("calm: declares no fault, so no turbine could ever be stopped")
   })
 }
 
 test "bits that aren't UTF-8 are refused with their line" with scenarios {
-  with_tool(() => {
+  with_farm(() => {
     scenarios.write_file("latin1", concat(["0 grid 1\n1 st", [0xf6], "rung 2\n"]))
     expect run_command("latin1 january") == refused("latin1:2: the line isn't UTF-8")
   })
@@ -153,8 +171,8 @@ test "bits that aren't UTF-8 are refused with their line" with scenarios {
 test "a damaged input gives a report, or is refused with a line" (at: u16, byte: u8)
     with scenarios {
   name = each("bits", "january")
-  with_tool(() => {
-    var damaged = scenarios.read_file_bytes(name) else panic("it's one of the tool's files")
+  with_farm(() => {
+    var damaged = scenarios.read_file_bytes(name) else panic("it's one of the farm's files")
     damaged[Int(at) % damaged.size] = byte
     scenarios.write_file(name, damaged)
     result = run_command("bits january")
@@ -169,24 +187,24 @@ test "a damaged input gives a report, or is refused with a line" (at: u16, byte:
 }
 
 test "a comment doesn't hide the lines after a carriage return" with scenarios {
-  with_tool(() => {
+  with_farm(() => {
     reason = "expected a line feed after the carriage return"
     scenarios.write_file("mac", "# bit name priority\r0 grid 1 brake\r1 brake 2\r")
     expect run_command("mac january") == refused("mac:1: {reason}")
-    expect run_command("bits january -", input: "# February\r15,A,2\r30,A,0\r")
+    expect run_command("bits january -", input: "# February\r15,A,0x10\r30,A,0\r")
       == refused("-:1: {reason}")
   })
 }
 
 test "a byte-order mark is dropped at the start of a log, and nowhere else" with scenarios {
-  with_tool(() => {
+  with_farm(() => {
     expect run_command("bits", input: "\u{feff}0,A,0\n").exit_code == 0
     expect run_command("bits", input: "0,A,0\n\u{feff}0,A,0\n").exit_code == 1
   })
 }
 
 test "a line of over 1 MiB is refused, even a comment" with scenarios {
-  with_tool(() => {
+  with_farm(() => {
     line = each("5,A,0", "#").pad_end(1 << 20)
     expect run_command("bits", input: "0,A,0\n{line}\n9,A,0\n").exit_code == 0
     expect run_command("bits", input: "0,A,0\n{line} \n9,A,0\n")
@@ -195,7 +213,7 @@ test "a line of over 1 MiB is refused, even a comment" with scenarios {
 }
 
 test "so is such a line of the bits" with scenarios {
-  with_tool(() => {
+  with_farm(() => {
     line = each("1 brake 2", "#").pad_end(1 << 20)
     scenarios.write_file("wide", "\u{feff}0 grid 1\r\n{line}\n")
     expect run_command("wide january").exit_code == 0
@@ -205,34 +223,18 @@ test "so is such a line of the bits" with scenarios {
 }
 
 test "the steps before a bad line stay printed" with scenarios {
-  with_tool(() => {
-    expect run_command("bits --stoppages", input: "0,A,1\n1,A\n2,A,0\n") == CommandResult {
+  with_farm(() => {
+    expect run_command("bits --stoppages", input: "0,A,0x2\n1,A\n2,A,0\n") == CommandResult {
       ..refused("-:2: expected three fields: time,turbine,word"),
-      stdout: "1970-01-01T00:00:00Z  A  found stopped by grid\n",
+      stdout: "1970-01-01T00:00:00Z  A  found stopped by grid_loss\n",
     }
   })
 }
 
 test "a file that can't be read exits with 2" with scenarios {
-  with_tool(() => {
+  with_farm(() => {
     expect run_command(each("x january", "bits january x"))
       == CommandResult { exit_code: 2, stderr: "whostopped: \"x\": no such file or folder\n" }
-  })
-}
-
-const farm_bits = """
-  0 generating -
-  1 grid_loss 1 converter_trip
-  2 converter_trip 3 brake_applied
-  3 gearbox_hot 2 brake_applied
-  4 brake_applied 9
-  5 overspeed 1
-  """
-
-fn expect_farm_report(log: Str, options: Str, expected: Str, bits: Str = farm_bits) {
-  files = [("bits.txt", bits.bytes), ("log.csv", log.bytes)]
-  scenarios.run(main, autostart: false, files: files, () => {
-    expect run_command("bits.txt log.csv {options}") == CommandResult { stdout: expected }
   })
 }
 
@@ -275,14 +277,14 @@ test "by default, three rises within two minutes are a burst" with scenarios {
     T01      overspeed  2024-03-01T06:00:30Z       1      3      3
 
     """
-  expect_farm_report(log, "", expected)
+  expect_report(log, "", expected)
 }
 
 test "a day of flipping at every 30 s poll is 480 bursts" with scenarios {
-  log = List.filled_by(2881, poll => "{30 * poll},A,{poll % 2}\n").join("")
-  with_tool(() => {
+  log = List.filled_by(2881, poll => "{30 * poll},A,{poll % 2 * 0x2}\n").join("")
+  with_farm(() => {
     expect run_command("bits", input: log).stdout
-      .ends_with("A        grid  1970-01-01T00:00:30Z     480   1440   1440\n")
+      .ends_with("A        grid_loss  1970-01-01T00:00:30Z     480   1440   1440\n")
   })
 }
 
@@ -291,12 +293,12 @@ type Rises = Int where 2 <= it <= 1000
 
 // Whether a bit that flips at every poll, until it has risen this often, is listed.
 fn is_flipping_listed(interval: Int, rises: Int, options: Str) -> Bool {
-  log = List.filled_by(2 * rises, poll => "{interval * poll},A,{poll % 2}\n").join("")
+  log = List.filled_by(2 * rises, poll => "{interval * poll},A,{poll % 2 * 0x2}\n").join("")
   run_command("bits {options}", input: log).stdout.contains("first_burst")
 }
 
 test "the defaults find the fastest chatter at any polling interval up to 30 s" with scenarios {
-  with_tool(() => {
+  with_farm(() => {
     for interval in 1..=30 { expect is_flipping_listed(interval, 3, "") }
   })
 }
@@ -307,7 +309,7 @@ test "N rises are seen in a window of 2 * (N - 1) polling intervals, and in no l
 ) with scenarios {
   least = 2 * (rises - 1) * interval
   options = "--chatter-rises {rises} --chatter-window"
-  with_tool(() => {
+  with_farm(() => {
     expect is_flipping_listed(interval, rises, "{options} {least}s")
     expect not is_flipping_listed(interval, rises, "{options} {least - 1}s")
   })
@@ -342,7 +344,7 @@ test "a cause that's reported a second late is the first cause" with scenarios {
     Chattering bits: none
 
     """
-  expect_farm_report(late_grid_loss, "-s", expected)
+  expect_report(late_grid_loss, "-s", expected)
 }
 
 test "--settle 0s leaves it as a handover" with scenarios {
@@ -365,7 +367,7 @@ test "--settle 0s leaves it as a handover" with scenarios {
     Chattering bits: none
 
     """
-  expect_farm_report(late_grid_loss, "-s --settle 0s", expected)
+  expect_report(late_grid_loss, "-s --settle 0s", expected)
 }
 
 test "a first cause is corrected at exactly the settling time, and no later" with scenarios {
@@ -400,7 +402,7 @@ test "a first cause is corrected at exactly the settling time, and no later" wit
     Chattering bits: none
 
     """
-  expect_farm_report(log, "-s", expected)
+  expect_report(log, "-s", expected)
 }
 
 test "it can be corrected twice, but that doesn't start the time again" with scenarios {
@@ -440,7 +442,7 @@ test "it can be corrected twice, but that doesn't start the time again" with sce
     Chattering bits: none
 
     """
-  expect_farm_report(log, "-s", expected)
+  expect_report(log, "-s", expected)
 }
 
 test "an unrelated fault doesn't become the first cause, and a found stoppage settles"
@@ -481,7 +483,7 @@ test "an unrelated fault doesn't become the first cause, and a found stoppage se
     Chattering bits: none
 
     """
-  expect_farm_report(log, "-s", expected)
+  expect_report(log, "-s", expected)
 }
 
 test "each turbine settles by itself, for as long as --settle says" with scenarios {
@@ -521,11 +523,11 @@ test "each turbine settles by itself, for as long as --settle says" with scenari
     Chattering bits: none
 
     """
-  expect_farm_report(log, "--settle 5m", expected)
+  expect_report(log, "--settle 5m", expected)
 }
 
 test "--settle has to be whole seconds, from 0s up" with scenarios {
-  with_tool(() => {
+  with_farm(() => {
     result = run_command("bits january --settle {each("500ms", "1.5s", "-1s", "60", "soon")}")
     expect result.exit_code == 2 and result.stdout == "" and result.stderr.contains("--settle")
   })
@@ -581,7 +583,7 @@ test "a trip that stays latched is charged to its cause, and a broken gearbox is
     2024-03  brake_applied  no              90   4.8%
 
     """
-  expect_farm_report(log, "-s --monthly --excuse grid_loss", expected)
+  expect_report(log, "-s --monthly --excuse grid_loss", expected)
 }
 
 test "a correction's seconds stay in their own month" with scenarios {
@@ -633,7 +635,7 @@ test "a correction's seconds stay in their own month" with scenarios {
     2024-03  brake_applied  no             121   18.3%
 
     """
-  expect_farm_report(log, "-s --monthly --excuse grid_loss", expected)
+  expect_report(log, "-s --monthly --excuse grid_loss", expected)
 }
 
 test "several faults can be excused, for several turbines" with scenarios {
@@ -691,11 +693,7 @@ test "several faults can be excused, for several turbines" with scenarios {
     2024-01  overspeed      yes            300  33.3%
 
     """
-  expect_farm_report(
-    log,
-    "--monthly --excuse grid_loss --excuse overspeed --excuse grid_loss",
-    expected,
-  )
+  expect_report(log, "--monthly --excuse grid_loss --excuse overspeed --excuse grid_loss", expected)
 }
 
 test "a holder takes the charge even if it has the blame for no time" with scenarios {
@@ -749,7 +747,7 @@ test "a holder takes the charge even if it has the blame for no time" with scena
     2024-03  feathered  yes            420  50.0%
 
     """
-  expect_farm_report(log, "-s --monthly --excuse feathered", expected, bits)
+  expect_report(log, "-s --monthly --excuse feathered", expected, bits)
 }
 
 test "a grid dip doesn't excuse the rest of a stop that began before it" with scenarios {
@@ -785,7 +783,7 @@ test "a grid dip doesn't excuse the rest of a stop that began before it" with sc
     2024-03  grid_loss       yes              2    0.0%
 
     """
-  expect_farm_report(log, "--monthly --excuse grid_loss --max-gap 31d", expected)
+  expect_report(log, "--monthly --excuse grid_loss --max-gap 31d", expected)
 }
 
 test "the charge goes back to where it was, whoever had the blame meanwhile" with scenarios {
@@ -835,7 +833,7 @@ test "the charge goes back to where it was, whoever had the blame meanwhile" wit
     2024-03  grid_loss    yes            300  14.3%
 
     """
-  expect_farm_report(log, "-s --monthly --excuse grid_loss", expected)
+  expect_report(log, "-s --monthly --excuse grid_loss", expected)
 }
 
 test "it doesn't go back after a correction or a clear, and does for several faults in turn"
@@ -900,7 +898,7 @@ test "it doesn't go back after a correction or a clear, and does for several fau
     2024-03  converter_trip  no             420  17.5%
 
     """
-  expect_farm_report(log, "-s --monthly --excuse grid_loss", expected)
+  expect_report(log, "-s --monthly --excuse grid_loss", expected)
 }
 
 test "each month of the period has a row, even with no record" with scenarios {
@@ -936,7 +934,7 @@ test "each month of the period has a row, even with no record" with scenarios {
     2023-01  overspeed  no            2593  100.0%
 
     """
-  expect_farm_report(log, "--monthly --max-gap 24h", expected)
+  expect_report(log, "--monthly --max-gap 24h", expected)
 }
 
 test "a period of 0 s has no months" with scenarios {
@@ -967,13 +965,13 @@ test "a period of 0 s has no months" with scenarios {
     Charges by month: none
 
     """
-  expect_farm_report(log, "--monthly", expected)
+  expect_report(log, "--monthly", expected)
 }
 
 test "a period can have 1,200 months, and no more" with scenarios {
   // The period may be one turbine's, or longer than any turbine's records.
   last = each("A", "B")
-  with_tool(() => {
+  with_farm(() => {
     full = "1924-03-31T23:59:59Z,A,0\n2024-03-01T00:00:00Z,{last},0\n"
     expect run_command("bits --monthly", input: full).stdout.contains("\n2024-02 ")
     over = "1924-03-31T23:59:59Z,A,0\n2024-03-01T00:00:01Z,{last},0\n"
@@ -985,8 +983,8 @@ test "a period can have 1,200 months, and no more" with scenarios {
 }
 
 test "too many months are told after the steps, and a bad line is told instead" with scenarios {
-  log = "0000-01-01T00:00:00Z,A,1\n9999-12-31T23:59:59Z,A,1\n"
-  with_tool(() => {
+  log = "0000-01-01T00:00:00Z,A,0x2\n9999-12-31T23:59:59Z,A,0x2\n"
+  with_farm(() => {
     result = run_command("bits -s --monthly", input: log)
     expect result.exit_code == 1 and result.stderr.contains("too many months")
     expect result.stdout == run_command("bits -s", input: log).stdout.cut_text("\nPeriod").0
@@ -1005,15 +1003,15 @@ test "a turbine that's first heard from as the period ends adds no month" with s
     Charges by month: none
 
     """
-  with_tool(() => {
-    log = "1969-12-31T23:59:50Z,A,0\n0,A,0\n0,B,1\n"
+  with_farm(() => {
+    log = "1969-12-31T23:59:50Z,A,0\n0,A,0\n0,B,0x2\n"
     expect run_command("bits --monthly", input: log).stdout.ends_with(expected)
   })
 }
 
 test "--excuse needs --monthly, and a declared fault, before any log is read" with scenarios {
   name = each("generating", "grid", "Grid_loss", "1", "st\u{f6}rung")
-  scenarios.run(main, autostart: false, files: [("bits", farm_bits.bytes)], () => {
+  with_farm(() => {
     expect run_command("bits missing --excuse grid_loss") == CommandResult {
       exit_code: 2,
       stderr: "whostopped: --excuse needs --monthly (see --help)\n",
@@ -1054,7 +1052,7 @@ test "a turbine that was running runs until --until" with scenarios {
     2024-02  overspeed  no             600  100.0%
 
     """
-  expect_farm_report(log, "--until 2024-03-01T00:00:00Z --monthly", expected)
+  expect_report(log, "--until 2024-03-01T00:00:00Z --monthly", expected)
 }
 
 test "a stoppage lasts until --until, and is blamed and charged as at its last record"
@@ -1092,7 +1090,7 @@ test "a stoppage lasts until --until, and is blamed and charged as at its last r
     2024-02  grid_loss  yes           1500  100.0%
 
     """
-  expect_farm_report(log, "--until 2024-03-01T00:00:00Z -s --monthly --excuse grid_loss", expected)
+  expect_report(log, "--until 2024-03-01T00:00:00Z -s --monthly --excuse grid_loss", expected)
 }
 
 test "each turbine's last word holds, and the period's start doesn't move" with scenarios {
@@ -1135,7 +1133,7 @@ test "each turbine's last word holds, and the period's start doesn't move" with 
     2024-02  gearbox_hot  no             600  100.0%
 
     """
-  expect_farm_report(log, "--until 2024-03-01T00:00:00Z --monthly", expected)
+  expect_report(log, "--until 2024-03-01T00:00:00Z --monthly", expected)
 }
 
 test "the seconds until --until go to their own months, and its fraction is dropped"
@@ -1174,7 +1172,7 @@ test "the seconds until --until go to their own months, and its fraction is drop
     2024-03  gearbox_hot  no             240  100.0%
 
     """
-  expect_farm_report(log, "--until 2024-03-01T01:04:00.9+01:00 -s --monthly", expected)
+  expect_report(log, "--until 2024-03-01T01:04:00.9+01:00 -s --monthly", expected)
 }
 
 test "--until can be the second of the latest record" with scenarios {
@@ -1199,7 +1197,7 @@ test "--until can be the second of the latest record" with scenarios {
     Chattering bits: none
 
     """
-  expect_farm_report(log, "--until 1709250600 -s", expected)
+  expect_report(log, "--until 1709250600 -s", expected)
 }
 
 test "a turbine's only record holds until --until" with scenarios {
@@ -1223,7 +1221,7 @@ test "a turbine's only record holds until --until" with scenarios {
     Chattering bits: none
 
     """
-  expect_farm_report(log, "--until 2024-03-01T00:00:00Z -s", expected)
+  expect_report(log, "--until 2024-03-01T00:00:00Z -s", expected)
 }
 
 test "a record that's later than --until gives no report, even if it isn't the last line"
@@ -1234,7 +1232,7 @@ test "a record that's later than --until gives no report, even if it isn't the l
     2024-03-01T00:00:01Z,T01,0x1
     2024-02-29T23:59:00Z,T02,0x1
     """
-  scenarios.run(main, autostart: false, files: [("bits", farm_bits.bytes)], () => {
+  with_farm(() => {
     expect run_command("bits --until {each("2024-03-01T00:00:00Z", "0")}", input: log)
       == refused("the latest record, at 2024-03-01T00:00:01Z, is later than --until")
   })
@@ -1242,7 +1240,7 @@ test "a record that's later than --until gives no report, even if it isn't the l
 
 test "--until has to be a time, before any file is read" with scenarios {
   when = each("2024-03-01T00:00:00", "2024-03-01", "2023-02-29T00:00:00Z", "-1", "9.5", "5m", "")
-  with_tool(() => {
+  with_farm(() => {
     result = run_command("{each("bits", "missing")} --until={when}", input: "not a record\n")
     expect result.exit_code == 2 and result.stdout == "" and result.stderr.contains("--until")
   })
@@ -1250,12 +1248,12 @@ test "--until has to be a time, before any file is read" with scenarios {
 
 test "a turbine whose logger died isn't taken to be running or stopped until --until"
     with scenarios {
-  log = "0,A,0\n0,B,1\n0,C,1\n99,A,0\n99,B,1\n100,C,1\n"
+  log = "0,A,0\n0,B,0x2\n0,C,0x2\n99,A,0\n99,B,0x2\n100,C,0x2\n"
   expected = """
-    1970-01-01T00:00:00Z  B  found stopped by grid
-    1970-01-01T00:00:00Z  C  found stopped by grid
-    1970-01-01T00:01:39Z  B  still stopped when the records broke off after 99 s, first cause grid
-    1970-01-01T00:16:40Z  C  still stopped when the period ended after 1000 s, first cause grid
+    1970-01-01T00:00:00Z  B  found stopped by grid_loss
+    1970-01-01T00:00:00Z  C  found stopped by grid_loss
+    1970-01-01T00:01:39Z  B  still stopped when the records broke off after 99 s, first cause grid_loss
+    1970-01-01T00:16:40Z  C  still stopped when the period ended after 1000 s, first cause grid_loss
 
     Period: 1970-01-01T00:00:00Z to 1970-01-01T00:16:40Z (1000 s)
 
@@ -1266,7 +1264,7 @@ test "a turbine whose logger died isn't taken to be running or stopped until --u
     C                0       1000          0          1
 
     """
-  with_tool(() => {
+  with_farm(() => {
     expect run_command("bits -s --until 1000", input: log).stdout.starts_with(expected)
     expect run_command("bits --until 1000 --max-gap 901s", input: log).stdout
       .contains("A             1000          0          0          0\n")
@@ -1276,8 +1274,8 @@ test "a turbine whose logger died isn't taken to be running or stopped until --u
 test "the limit of 1,200 months is for the period up to --until" with scenarios {
   // The last word may hold all that time, or have a gap after it.
   options = "--monthly --max-gap {each("15m", "1000000h")}"
-  log = "1924-03-31T23:59:59Z,A,1\n"
-  with_tool(() => {
+  log = "1924-03-31T23:59:59Z,A,0x2\n"
+  with_farm(() => {
     expect run_command("bits {options} --until 2024-03-01T00:00:00Z", input: log).stdout
       .contains("\n2024-02 ")
     period = "1924-03-31T23:59:59Z to 2024-03-01T00:00:01Z"
@@ -1288,11 +1286,11 @@ test "the limit of 1,200 months is for the period up to --until" with scenarios 
 
 test "a late record is told after the steps, unless a line is bad, and before too many months"
     with scenarios {
-  log = "0000-01-01T00:00:00Z,A,0\n10,A,1\n"
-  with_tool(() => {
+  log = "0000-01-01T00:00:00Z,A,0\n10,A,0x2\n"
+  with_farm(() => {
     expect run_command("bits -s --monthly --until 9", input: log) == CommandResult {
       ..refused("the latest record, at 1970-01-01T00:00:10Z, is later than --until"),
-      stdout: "1970-01-01T00:00:10Z  A  found stopped by grid\n",
+      stdout: "1970-01-01T00:00:10Z  A  found stopped by grid_loss\n",
     }
 
     expect run_command("bits --until 9", input: "{log}11,A")
@@ -1308,7 +1306,7 @@ test "records that are out of order within a second are refused" with scenarios 
     2024-03-01T06:10:00.1Z,T01,0x8
     2024-03-01T06:20:00Z,T01,0x1
     """
-  scenarios.run(main, autostart: false, files: [("bits", farm_bits.bytes)], () => {
+  with_farm(() => {
     expect run_command("bits", input: log)
       == refused("-:3: this turbine already has a later record, at 2024-03-01T06:10:00Z")
   })
@@ -1347,7 +1345,7 @@ test "fractions are compared as numbers, for one turbine, and never a leap secon
     Chattering bits: none
 
     """
-  expect_farm_report(log, "", expected)
+  expect_report(log, "", expected)
 }
 
 test "the first record out of order is refused, in either log, and fractions count for no time" (
@@ -1357,7 +1355,7 @@ test "the first record out of order is refused, in either log, and fractions cou
   polls = fractions.random_polls(seed)
   lines = polls.lines()
   first_size = Int(cut) % (lines.size + 1)
-  with_tool(() => {
+  with_farm(() => {
     scenarios.write_file("first", lines[..first_size].join(""))
     result = run_command("bits -s first -", input: lines[first_size..].join(""))
     if polls.first_line_out_of_order() is some(line) {
@@ -1373,7 +1371,7 @@ test "the first record out of order is refused, in either log, and fractions cou
 
 test "the whole report matches the model's" (seed: u64) with scenarios {
   world = model.random_world(seed)
-  scenarios.run(main, autostart: false, files: [("bits", world.bits_file().bytes)], () => {
+  with_farm(world.bits_file(), () => {
     printed = run_command("bits {world.options()}", input: world.log()).stdout
     expect printed.words().list().join(" ") == world.report().words().list().join(" ")
   })
@@ -1382,7 +1380,7 @@ test "the whole report matches the model's" (seed: u64) with scenarios {
 test "--monthly adds the model's tables, and changes nothing before them" (seed: u64)
     with scenarios {
   world = model.random_world(seed)
-  scenarios.run(main, autostart: false, files: [("bits", world.bits_file().bytes)], () => {
+  with_farm(world.bits_file(), () => {
     command = "bits --stoppages {world.options()}"
     without = run_command(command, input: world.log()).stdout
     printed = run_command("{command} {world.monthly_options()}", input: world.log()).stdout
@@ -1393,7 +1391,7 @@ test "--monthly adds the model's tables, and changes nothing before them" (seed:
 test "with --until, the report and its months match the model's" (seed: u64) with scenarios {
   // The model's longest step that isn't a gap is 4 s.
   world = model.random_world(seed).ending_after(each(0, 2, 4, 5, 60))
-  scenarios.run(main, autostart: false, files: [("bits", world.bits_file().bytes)], () => {
+  with_farm(world.bits_file(), () => {
     result = run_command("bits {world.options()} {world.monthly_options()}", input: world.log())
     expect result.stdout.words().list()
       == "{world.report()} {world.monthly_report()}".words().list()
@@ -1422,7 +1420,7 @@ test "no line is lost, whatever ends it" (seed: u64) with scenarios {
   var rng = random.new(Int.wrap(seed))
   (bits, are_bits_joined) = with_any_endings(world.bits_file(), edit rng)
   (log, is_log_joined) = with_any_endings(world.log(), edit rng)
-  scenarios.run(main, autostart: false, files: [("bits", bits.bytes)], () => {
+  with_farm(bits, () => {
     result = run_command("bits {world.options()}", input: log)
     if are_bits_joined or is_log_joined {
       expect result.exit_code == 1 and result.stdout == ""
