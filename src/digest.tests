@@ -105,7 +105,7 @@ test "a fraction that goes back is found in any line of any round" {
 }
 
 // A longer word ends a round partway, and the lines before it are then their turbines' latest.
-test "so is one that only just goes back, after a round that was cut short" {
+test "a fraction that only just goes back is found after a round that was cut short" {
   lines = quick_lines(8)
   for at in 45..lines.size {
     var changed = copy lines
@@ -146,7 +146,10 @@ test "any log gives the plain outcome" (seed: u64) {
   expect_plain_outcome(sample.log, sample.max_gap)
 }
 
-test "so does a log that's cut anywhere, for two digesters to share" (seed: u64, cuts: List<u16>) {
+test "a log that's cut anywhere, for two digesters to share, gives the plain outcome" (
+  seed: u64,
+  cuts: List<u16>,
+) {
   plain.Sample { log, max_gap } = plain.random_sample(seed)
   var digesters = [Digester(0, max_gap), Digester(1, max_gap)], turn = 0
   var digests = List<Digest>(), rest = log[..]

@@ -126,7 +126,7 @@ test "the charge stays with a cause while its consequence has the blame" {
   expect charged_after([0, 0b011, 0, 0b010]) == brake
 }
 
-test "any other holder is charged, and a consequence that comes on later doesn't undo that" {
+test "an unrelated fault takes the charge, and a consequence that comes on later doesn't undo that" {
   expect charged_after([0, 0b001, 0b100]) == 2
   expect charged_after([0, 0b001, 0b100, 0b010]) == brake
 }
@@ -135,7 +135,7 @@ test "a late cause is charged, whether it's a correction or a handover" {
   expect charged_after([0, 0b010, 0b011], settle: each(0, 60)) == grid
 }
 
-test "it only keeps the charge afterward if it came within the settling time" {
+test "a late cause only keeps the charge after it clears if it came within the settling time" {
   expect charged_after([0, 0b010, 0b011, 0b010], settle: each(1, 60)) == grid
   expect charged_after([0, 0b010, 0b011, 0b010], settle: 0) == brake
 }
@@ -169,7 +169,7 @@ test "no charge is moved or carried across a gap" {
   expect charges(follow(log, settle: 3600).0, 0) == [10, 8, 0]
 }
 
-test "nor does a charge go back across a gap" {
+test "an interrupted fault doesn't get its charge back across a gap" {
   log = [(0, 0b10), (5, 0b11), (100, 0b11), (102, 0b10), (110, 0)]
   expect charges(follow(log).0, 0) == [10, 5, 0]
 }
