@@ -19,6 +19,57 @@ test "--stoppages lists each kind of step before the report" with scenarios {
   })
 }
 
+test "the fault that came on first takes over, then the most urgent, and then the lowest bit"
+    with scenarios {
+  bits = """
+    0 generating -
+    1 grid_loss 1 converter_trip
+    2 converter_trip 3 brake_applied
+    3 gearbox_hot 2
+    4 brake_applied 0
+    5 overspeed 1
+    6 icing 2
+    7 yaw_fault 5
+    """
+  log = """
+    2024-03-01T06:00:00Z,T01,1
+    2024-03-01T06:01:00Z,T01,0x12
+    2024-03-01T06:02:00Z,T01,0x92
+    2024-03-01T06:03:00Z,T01,0xfa
+    2024-03-01T06:05:00Z,T01,0xe8
+    2024-03-01T06:08:00Z,T01,0x68
+    2024-03-01T06:12:00Z,T01,0x48
+    2024-03-01T06:17:00Z,T01,0x40
+    2024-03-01T06:23:00Z,T01,1
+    """
+  expected = """
+    2024-03-01T06:01:00Z  T01  stopped by grid_loss
+    2024-03-01T06:05:00Z  T01  handover from grid_loss to yaw_fault
+    2024-03-01T06:08:00Z  T01  handover from yaw_fault to overspeed
+    2024-03-01T06:12:00Z  T01  handover from overspeed to gearbox_hot
+    2024-03-01T06:17:00Z  T01  handover from gearbox_hot to icing
+    2024-03-01T06:23:00Z  T01  restarted after 1320 s, first cause grid_loss
+
+    Period: 2024-03-01T06:00:00Z to 2024-03-01T06:23:00Z (1380 s)
+
+    Time by turbine
+    turbine  running_s  stopped_s  unknown_s  stoppages
+    T01             60       1320          0          1
+
+    Downtime by cause
+    cause        blamed_s  share  took_over  began  began_s
+    icing             360  27.3%          1      0        0
+    gearbox_hot       300  22.7%          1      0        0
+    grid_loss         240  18.2%          0      1     1320
+    overspeed         240  18.2%          1      0        0
+    yaw_fault         180  13.6%          1      0        0
+
+    Chattering bits: none
+
+    """
+  expect_report(log, "-s", expected, bits)
+}
+
 // The brake is reported a second before the grid loss that caused it.
 const late_grid_loss = """
   2024-03-01T06:00:00Z,T01,0x01

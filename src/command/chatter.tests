@@ -60,6 +60,35 @@ test "chattering bits are listed, by the options' threshold" with scenarios {
   })
 }
 
+test "a bit that isn't declared can chatter, and no rise is counted across a gap" with scenarios {
+  log = """
+    2024-03-01T06:00:00Z,T01,1
+    2024-03-01T06:01:00Z,T01,0x8000000000000001
+    2024-03-01T06:02:00Z,T01,0x41
+    2024-03-01T06:07:00Z,T01,0x8000000000000001
+    2024-03-01T06:08:00Z,T01,1
+    2024-03-01T06:13:01Z,T01,0x41
+    2024-03-01T06:14:00Z,T01,1
+    """
+  expected = """
+    Period: 2024-03-01T06:00:00Z to 2024-03-01T06:14:00Z (840 s)
+
+    Time by turbine
+    turbine  running_s  stopped_s  unknown_s  stoppages
+    T01            539          0        301          0
+
+    Downtime by cause: none
+
+    Chattering bits
+    turbine  bit     first_burst           bursts  rises  falls
+    T01      bit 63  2024-03-01T06:01:00Z       1      2      2
+
+    Bits that were on but aren't declared, and weren't taken as faults: 6, 63
+
+    """
+  expect_report(log, "--max-gap 5m --chatter-rises 2 --chatter-window 10m", expected)
+}
+
 test "a day of flipping at every 30 s poll is 480 bursts" with scenarios {
   log = List.filled_by(2881, poll => "{30 * poll},A,{poll % 2 * 0x2}\n").join("")
   with_farm(() => {

@@ -66,3 +66,51 @@ test "fractions are compared as numbers, for one turbine, and never a leap secon
     """
   expect_report(log, "", expected)
 }
+
+test "line ends, spaces, comments, headers, times and words can be written in any mix"
+    with scenarios {
+  bits = [
+    "# bit name priority consequences\r\n",
+    "0 generating -\r\n",
+    "\r\n",
+    "1\tgrid_loss 1 0x4  # the converter\r\n",
+    "2 converter_trip 3 0b10000\r\n",
+    "3 gearbox_hot 2 brake_applied\r\n",
+    "4 brake_applied 9\r\n",
+    "5 overspeed 1\r\n",
+  ].join("")
+  log = [
+    "Time, Turbine, Word\r\n",
+    "1709272800,T01,1\r\n",
+    "\r\n",
+    "# a note\n",
+    "2024-03-01T07:05:00+01:00, T01 ,\t22\n",
+    "2024-03-01T06:07:00Z,T01,0b10100\n",
+    "time,turbine,word\n",
+    "2024-03-01T01:10:00.75-05:00,T01,0x0000000000000010\n",
+    "1709273520,T01,0x1\n",
+    "2024-03-01T06:20:00Z,T01,1",
+  ].join("")
+  expected = """
+    2024-03-01T06:05:00Z  T01  stopped by grid_loss
+    2024-03-01T06:07:00Z  T01  handover from grid_loss to converter_trip
+    2024-03-01T06:10:00Z  T01  handover from converter_trip to brake_applied
+    2024-03-01T06:12:00Z  T01  restarted after 420 s, first cause grid_loss
+
+    Period: 2024-03-01T06:00:00Z to 2024-03-01T06:20:00Z (1200 s)
+
+    Time by turbine
+    turbine  running_s  stopped_s  unknown_s  stoppages
+    T01            780        420          0          1
+
+    Downtime by cause
+    cause           blamed_s  share  took_over  began  began_s
+    converter_trip       180  42.9%          1      0        0
+    grid_loss            120  28.6%          0      1      420
+    brake_applied        120  28.6%          1      0        0
+
+    Chattering bits: none
+
+    """
+  expect_report(log, "-s", expected, bits)
+}

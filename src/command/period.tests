@@ -238,3 +238,62 @@ test "a turbine whose logger died isn't taken to be running or stopped until --u
       .contains("A             1000          0          0          0\n")
   })
 }
+
+test "of nine turbines that are polled in rounds, one falls silent before --until" with scenarios {
+  // There's a round every 30 s, in which the turbines are polled a second apart.
+  rounds = """
+    0x01 0x01 0x01 0x01 0x01 0x01 0x01 0x01 0x01
+    0x01 0x01 0x01 0x01 0x01 0x01 0x01 0x01 0x01
+    0x01 0x01 0x01 0x01 0x01 0x01 0x01 0x01 0x01
+    0x01 0x01 0x16 0x01 0x01 0x01 0x01 0x01 0x01
+    0x01 0x01 0x14 0x01 0x01 0x00 0x01 0x01 0x01
+    0x01 0x01 0x14 0x01 0x01 0x01 0x01 0x01 0x01
+    0x01 0x01 0x01 0x01 0x01 0x01 0x01 0x01 0x01
+    0x01 0x01 0x01 0x01 0x01 0x00 0x01 0x01 0x20
+    0x01 0x01 0x01 0x01 0x01 0x01 0x01 0x01 0x20
+    0x01 0x01 0x01 0x01 0x01 0x01 0x01 0x01
+    0x18 0x01 0x01 0x01 0x01 0x01 0x01 0x01
+    0x18 0x01 0x01 0x01 0x01 0x01 0x01 0x01
+    """
+  var log = ""
+  for round, row in rounds.lines() {
+    for at, word in row.words().list() {
+      time = "2024-03-01T06:0{round / 2}:{round % 2 * 3}{at}Z"
+      log.add("{time},T0{at + 1},{word}\n")
+    }
+  }
+
+  expected = """
+    Period: 2024-03-01T06:00:00Z to 2024-03-01T06:06:00Z (360 s)
+
+    Time by turbine
+    turbine  running_s  stopped_s  unknown_s  stoppages
+    T01            300         60          0          1
+    T02            359          0          1          0
+    T03            268         90          2          1
+    T04            357          0          3          0
+    T05            356          0          4          0
+    T06            355          0          5          0
+    T07            354          0          6          0
+    T08            353          0          7          0
+    T09            210         30        120          1
+
+    Downtime by cause
+    cause           blamed_s  share  took_over  began  began_s
+    converter_trip        60  33.3%          1      0        0
+    gearbox_hot           60  33.3%          0      1       60
+    grid_loss             30  16.7%          0      1       90
+    overspeed             30  16.7%          0      1       30
+
+    Downtime by turbine and cause
+    turbine  cause           blamed_s   share  took_over  began  began_s
+    T01      gearbox_hot           60  100.0%          0      1       60
+    T03      converter_trip        60   66.7%          1      0        0
+    T03      grid_loss             30   33.3%          0      1       90
+    T09      overspeed             30  100.0%          0      1       30
+
+    Chattering bits: none
+
+    """
+  expect_report(log, "--max-gap 1m --until 2024-03-01T06:06:00Z", expected)
+}

@@ -69,6 +69,21 @@ test "bits that declare no fault are refused before any log is read" with scenar
   })
 }
 
+test "consequences that lead back through a chain are refused at its first line" with scenarios {
+  bits = """
+    0 generating -
+    1 grid_loss 1 converter_trip
+    2 converter_trip 3 brake_applied
+    3 gearbox_hot 2 brake_applied
+    4 brake_applied 9 grid_loss
+    5 overspeed 1
+    """
+  with_farm(bits, () => {
+    expect run_command("bits january")
+      == refused("bits:2: grid_loss is its own consequence, directly or through other faults")
+  })
+}
+
 test "bits that aren't UTF-8 are refused with their line" with scenarios {
   with_farm(() => {
     scenarios.write_file("latin1", concat(["0 grid 1\n1 st", [0xf6], "rung 2\n"]))
@@ -130,6 +145,25 @@ test "records that are out of order within a second are refused" with scenarios 
   })
 }
 
+test "a fraction can't go back from a repeated word's in the log before" with scenarios {
+  first = """
+    2024-03-01T06:00:00.1Z,T01,1
+    2024-03-01T06:10:00.2Z,T01,1
+    2024-03-01T06:10:00.8Z,T01,1
+    2024-03-01T06:10:00.3Z,T02,1
+    """
+  second = """
+    2024-03-01T06:10:00.4Z,T02,1
+    2024-03-01T06:10:00.5Z,T01,0x20
+    """
+  with_farm(() => {
+    scenarios.write_file("first", first)
+    scenarios.write_file("second", second)
+    expect run_command("bits first second")
+      == refused("second:2: this turbine already has a later record, at 2024-03-01T06:10:00Z")
+  })
+}
+
 test "the first record out of order is refused, in either log, and fractions count for no time" (
   seed: u64,
   cut: u16,
@@ -156,6 +190,28 @@ test "the steps before a bad line stay printed" with scenarios {
     expect run_command("bits --stoppages", input: "0,A,0x2\n1,A\n2,A,0\n") == CommandResult {
       ..refused("-:2: expected three fields: time,turbine,word"),
       stdout: "1970-01-01T00:00:00Z  A  found stopped by grid_loss\n",
+    }
+  })
+}
+
+test "a word of over 64 bits is refused, and no later step is listed" with scenarios {
+  log = """
+    2024-03-01T06:00:00Z,T01,1
+    2024-03-01T06:05:00Z,T01,0x20
+    2024-03-01T06:10:00Z,T01,1
+    2024-03-01T06:15:00Z,T01,0x10000000000000000
+    2024-03-01T06:20:00Z,T01,0x8
+    """
+  steps = """
+    2024-03-01T06:05:00Z  T01  stopped by overspeed
+    2024-03-01T06:10:00Z  T01  restarted after 300 s, first cause overspeed
+
+    """
+  with_farm(() => {
+    scenarios.write_file("log", log)
+    expect run_command("bits log -s") == CommandResult {
+      ..refused("log:4: expected a word of up to 64 bits, such as 0x1f, 0b11111 or 31"),
+      stdout: steps,
     }
   })
 }
