@@ -7,8 +7,9 @@ import ./legend { Legend }
 import ./records { Record }
 import ./seconds { Fraction, Second, is_earlier_in_second, no_fraction }
 import ./turbine { Event, Turbine }
+import ./turbine_names
 
-pub type Refusal = unreadable(records.Problem) | bad_name | padded_name | out_of_order(Second)
+pub type Refusal = unreadable(records.Problem) | bad_name(turbine_names.Flaw) | out_of_order(Second)
 
 pub data BadLine { line: Int, refusal: Refusal }
 
@@ -423,7 +424,7 @@ fn Fleet.enroll(edit self, first: Record) -> Int {
 
   position = @members.size
   @members.push(Member {
-    name: check_name(first.turbine),
+    name: turbine_names.parse(first.turbine) catch flaw { fail Refusal.bad_name(flaw) },
     turbine: Box.of(
       Turbine(@legend, @settle, @threshold, @is_monthly, first.time, first.word, edit @events)
     ),
@@ -485,16 +486,3 @@ pub fn Fleet.finish(take self, until: Second?, tell: fn(Str, Event)) -> Findings
 
   Findings { legend: @legend, start, end, members, undeclared: @seen & ~@legend.declared }
 }
-
-fn check_name(bytes: [u8]) -> Text {
-  name = bytes.utf8() else fail Refusal.bad_name
-  if name.is_empty() or name.chars.any(c => c.is_unsafe_to_print()) { fail Refusal.bad_name }
-
-  // Such a name would get a row of its own, which looks like another turbine's.
-  chars = name.char_list()
-  if is_blank(chars[0]) or is_blank(chars[chars.size - 1]) { fail Refusal.padded_name }
-  name
-}
-
-// Unicode doesn't count the two spaces that have no width as white space.
-fn is_blank(c: Char) -> Bool { c.is_space() or c is '\u{200b}' | '\u{feff}' }

@@ -207,9 +207,7 @@ fn read_log(take inquiry: Inquiry, name: Str, path: Path?) -> Inquiry {
   read_input(inquiry, path) catch fleet.BadLine(bad) {
     reason: Text = match bad.refusal {
       :unreadable(problem) => problem.message
-      :bad_name => "a turbine's name has to be printable UTF-8, and not empty"
-      :padded_name =>
-        "a turbine's name can't begin or end with a space, even one that can't be seen"
+      :bad_name(flaw) => flaw.message
       :out_of_order(latest) =>
         "this turbine already has a later record, at {seconds.format(latest)}"
     }
