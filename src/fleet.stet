@@ -4,7 +4,7 @@ import ./chatter { Threshold }
 import ./digest { Digest }
 import ./stories { Entry, Reading }
 import ./legend { Legend }
-import ./records { Record }
+import ./records
 import ./seconds { Fraction, Second, is_earlier_in_second, no_fraction }
 import ./turbine { Event, Turbine }
 import ./turbine_names
@@ -28,10 +28,6 @@ pub type Fleet {
   is_monthly: Bool,
   members: List<Member> = [],
   positions: Map<List<u8>, Int> = Map(),
-  // The position of the last turbine that was looked up, and for each turbine, the one that last
-  // followed it.
-  last: Int = 0,
-  followers: List<Int> = [],
   // For each of this log's digesters, the positions of the turbines that it has numbered.
   numberings: List<List<Int>> = [],
   line_count: Int = 0,
@@ -246,11 +242,7 @@ pub fn Fleet.add(edit self, digest: Digest, tell: fn(Str, Event)) {
     if entry.turbine == @numberings[digest.source].size {
       name = digest.names.get(met) else panic("each new turbine has a name")
       met += 1
-      position = @find_or_enroll(Record {
-        time: entry.time,
-        turbine: name,
-        word: entry.word,
-      }) catch refusal {
+      position = @find_or_enroll(name, entry) catch refusal {
         fail BadLine { line: @line_count + entry.line, refusal }
       }
 
@@ -386,52 +378,33 @@ inline fn Fleet.observe(
   @events.clear()
 }
 
-// Logs tend to go through their turbines in the same order each time, or to stay on one, so a guess
-// saves nearly all of the hashing.
-inline fn Fleet.find_or_enroll(edit self, record: Record) -> Int {
-  spec before = (old self).account(record.turbine)
-  claim if succeeds { @positions.get(record.turbine) == result }
+// Returns the position of the turbine with this name. If it's new, it starts from this entry.
+fn Fleet.find_or_enroll(edit self, name: [u8], first: Entry) -> Int {
+  spec before = (old self).account(name)
+  claim if succeeds { @positions.get(name) == result }
   claim if succeeds {
-    @account(record.turbine)
-      == if before.is_open {
-        before
-      } else {
-        before.after_record(record.time, record.word, @terms())
-      }
+    @account(name)
+      == if before.is_open { before } else { before.after_record(first.time, first.word, @terms()) }
   }
 
   claim every other: List<u8> {
-    other == record.turbine or @account(other) == (old self).account(other)
+    other == name or @account(other) == (old self).account(other)
   }
 
-  claim every name: List<u8> {
-    if (old @positions).get(name) is some(at) { @positions.get(name) == at }
+  claim every other: List<u8> {
+    if (old @positions).get(other) is some(at) { @positions.get(other) == at }
   }
 
-  if @followers.get(@last) is some(guess) and @members[guess].name.bytes == record.turbine {
-    @last = guess
-    return guess
-  }
-
-  position = @positions.get(record.turbine) else @enroll(record)
-  @followers[@last] = position
-  @last = position
-  position
-}
-
-fn Fleet.enroll(edit self, first: Record) -> Int {
-  proved require not @positions.has(first.turbine)
-
+  if @positions.get(name) is some(known) { return known }
   position = @members.size
   @members.push(Member {
-    name: turbine_names.parse(first.turbine) catch flaw { fail Refusal.bad_name(flaw) },
+    name: turbine_names.parse(name) catch flaw { fail Refusal.bad_name(flaw) },
     turbine: Box.of(
       Turbine(@legend, @settle, @threshold, @is_monthly, first.time, first.word, edit @events)
     ),
   })
 
-  @positions[first.turbine] = position
-  @followers.push(position)
+  @positions[name] = position
   position
 }
 
