@@ -1,4 +1,6 @@
 // Hands each record to its turbine, and at the end gives them all the same period.
+part proofs/fleet
+
 import ./accounts { Account, Terms }
 import ./chatter { Threshold }
 import ./digest { Digest }
@@ -42,11 +44,6 @@ pub type Fleet {
     every position in numbering { 0 <= position < @members.size }
   }
 
-spec fn is_index(positions: Map<List<u8>, Int>, members: [Member]) -> Bool {
-  (every at, member in members { positions.get(member.name.bytes) == at })
-    and every name, at in positions { 0 <= at < members.size and members[at].name.bytes == name }
-}
-
 pub spec fn Fleet.terms(self) -> Terms { Terms { faults: @legend.faults, max_gap: @max_gap } }
 
 // The totals of the turbine with this name.
@@ -79,51 +76,6 @@ pub spec fn Fleet.has_counted(self, before: Fleet, names: [List<u8>], records: [
     @account(names[number])
       == accounts.of_records(before.account(names[number]), records, number, @terms())
   }) and every other: List<u8> { names.has(other) or @account(other) == before.account(other) }
-}
-
-pub proof fn entering_counts_all(fleet: Fleet, before: Fleet, digest: Digest) {
-  spec names = digest.all_names()
-
-  require digest.has_distinct_names(), digest.trail.is_all_told_by(digest.entries, fleet.max_gap)
-  require fleet.has_entered(before, names, digest.trail.used + digest.entries)
-
-  claim fleet.has_counted(before, names, digest.trail.records)
-
-  prove every number in 0..names.size {
-    fleet.account(names[number]) == accounts.of_records(
-      before.account(names[number]),
-      digest.trail.records,
-      number,
-      fleet.terms(),
-    )
-  } by {
-    start = before.account(names[number])
-    accounts.entries_join(start, digest.trail.used, digest.entries, number, fleet.terms())
-    accounts.entries_are_enough(start, digest.trail, digest.entries, u32(number), fleet.terms())
-  }
-}
-
-// Two digests in a row are as good as one.
-pub proof fn digests_join(first: Fleet, middle: Fleet, last: Fleet, digest: Digest) {
-  spec names = digest.all_names()
-  spec used = digest.trail.used
-
-  require digest.has_distinct_names(), middle.terms() == last.terms()
-  require middle.has_entered(first, digest.earlier_names, used)
-  require last.has_entered(middle, names, digest.entries)
-
-  claim last.has_entered(first, names, used + digest.entries)
-
-  prove every number in 0..names.size {
-    last.account(names[number]) == accounts.of_entries(
-      first.account(names[number]),
-      used + digest.entries,
-      number,
-      last.terms(),
-    )
-  } by {
-    accounts.entries_join(first.account(names[number]), used, digest.entries, number, last.terms())
-  }
 }
 
 // What's known once the last record has been read.
@@ -290,57 +242,6 @@ simd fn Fleet.change_statuses(edit self, source: Size, entries: [Entry]) -> Size
 
   @seen = seen
   count
-}
-
-spec fn is_one_to_one(numbering: [Int]) -> Bool {
-  every j in 0..numbering.size {
-    every i in 0..j { numbering[i] != numbering[j] }
-  }
-}
-
-// Like `has_entered`, by position, for entries whose turbines have all been numbered.
-spec fn have_entered(
-  members: [Member],
-  before: [Member],
-  numbering: [Int],
-  entries: [Entry],
-  terms: Terms,
-) -> Bool {
-  members.size == before.size
-    and (every at in 0..members.size {
-      members[at].name == before[at].name
-        and members[at].turbine.legend.faults == before[at].turbine.legend.faults
-        and (numbering.has(at) or members[at].turbine.account() == before[at].turbine.account())
-    })
-    and (every entry in entries { entry.turbine < numbering.size })
-    and (not is_one_to_one(numbering) or every number, at in numbering {
-      0 <= at < members.size
-        and members[at].turbine.account()
-          == accounts.of_entries(before[at].turbine.account(), entries, number, terms)
-    })
-}
-
-// What holds by position holds by name. The last names may have no number yet.
-proof fn positions_are_names(
-  fleet: Fleet,
-  before: Fleet,
-  numbering: [Int],
-  names: [List<u8>],
-  entries: [Entry],
-) {
-  require fleet.positions == before.positions, numbering.size <= names.size
-  require every number, at in numbering { fleet.positions.get(names[number]) == at }
-  require every j in 0..names.size {
-    every i in 0..j { names[i] != names[j] }
-  }
-
-  require is_one_to_one(numbering)
-  require have_entered(fleet.members, before.members, numbering, entries, fleet.terms())
-  claim fleet.has_entered(before, names, entries)
-
-  prove every name: List<u8> {
-    names[..numbering.size].has(name) or fleet.account(name) == before.account(name)
-  }
 }
 
 inline fn Fleet.observe(
