@@ -1,7 +1,8 @@
 // What a turbine's totals have to be, given all of its records, and why its entries give the same.
 part proofs/accounts
 
-import ./stories { Entry, Reading, Story, Trail, Turn }
+import ./entry { Entry }
+import ./stories { Reading, Story, Trail, Turn }
 
 pub spec data Terms { faults: u64, max_gap: Int }
 
@@ -45,15 +46,15 @@ pub spec fn of_records(start: Account, records: [Reading], turbine: Int, terms: 
 
 pub spec fn Account.only_changes_statuses(self, entry: Entry, terms: Terms) -> Bool {
   @is_open
-    and entry.line == 0
+    and not entry.is_break()
     and entry.word != @word
     and entry.word & terms.faults == @word & terms.faults
 }
 
-// What the fleet does. It trusts an entry whose `line` is 0, and lets the time fall behind while
+// What the fleet does. It trusts an entry that follows on, and lets the time fall behind while
 // only statuses change.
 pub spec fn Account.after_entry(self, entry: Entry, terms: Terms) -> Account {
-  if entry.line != 0 or not @is_open { return @after_record(entry.time, entry.word, terms) }
+  if entry.is_break() or not @is_open { return @after_record(entry.time, entry.word, terms) }
   if @only_changes_statuses(entry, terms) { return Account { ..self, word: entry.word } }
   Account { ..@held_until(entry.time, terms), word: entry.word }
 }

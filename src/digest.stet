@@ -3,19 +3,20 @@
 // Most records repeat their turbine's last word, soon enough that there's no gap. Such a record
 // only moves the turbine's time on, which its next one does too, so it can be left out. Telling
 // which they are takes nothing from outside the stretch.
+import ./entry { Entry }
 import ./facts { holds }
 import ./records { Record, name_in }
 import ./rounds { Rota }
 import ./scanner { Scanner }
 import ./seconds { Fraction, is_earlier_in_second, no_fraction }
-import ./stories { Entry, Trail }
+import ./stories { Trail }
 import ./tracks { Track, absent, tail_width, window }
 
 pub data Digest {
   // The digester that it came from.
   source: Size = 0,
   entries: List<Entry> = [],
-  // The fraction of each entry that has a `line` or catches up, at that entry's position. They're
+  // The fraction of each break and each catch-up, at that entry's position. They're
   // kept apart, and the list may stop short, so that they cost nothing in a log that has none.
   fractions: List<Fraction> = [],
   // The turbines that its digester had numbered already, and the names of those it first met here.
@@ -114,7 +115,7 @@ pub type Digester {
   claim @tracks.size == @numbers.size
   claim every number, entry in @numbers.entry_list() { entry.value == number }
 
-// Whether it's partway through the stretch that this digest is of. Then an entry's `line` is 0 only
+// Whether it's partway through the stretch that this digest is of. Then an entry follows on only
 // if there was no gap or step back before it, and only repeats have been left out.
 pub spec fn Digester.is_in_step(self, digest: Digest) -> Bool {
   digest.line_count >= 0
@@ -257,13 +258,13 @@ type GapLimit = ProofOnly<Int>
 inline fn Digest.keep(edit self, entry: Entry, limit: GapLimit) {
   spec heard = old @trail.heard(entry.turbine, limit)
   proved require @trail.is_told_by(@entries, limit)
-  proved require entry.line != 0 or heard.is_followed_at(entry.time, limit)
-  proved require entry.line == 0 or @trail.told(@entries, entry.turbine) == heard
+  proved require entry.is_break() or heard.is_followed_at(entry.time, limit)
+  proved require not entry.is_break() or @trail.told(@entries, entry.turbine) == heard
   claim @trail.is_told_by(@entries, limit)
   claim @trail.is_next(old @trail, entry.turbine, entry.time, entry.word, limit)
 
   @entries.push(entry)
-  @trail = proof_only(@trail.noting(entry.turbine, entry.time, entry.word, entry.line != 0))
+  @trail = proof_only(@trail.noting(entry.turbine, entry.time, entry.word, entry.is_break()))
 }
 
 inline fn Digest.leave_out(edit self, turbine: u32, time: Int, word: u64, limit: GapLimit) {
@@ -286,8 +287,7 @@ inline fn Digest.catch_up(edit self, track: Track, turbine: u32, limit: GapLimit
     other == turbine or @trail.told(@entries, other) == @trail.told(old @entries, other)
   }
 
-  entry = Entry { time: track.time, word: track.word, turbine, line: 0 }
-  @entries.push(entry)
+  @entries.push(Entry(track.time, track.word, turbine, :catch_up))
   @note_fraction(track.fraction)
 }
 
@@ -341,10 +341,10 @@ fn Digester.add_line(edit self, line: [u8], edit digest: Digest) {
   edit track = @tracks[turbine]
   if not follows_on(track, time, fraction, @max_gap) {
     digest.break_off(track, turbine, edit @present, limit)
-    digest.keep(Entry { time, word, turbine, line: u32(digest.line_count) }, limit)
+    digest.keep(Entry(time, word, turbine, :break_at(digest.line_count)), limit)
     digest.note_fraction(fraction)
   } else if word != track.word {
-    digest.keep(Entry { time, word, turbine, line: 0 }, limit)
+    digest.keep(Entry(time, word, turbine, :new_word), limit)
   } else {
     digest.leave_out(turbine, time, word, limit)
   }
@@ -430,11 +430,11 @@ simd fn Digester.skim(edit self, text: [u8], start: Size, edit digest: Digest) -
       before = copy track
       if is_new and not track.read_word(line, pattern.size) { break }
       digest.break_off(before, turbine, edit @present, limit)
-      digest.keep(Entry { time, word: track.word, turbine, line: u32(line_count + 1) }, limit)
+      digest.keep(Entry(time, track.word, turbine, :break_at(line_count + 1)), limit)
       digest.note_fraction(fraction)
     } else if is_new {
       if not track.read_word(line, pattern.size) { break }
-      digest.keep(Entry { time, word: track.word, turbine, line: 0 }, limit)
+      digest.keep(Entry(time, track.word, turbine, :new_word), limit)
     } else {
       digest.leave_out(turbine, time, track.word, limit)
     }

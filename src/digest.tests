@@ -19,8 +19,14 @@ fn padded(lines: [Str]) -> Text {
 
 test "a record is kept if it's a turbine's first or last, has a new word or borders a gap" {
   log = padded(["00:00Z,A,0", "00:10Z,A,0", "00:20Z,A,1", "00:30Z,A,1", "00:40Z,A,1", "02:00Z,A,1"])
-  expect whole(log, 60).entries.map(entry => (entry.time % 3600, Int(entry.word), Int(entry.line)))
-    == [(0, 0, 1), (20, 1, 0), (40, 1, 0), (120, 1, 6), (120, 1, 0)]
+  expect whole(log, 60).entries.map(entry => (entry.time % 3600, Int(entry.word), entry.kind()))
+    == [
+      (0, 0, :break_at(1)),
+      (20, 1, :new_word),
+      (40, 1, :catch_up),
+      (120, 1, :break_at(6)),
+      (120, 1, :catch_up),
+    ]
 }
 
 test "known turbines' lines are skimmed, in any order and with any word" {

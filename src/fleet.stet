@@ -4,10 +4,11 @@ part proofs/fleet
 import ./accounts { Account, Terms }
 import ./chatter { Threshold }
 import ./digest { Digest }
-import ./stories { Entry, Reading }
+import ./entry { Entry }
 import ./legend { Legend }
 import ./records
 import ./seconds { Fraction, Second, is_earlier_in_second, no_fraction }
+import ./stories { Reading }
 import ./turbine { Event, Turbine }
 import ./turbine_names
 
@@ -19,7 +20,7 @@ pub data BadLine { line: Int, refusal: Refusal }
 pub data EndsTooEarly { latest: Second }
 
 // A turbine takes 4 KB, so it's boxed, and isn't moved when the list grows or is sorted.
-// Whenever an entry with a `line` comes, `fraction` is that of the turbine's previous record.
+// Whenever a break comes, `fraction` is that of the turbine's previous record.
 pub data Member { name: Text, turbine: Box<Turbine>, fraction: Fraction = no_fraction }
 
 pub type Fleet {
@@ -194,9 +195,7 @@ pub fn Fleet.add(edit self, digest: Digest, tell: fn(Str, Event)) {
     if entry.turbine == @numberings[digest.source].size {
       name = digest.names.get(met) else panic("each new turbine has a name")
       met += 1
-      position = @find_or_enroll(name, entry) catch refusal {
-        fail BadLine { line: @line_count + entry.line, refusal }
-      }
+      position = @find_or_enroll(name, entry) catch refusal { fail @bad_line(entry, refusal) }
 
       @numberings[digest.source].push(position)
     }
@@ -219,7 +218,7 @@ simd fn Fleet.change_statuses(edit self, source: Size, entries: [Entry]) -> Size
   spec terms = (old self).terms()
   claim result <= entries.size
   claim have_entered(@members, old @members, numbering, entries[..result], terms)
-  claim if entries.get(result) is some(next) and next.line == 0 {
+  claim if entries.get(result) is some(next) and not next.is_break() {
     next.turbine < numbering.size
       and not @members[numbering[next.turbine]].turbine.account().only_changes_statuses(next, terms)
   }
@@ -232,7 +231,7 @@ simd fn Fleet.change_statuses(edit self, source: Size, entries: [Entry]) -> Size
     invariant count == at
     invariant have_entered(members, old @members, numbering, entries[..at], terms)
 
-    if entry.line != 0 { break }
+    if entry.is_break() { break }
     edit turbine = members[positions[entry.turbine]].turbine
     if entry.word == turbine.word or entry.word & faults != turbine.word & faults { break }
     turbine.change_statuses(entry.time, entry.word)
@@ -264,15 +263,16 @@ inline fn Fleet.observe(
 
   edit member = @members[position]
   latest = member.turbine.ledger.end
-  if entry.time < latest
-      or (is_earlier_in_second(entry.time, fraction, latest, member.fraction) and entry.line != 0) {
-    fail BadLine { line: @line_count + entry.line, refusal: :out_of_order(latest) }
+  if entry.is_break()
+      and (entry.time < latest
+        or is_earlier_in_second(entry.time, fraction, latest, member.fraction)) {
+    fail @bad_line(entry, :out_of_order(latest))
   }
 
   member.fraction = fraction
 
   // A new turbine sees its first record again here, which changes nothing.
-  max_gap = if entry.line == 0 { Int.max_value() } else { @max_gap }
+  max_gap = if entry.is_break() { @max_gap } else { Int.max_value() }
   member.turbine.observe(entry.time, entry.word, max_gap, edit @events)
   @seen |= entry.word
   for event in @events { tell(member.name, event) }
@@ -307,6 +307,12 @@ fn Fleet.find_or_enroll(edit self, name: [u8], first: Entry) -> Int {
 
   @positions[name] = position
   position
+}
+
+fn Fleet.bad_line(self, entry: Entry, refusal: Refusal) -> BadLine {
+  :break_at(line) =
+    entry.kind() else panic("a digester makes a break of any record that may be bad")
+  BadLine { line: @line_count + line, refusal }
 }
 
 // `until` counts as one more record with the last word, so a gap before it is unknown.

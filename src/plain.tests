@@ -5,7 +5,7 @@ import random
 import ./bits_file
 import ./chatter { Threshold }
 import ./digest { Digest }
-import ./stories { Entry }
+import ./entry { Entry }
 import ./fleet { BadLine, Fleet }
 import ./months
 import ./records
@@ -45,7 +45,7 @@ pub fn digests(log: [u8]) -> List<Digest> {
     record = parsed else return Digest { source, line_count: 1 }
     Digest {
       source,
-      entries: [Entry { time: record.time, word: record.word, turbine: 0, line: 1 }],
+      entries: [Entry(record.time, record.word, turbine: 0, :break_at(1))],
       fractions: [record.fraction],
       names: [copy record.turbine],
       line_count: 1,

@@ -7,11 +7,12 @@
 part proofs/rounds
 
 import masks
+import ./entry { Entry }
 import ./records { name_in }
 import ./scanner
 import ./seconds { Fraction }
 import ./stamps { Pattern }
-import ./stories { Entry, Trail }
+import ./stories { Trail }
 import ./tracks { Track, tail_width, window }
 import ./words { Bit }
 
@@ -451,7 +452,7 @@ inline fn Rota.read_changes(
       prove known[turbine].owns(tail)
       bench.words[seat] = word
       bench.tails[seat].copy_from(tail)
-      entry = Entry { time: read_time(pattern, round, offset), word, turbine, line: 0 }
+      entry = Entry(read_time(pattern, round, offset), word, turbine, :new_word)
       proof may_change(poll, @row.words, trail, entries, first + seat, entry)
       entries.push(entry)
       trail = proof_only(trail.noting(turbine, entry.time, word, is_made_break: false))

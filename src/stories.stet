@@ -2,13 +2,7 @@
 //
 // A turbine's story is what's left of its records without their repeats. It can be worked out from
 // the records, or from the entries, and a digester has to prove that the two are the same.
-import ./seconds { Second }
-
-// A record of the turbine with this number. Each digester numbers the turbines as it meets them.
-//
-// `line` is 0 if the turbine's records are known to be in order, with no gap, since its last entry.
-// Otherwise no record was left out since then, and `line` is this one's, counting from 1.
-pub data Entry { time: Second, word: u64, turbine: u32, line: u32 }
+import ./entry { Entry }
 
 // Any record that a digester has read, whether or not it made an entry of it. It may make a break
 // of any record, as it does of one whose fraction goes back, since the fleet checks those itself.
@@ -48,7 +42,7 @@ pub spec fn Story.after_record(self, record: Reading, max_gap: Int) -> Story {
 // its ledger behind.
 pub spec fn Story.after_entry(self, entry: Entry) -> Story {
   (time, word) = (Int(entry.time), entry.word)
-  if entry.line != 0 {
+  if entry.is_break() {
     return Story {
       turns: @turns + [Turn { time, word, is_break: true, previous: @time }],
       word,

@@ -280,7 +280,7 @@ proof fn may_change(
 ) {
   require 0 <= at < poll.turbines.size
   require poll.has_no_gap(), poll.has_reached(at, words, trail, entries)
-  require entry.turbine == poll.turbines[at], entry.time == poll.now[at], entry.line == 0
+  require entry.turbine == poll.turbines[at], entry.time == poll.now[at], not entry.is_break()
   claim poll.has_reached(
     at + 1,
     words.with_item_at(at, entry.word),
