@@ -9,7 +9,7 @@ import ./legend { Legend }
 import ./records
 import ./seconds { Fraction, Second, is_earlier_in_second, no_fraction }
 import ./stories { Reading }
-import ./turbine { Event, Turbine }
+import ./turbine { Event, Gap, Turbine }
 import ./turbine_names
 
 pub type Refusal = unreadable(records.Problem) | bad_name(turbine_names.Flaw) | out_of_order(Second)
@@ -272,8 +272,8 @@ inline fn Fleet.observe(
   member.fraction = fraction
 
   // A new turbine sees its first record again here, which changes nothing.
-  max_gap = if entry.is_break() { @max_gap } else { Int.max_value() }
-  member.turbine.observe(entry.time, entry.word, max_gap, edit @events)
+  gap: Gap = if entry.is_break() { :if_over(@max_gap) } else { :ruled_out }
+  member.turbine.observe(entry.time, entry.word, gap, edit @events)
   @seen |= entry.word
   for event in @events { tell(member.name, event) }
   @events.clear()
@@ -353,14 +353,13 @@ pub fn Fleet.finish(take self, until: Second?, tell: fn(Str, Event)) -> Findings
   latest = try members.map(member => member.turbine.ledger.end).max()
   end = until else latest
   if latest > end { fail EndsTooEarly { latest } }
-  max_hold = until.map(_ => @max_gap)
   for at, edit member in members {
     invariant every done in members[..at] {
       done.turbine.ledger.start == start and done.turbine.ledger.end == end
     }
 
     var events = List<Event>()
-    member.turbine.close(start, end, max_hold, edit events)
+    member.turbine.close(start, end, @max_gap, holds_last_word: until is not none, edit events)
     for event in events { tell(member.name, event) }
   }
 

@@ -22,6 +22,11 @@ pub type Step =
 
 pub data Event { time: Second, step: Step }
 
+// Whether there's a gap before a record.
+pub type Gap =
+  | if_over(Size)  // There is if more than this many seconds have passed since the last one.
+  | ruled_out      // There isn't, however long it's been, as only repeats were left out between.
+
 pub type Turbine {
   pub readonly legend: Frozen<Legend>,
   // For this many seconds after a stoppage's first record, its first cause can be corrected.
@@ -155,17 +160,17 @@ pub fn Turbine.new(
   turbine
 }
 
-// Takes the next record. The last one's word held until now, unless that's more than max_gap ago.
+// Takes the next record. The last one's word held until now, unless there's a gap between them.
 pub inline fn Turbine.observe(
   edit self,
   time: Second,
   word: u64,
-  max_gap: Int,
+  gap: Gap,
   edit events: List<Event>,
 ) {
   require time >= @ledger.end
   spec elapsed = time - old @ledger.end
-  spec is_gap = elapsed > max_gap
+  spec is_gap = gap is :if_over(most) and elapsed > most
   spec was_stopped = old (@word & @legend.faults) != 0
   claim identical(@legend, old @legend) and @settle == old @settle
   claim @word == word and @ledger.start == old @ledger.start and @ledger.end == time
@@ -329,7 +334,7 @@ pub inline fn Turbine.observe(
     @diary is not none
   }
 
-  if time - @ledger.end > max_gap {
+  if gap is :if_over(max_gap) and time - @ledger.end > max_gap {
     @stop_watching(is_period_over: false, edit events)
     @ledger.extend(time, :unknown)
     @change_word(word, was_watched: false, edit events)
@@ -356,18 +361,19 @@ pub fn Turbine.kept_diary(self) -> read Diary {
   @diary else panic("a diary was asked for, and there aren't too many months")
 }
 
-// Ends the records. The last word holds until the period's end, if there's a `max_hold` and that's
-// no further away. All other time outside the records is unknown.
+// Ends the records. With `holds_last_word`, that word holds until the period's end, unless there's
+// a gap between them. All other time outside the records is unknown.
 pub fn Turbine.close(
   edit self,
   start: Second,
   end: Second,
-  max_hold: Size?,
+  max_gap: Size,
+  holds_last_word: Bool,
   edit events: List<Event>,
 ) {
   require start <= @ledger.start, end >= @ledger.end
   spec last = old @ledger.end
-  spec reaches_end = max_hold is some(most) and end - last <= most
+  spec reaches_end = holds_last_word and end - last <= max_gap
   spec held = if reaches_end { end - last } else { 0 }
   spec open = old @stoppage
   claim @ledger.start == start and @ledger.end == end
@@ -404,7 +410,7 @@ pub fn Turbine.close(
 
   // A logger that has died is never credited with more than the limit.
   claim @ledger.running + @ledger.stopped
-    <= old (@ledger.running + @ledger.stopped) + (max_hold else 0)
+    <= old (@ledger.running + @ledger.stopped) + if holds_last_word { max_gap } else { 0 }
 
   // Nothing rises, falls, takes over or begins. The only step is the end of an open stoppage.
   claim identical(@chatter, old @chatter) and @took_over == old @took_over
@@ -424,8 +430,8 @@ pub fn Turbine.close(
     @began[bit] - old @began[bit] == if open?.first_cause == bit { 1 } else { 0 }
   }
 
-  is_held = max_hold is some(limit) and end - @ledger.end <= limit
-  if is_held { @observe(end, @word, Int.max_value(), edit events) }
+  is_held = holds_last_word and end - @ledger.end <= max_gap
+  if is_held { @observe(end, @word, gap: :ruled_out, edit events) }
   @stop_watching(is_period_over: is_held, edit events)
   @ledger.widen(start, end)
 }

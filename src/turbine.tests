@@ -22,9 +22,12 @@ fn follow(
     u64(records[0].1),
     edit events,
   )
-  for (time, word) in records[1..] { turbine.observe(time, u64(word), max_gap, edit events) }
-  max_hold: Size? = if until is none { none } else { max_gap }
-  turbine.close(turbine.ledger.start, until else turbine.ledger.end, max_hold, edit events)
+  for (time, word) in records[1..] {
+    turbine.observe(time, u64(word), :if_over(max_gap), edit events)
+  }
+
+  (start, end) = (turbine.ledger.start, until else turbine.ledger.end)
+  turbine.close(start, end, max_gap, holds_last_word: until is not none, edit events)
   (turbine, events.map(event => (Int(event.time), event.step)))
 }
 

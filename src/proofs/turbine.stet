@@ -29,7 +29,7 @@ pub fn shortcuts_change_nothing(
   claim result
 
   var plain = copy turbine, plain_events = List<Event>()
-  plain.observe(first.0, first.1, Int.max_value(), edit plain_events)
+  plain.observe(first.0, first.1, gap: :ruled_out, edit plain_events)
   var fast = copy turbine, fast_events = List<Event>()
   if first.1 != fast.word { fast.change_statuses(first.0, first.1) }
   prove plain.stoppage == fast.stoppage and plain_events == fast_events
@@ -43,8 +43,8 @@ pub fn shortcuts_change_nothing(
     not has(fast.legend.faults, bit) or plain.on_since[bit] == fast.on_since[bit]
   }
 
-  plain.observe(second.0, second.1, Int.max_value(), edit plain_events)
-  fast.observe(second.0, second.1, Int.max_value(), edit fast_events)
+  plain.observe(second.0, second.1, gap: :ruled_out, edit plain_events)
+  fast.observe(second.0, second.1, gap: :ruled_out, edit fast_events)
   prove plain.stoppage == fast.stoppage
   prove plain.ledger == fast.ledger
   prove plain.began == fast.began and plain.took_over == fast.took_over
@@ -62,11 +62,11 @@ pub fn shortcuts_change_no_month(
   claim result
 
   var plain = copy turbine, fast = copy turbine, events = List<Event>()
-  plain.observe(first.0, first.1, Int.max_value(), edit events)
+  plain.observe(first.0, first.1, gap: :ruled_out, edit events)
   if first.1 != fast.word { fast.change_statuses(first.0, first.1) }
   prove plain.stoppage == turbine.stoppage
-  plain.observe(second.0, second.1, Int.max_value(), edit events)
-  fast.observe(second.0, second.1, Int.max_value(), edit events)
+  plain.observe(second.0, second.1, gap: :ruled_out, edit events)
+  fast.observe(second.0, second.1, gap: :ruled_out, edit events)
   proof_only(
     if plain.stoppage == fast.stoppage and plain.diary is some(one) and fast.diary is some(other) {
       one.is_like(other)
@@ -107,7 +107,7 @@ pub fn any_settling_stays_alike(
   take other: Turbine,
   time: Second,
   word: u64,
-  max_gap: Int,
+  gap: Gap,
   is_shortcut: Bool,
 ) -> ProofOnly<Bool> {
   proved require one.blames_like(other)
@@ -118,8 +118,8 @@ pub fn any_settling_stays_alike(
     one.change_statuses(time, word)
     other.change_statuses(time, word)
   } else {
-    one.observe(time, word, max_gap, edit events)
-    other.observe(time, word, max_gap, edit events)
+    one.observe(time, word, gap, edit events)
+    other.observe(time, word, gap, edit events)
 
     // These steps keep the search short.
     prove every bit in 0..bit_count { one.on_since[bit] == other.on_since[bit] }
@@ -135,14 +135,15 @@ pub fn any_settling_ends_alike(
   take other: Turbine,
   start: Second,
   end: Second,
-  max_hold: Size?,
+  max_gap: Size,
+  holds_last_word: Bool,
 ) -> ProofOnly<Bool> {
   proved require one.blames_like(other)
   claim result
 
   var events = List<Event>()
-  one.close(start, end, max_hold, edit events)
-  other.close(start, end, max_hold, edit events)
+  one.close(start, end, max_gap, holds_last_word, edit events)
+  other.close(start, end, max_gap, holds_last_word, edit events)
   proof_only(one.blames_like(other))
 }
 
@@ -153,14 +154,14 @@ pub fn any_diary_stays_alike(
   take other: Turbine,
   time: Second,
   word: u64,
-  max_gap: Int,
+  gap: Gap,
 ) -> ProofOnly<Bool> {
   proved require one.is_like(other)
   claim result
 
   var events = List<Event>(), other_events = List<Event>()
-  one.observe(time, word, max_gap, edit events)
-  other.observe(time, word, max_gap, edit other_events)
+  one.observe(time, word, gap, edit events)
+  other.observe(time, word, gap, edit other_events)
   prove every bit in 0..bit_count {
     not has(one.legend.faults, bit) or one.on_since[bit] == other.on_since[bit]
   }
@@ -176,14 +177,15 @@ pub fn any_diary_ends_alike(
   take other: Turbine,
   start: Second,
   end: Second,
-  max_hold: Size?,
+  max_gap: Size,
+  holds_last_word: Bool,
 ) -> ProofOnly<Bool> {
   proved require one.is_like(other)
   claim result
 
   var events = List<Event>(), other_events = List<Event>()
-  one.close(start, end, max_hold, edit events)
-  other.close(start, end, max_hold, edit other_events)
+  one.close(start, end, max_gap, holds_last_word, edit events)
+  other.close(start, end, max_gap, holds_last_word, edit other_events)
   proof_only(one.is_like(other) and events == other_events)
 }
 
@@ -212,7 +214,7 @@ pub fn interruptions_change_no_charge(
         turbine.charge_on_return(start.holder) == start.charged
       }
 
-    turbine.observe(time, word, Int.max_value(), edit events)
+    turbine.observe(time, word, gap: :ruled_out, edit events)
   }
 
   proof_only(
