@@ -8,7 +8,7 @@ import ./facts { holds }
 import ./records { Record, name_in }
 import ./rounds { Rota }
 import ./scanner { Scanner }
-import ./seconds { Fraction, is_earlier_in_second, no_fraction }
+import ./seconds { Fraction, Instant, no_fraction }
 import ./stories { Trail }
 import ./tracks { Track, absent, tail_width, window }
 
@@ -16,8 +16,8 @@ pub data Digest {
   // The digester that it came from.
   source: Size = 0,
   entries: List<Entry> = [],
-  // The fraction of each break and each catch-up, at that entry's position. They're
-  // kept apart, and the list may stop short, so that they cost nothing in a log that has none.
+  // The fraction of each entry that's a boundary, at that entry's position. They're kept apart, and
+  // the list may stop short, so that they cost nothing in a log that has none.
   fractions: List<Fraction> = [],
   // The turbines that its digester had numbered already, and the names of those it first met here.
   earlier_count: Size = 0,
@@ -58,7 +58,12 @@ pub spec fn Digest.is_at_line_start(self) -> Bool {
   @text.size == 0 or @text[@text.size - 1] == '\n'
 }
 
-pub inline fn Digest.fraction(self, at: Int) -> Fraction { @fractions.get(at) else no_fraction }
+// Returns the exact time of the entry at this position. It's only kept for a boundary.
+pub inline fn Digest.instant(self, at: Int) -> Instant {
+  require @entries[at].is_boundary()
+
+  Instant { second: @entries[at].time, fraction: @fractions.get(at) else no_fraction }
+}
 
 // Gives the last entry its fraction.
 inline fn Digest.note_fraction(edit self, fraction: Fraction) {
@@ -296,11 +301,11 @@ inline fn follows_on(track: Track, time: Int, fraction: Fraction, max_gap: Size)
   claim if -(1 << 40) < time < 1 << 40 and track.time > -(1 << 40) {
     result
       == (0 <= time - track.time <= max_gap
-        and not is_earlier_in_second(time, fraction, track.time, track.fraction))
+        and not Instant { second: time, fraction }.is_earlier_in_second(track.instant()))
   }
 
   u64.wrap(time -% track.time) <= u64(max_gap)
-    and not is_earlier_in_second(time, fraction, track.time, track.fraction)
+    and not Instant { second: time, fraction }.is_earlier_in_second(track.instant())
 }
 
 inline fn hint_slot(tail: [u8]) -> Int {

@@ -46,8 +46,14 @@ pub inline fn Entry.kind(self) -> Kind {
 
 pub inline fn Entry.is_break(self) -> Bool { @code >= least_break_code }
 
+// Whether it's a break or a catch-up. A break comes next after one of those, in its turbine's
+// records, unless it's the first of all. So only these need their fractions, for the fleet to check
+// the order.
+pub inline fn Entry.is_boundary(self) -> Bool { @code != new_word_code }
+
 test "an entry gives its kind back" {
   kind = each(Kind.new_word, :catch_up, :break_at(1), :break_at(1 << 31))
   expect Entry(0, 0, 0, kind).kind() == kind
   expect Entry(0, 0, 0, kind).is_break() == (kind is :break_at(_))
+  expect Entry(0, 0, 0, kind).is_boundary() == (kind != :new_word)
 }

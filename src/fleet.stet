@@ -7,7 +7,7 @@ import ./digest { Digest }
 import ./entry { Entry }
 import ./legend { Legend }
 import ./records
-import ./seconds { Fraction, Second, is_earlier_in_second, no_fraction }
+import ./seconds { Instant, Second }
 import ./stories { Reading }
 import ./turbine { Event, Gap, Turbine }
 import ./turbine_names
@@ -19,9 +19,13 @@ pub data BadLine { line: Int, refusal: Refusal }
 // The period was to end before the latest record.
 pub data EndsTooEarly { latest: Second }
 
-// A turbine takes 4 KB, so it's boxed, and isn't moved when the list grows or is sorted.
-// Whenever a break comes, `fraction` is that of the turbine's previous record.
-pub data Member { name: Text, turbine: Box<Turbine>, fraction: Fraction = no_fraction }
+pub data Member {
+  name: Text,
+  // A turbine takes 4 KB, so it's boxed, and isn't moved when the list grows or is sorted.
+  turbine: Box<Turbine>,
+  // The exact time of its latest entry that was a boundary, which the next break can't be before.
+  boundary: Instant,
+}
 
 pub type Fleet {
   legend: Frozen<Legend>,
@@ -190,17 +194,20 @@ pub fn Fleet.add(edit self, digest: Digest, tell: fn(Str, Event)) {
     }
 
     entry = digest.entries.get(at) else break
-    fraction = digest.fraction(at)
-    at += 1
     if entry.turbine == @numberings[digest.source].size {
       name = digest.names.get(met) else panic("each new turbine has a name")
       met += 1
-      position = @find_or_enroll(name, entry) catch refusal { fail @bad_line(entry, refusal) }
+      found = @find_or_enroll(name, entry, digest.instant(at)) catch refusal {
+        fail @bad_line(entry, refusal)
+      }
 
-      @numberings[digest.source].push(position)
+      @numberings[digest.source].push(found)
     }
 
-    @observe(@numberings[digest.source][entry.turbine], entry, fraction, tell)
+    position = @numberings[digest.source][entry.turbine]
+    if entry.is_boundary() { @pass_boundary(position, entry, digest.instant(at)) }
+    @observe(position, entry, tell)
+    at += 1
   }
 
   if met != digest.names.size { panic("each new turbine has an entry") }
@@ -243,13 +250,18 @@ simd fn Fleet.change_statuses(edit self, source: Size, entries: [Entry]) -> Size
   count
 }
 
-inline fn Fleet.observe(
-  edit self,
-  position: Int,
-  entry: Entry,
-  fraction: Fraction,
-  tell: fn(Str, Event),
-) {
+// Refuses a break that's out of order. A digester has checked the order of every other entry.
+inline fn Fleet.pass_boundary(edit self, position: Int, entry: Entry, instant: Instant) {
+  edit member = @members[position]
+  latest = member.turbine.ledger.end
+  if entry.is_break() and (entry.time < latest or instant.is_earlier_in_second(member.boundary)) {
+    fail @bad_line(entry, :out_of_order(latest))
+  }
+
+  member.boundary = instant
+}
+
+inline fn Fleet.observe(edit self, position: Int, entry: Entry, tell: fn(Str, Event)) {
   require 0 <= position < @members.size
   spec name = old @members[position].name.bytes
   spec before = (old self).account(name)
@@ -262,14 +274,6 @@ inline fn Fleet.observe(
   }
 
   edit member = @members[position]
-  latest = member.turbine.ledger.end
-  if entry.is_break()
-      and (entry.time < latest
-        or is_earlier_in_second(entry.time, fraction, latest, member.fraction)) {
-    fail @bad_line(entry, :out_of_order(latest))
-  }
-
-  member.fraction = fraction
 
   // A new turbine sees its first record again here, which changes nothing.
   gap: Gap = if entry.is_break() { :if_over(@max_gap) } else { :ruled_out }
@@ -280,7 +284,7 @@ inline fn Fleet.observe(
 }
 
 // Returns the position of the turbine with this name. If it's new, it starts from this entry.
-fn Fleet.find_or_enroll(edit self, name: [u8], first: Entry) -> Int {
+fn Fleet.find_or_enroll(edit self, name: [u8], first: Entry, instant: Instant) -> Int {
   spec before = (old self).account(name)
   claim if succeeds { @positions.get(name) == result }
   claim if succeeds {
@@ -303,6 +307,7 @@ fn Fleet.find_or_enroll(edit self, name: [u8], first: Entry) -> Int {
     turbine: Box.of(
       Turbine(@legend, @settle, @threshold, @is_monthly, first.time, first.word, edit @events)
     ),
+    boundary: instant,
   })
 
   @positions[name] = position

@@ -10,6 +10,9 @@ pub type Fraction = u64
 // It's a number and not `none`, as one is kept for nearly every line that's read.
 pub const no_fraction: Fraction = 0
 
+// A record's time, with any fraction that it has.
+pub data Instant { second: Int, fraction: Fraction }
+
 // Where an RFC 3339 timestamp's fraction begins, if it has one.
 pub const point_at = 19
 
@@ -40,14 +43,9 @@ pub fn parse_fraction(text: [u8]) -> Fraction {
   fraction_of_digits(digits.load_be64(0), digits[8])
 }
 
-// Whether both times are in the same second and have a fraction, and the first one's is earlier.
-pub inline fn is_earlier_in_second(
-  second: Int,
-  fraction: Fraction,
-  other_second: Int,
-  other_fraction: Fraction,
-) -> Bool {
-  fraction != no_fraction and second == other_second and fraction < other_fraction
+// Whether both are in the same second and have a fraction, and this one's is earlier.
+pub inline fn Instant.is_earlier_in_second(self, other: Instant) -> Bool {
+  @fraction != no_fraction and @second == other.second and @fraction < other.fraction
 }
 
 pub fn format(second: Second) -> Text {

@@ -2,7 +2,7 @@
 import masks
 import ./records { name_in }
 import ./scanner
-import ./seconds { Fraction, no_fraction }
+import ./seconds { Fraction, Instant, no_fraction }
 import ./stamps
 import ./stories { Story, Trail }
 import ./words { has }
@@ -77,6 +77,8 @@ pub spec fn Track.is_in_word(self, mask: u64) -> Bool {
 pub fn Track.new(follower: u32) -> Track { Track { follower } }
 
 pub inline fn Track.is_absent(self) -> Bool { @time == absent }
+
+pub inline fn Track.instant(self) -> Instant { Instant { second: @time, fraction: @fraction } }
 
 // Whether the track has the time and the word of its turbine's latest record.
 pub spec fn Track.is_at(self, story: Story) -> Bool {
