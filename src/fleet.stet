@@ -65,6 +65,11 @@ pub spec fn Fleet.has_numbering(self, source: Int, names: [List<u8>]) -> Bool {
     and every number in 0..names.size { @positions.get(names[number]) == numbering[number] }
 }
 
+// Whether this is the next digest from its digester.
+pub spec fn Fleet.is_ready_for(self, digest: Digest) -> Bool {
+  @has_numbering(digest.source, digest.earlier_names) and digest.has_distinct_names()
+}
+
 // Whether it's the fleet from before, with each entry given to the turbine that its number names.
 pub spec fn Fleet.has_entered(self, before: Fleet, names: [List<u8>], entries: [Entry]) -> Bool {
   (every entry in entries { entry.turbine < names.size })
@@ -121,8 +126,7 @@ pub fn Fleet.begin_log(edit self) {
 // digest brings, up to any bad line.
 pub fn Fleet.add(edit self, digest: Digest, tell: fn(Str, Event)) {
   spec names = digest.all_names()
-  spec is_next =
-    (old self).has_numbering(digest.source, digest.earlier_names) and digest.has_distinct_names()
+  spec is_next = (old self).is_ready_for(digest)
   claim @terms() == (old self).terms()
   claim if succeeds and is_next { @has_entered(old self, names, digest.entries) }
   claim if succeeds and is_next { @has_numbering(digest.source, names) }
@@ -149,71 +153,45 @@ pub fn Fleet.add(edit self, digest: Digest, tell: fn(Str, Event)) {
     panic("a digester's digests come in order")
   }
 
-  var met = 0, at = 0
-  loop {
-    invariant 0 <= at <= digest.entries.size and 0 <= met <= digest.names.size
-    invariant if is_next {
-      @has_numbering(digest.source, names[..digest.earlier_names.size + met])
-    }
+  @take_entries(digest, tell)
+  @line_count += digest.line_count
+  if digest.problem is some(problem) {
+    fail BadLine { line: @line_count, refusal: :unreadable(problem) }
+  }
+}
 
+// Takes turns between a run of entries that only change statuses, and one that does more.
+fn Fleet.take_entries(edit self, digest: Digest, tell: fn(Str, Event)) {
+  spec names = digest.all_names()
+  spec is_next = (old self).is_ready_for(digest)
+  proved require @numberings.get(digest.source)?.size == digest.earlier_count
+  claim if succeeds and is_next { @has_entered(old self, names, digest.entries) }
+  claim if succeeds and is_next { @has_numbering(digest.source, names) }
+  claim @keeps_positions(old self)
+  claim every source: Int {
+    source == digest.source or @numberings.get(source) == (old @numberings).get(source)
+  }
+
+  var at = 0
+  loop {
+    invariant 0 <= at <= digest.entries.size and @keeps_positions(old self)
+    invariant if is_next { @has_begun_numbering(digest) }
     invariant if is_next { @has_entered(old self, names, digest.entries[..at]) }
-    invariant every name: List<u8> {
-      if (old @positions).get(name) is some(position) { @positions.get(name) == position }
-    }
 
     spec (before, start) = (self, at)
     at += @change_statuses(digest.source, digest.entries[at..])
-    prove if is_next { is_one_to_one(@numberings[digest.source]) }
-    prove if is_next { @has_entered(before, names, digest.entries[start..at]) } by {
-      positions_are_names(
-        self,
-        before,
-        @numberings[digest.source],
-        names,
-        digest.entries[start..at],
-      )
-    }
-
-    prove every number in 0..names.size {
-      if is_next {
-        @account(names[number]) == accounts.of_entries(
-          (old self).account(names[number]),
-          digest.entries[..at],
-          number,
-          @terms(),
-        )
-      }
-    } by {
-      accounts.entries_join(
-        (old self).account(names[number]),
-        digest.entries[..start],
-        digest.entries[start..at],
-        number,
-        @terms(),
-      )
-    }
+    proof statuses_join(old self, before, self, digest, start, at)
 
     entry = digest.entries.get(at) else break
-    if entry.turbine == @numberings[digest.source].size {
-      name = digest.names.get(met) else panic("each new turbine has a name")
-      met += 1
-      found = @find_or_enroll(name, entry, digest.instant(at)) catch refusal {
-        fail @bad_line(entry, refusal)
-      }
-
-      @numberings[digest.source].push(found)
-    }
-
+    if entry.turbine == @numberings[digest.source].size { @number_turbine(digest, at) }
     position = @numberings[digest.source][entry.turbine]
     if entry.is_boundary() { @pass_boundary(position, entry, digest.instant(at)) }
     @observe(position, entry, tell)
     at += 1
   }
 
-  if met != digest.names.size { panic("each new turbine has an entry") }
-  @line_count += digest.line_count
-  if digest.problem is some(problem) {
-    fail BadLine { line: @line_count, refusal: :unreadable(problem) }
+  if @numberings[digest.source].size != digest.earlier_count + digest.names.size {
+    panic("each new turbine has an entry")
   }
 }
 
@@ -250,6 +228,44 @@ simd fn Fleet.change_statuses(edit self, source: Size, entries: [Entry]) -> Size
   count
 }
 
+// Takes a digester's first entry of a turbine, and notes which member its number stands for.
+inline fn Fleet.number_turbine(edit self, digest: Digest, at: Int) {
+  entry = digest.entries[at]
+  name =
+    digest.names.get(entry.turbine - digest.earlier_count) else panic("each new turbine has a name")
+  position = @find_or_enroll(name, entry, digest.instant(at))
+  @numberings[digest.source].push(position)
+}
+
+// Returns the position of the turbine with this name. If it's new, it starts from this entry.
+fn Fleet.find_or_enroll(edit self, name: [u8], first: Entry, instant: Instant) -> Int {
+  spec before = (old self).account(name)
+  claim if succeeds { @positions.get(name) == result }
+  claim if succeeds {
+    @account(name)
+      == if before.is_open { before } else { before.after_record(first.time, first.word, @terms()) }
+  }
+
+  claim every other: List<u8> {
+    other == name or @account(other) == (old self).account(other)
+  }
+
+  claim @keeps_positions(old self)
+
+  if @positions.get(name) is some(known) { return known }
+  position = @members.size
+  @members.push(Member {
+    name: turbine_names.parse(name) catch flaw { fail @bad_line(first, :bad_name(flaw)) },
+    turbine: Box.of(
+      Turbine(@legend, @settle, @threshold, @is_monthly, first.time, first.word, edit @events)
+    ),
+    boundary: instant,
+  })
+
+  @positions[name] = position
+  position
+}
+
 // Refuses a break that's out of order. A digester has checked the order of every other entry.
 inline fn Fleet.pass_boundary(edit self, position: Int, entry: Entry, instant: Instant) {
   edit member = @members[position]
@@ -281,37 +297,6 @@ inline fn Fleet.observe(edit self, position: Int, entry: Entry, tell: fn(Str, Ev
   @seen |= entry.word
   for event in @events { tell(member.name, event) }
   @events.clear()
-}
-
-// Returns the position of the turbine with this name. If it's new, it starts from this entry.
-fn Fleet.find_or_enroll(edit self, name: [u8], first: Entry, instant: Instant) -> Int {
-  spec before = (old self).account(name)
-  claim if succeeds { @positions.get(name) == result }
-  claim if succeeds {
-    @account(name)
-      == if before.is_open { before } else { before.after_record(first.time, first.word, @terms()) }
-  }
-
-  claim every other: List<u8> {
-    other == name or @account(other) == (old self).account(other)
-  }
-
-  claim every other: List<u8> {
-    if (old @positions).get(other) is some(at) { @positions.get(other) == at }
-  }
-
-  if @positions.get(name) is some(known) { return known }
-  position = @members.size
-  @members.push(Member {
-    name: turbine_names.parse(name) catch flaw { fail Refusal.bad_name(flaw) },
-    turbine: Box.of(
-      Turbine(@legend, @settle, @threshold, @is_monthly, first.time, first.word, edit @events)
-    ),
-    boundary: instant,
-  })
-
-  @positions[name] = position
-  position
 }
 
 fn Fleet.bad_line(self, entry: Entry, refusal: Refusal) -> BadLine {

@@ -7,6 +7,22 @@ spec fn is_index(positions: Map<List<u8>, Int>, members: [Member]) -> Bool {
     and every name, at in positions { 0 <= at < members.size and members[at].name.bytes == name }
 }
 
+// Whether every turbine from before is where it was.
+spec fn Fleet.keeps_positions(self, before: Fleet) -> Bool {
+  every name: List<u8> {
+    if before.positions.get(name) is some(position) { @positions.get(name) == position }
+  }
+}
+
+// Whether the numbering of the digest's source has its earlier turbines, and the first few new
+// ones.
+spec fn Fleet.has_begun_numbering(self, digest: Digest) -> Bool {
+  numbering = @numberings.get(digest.source) else return false
+  digest.earlier_count == digest.earlier_names.size
+    and digest.earlier_count <= numbering.size <= digest.all_names().size
+    and @has_numbering(digest.source, digest.all_names()[..numbering.size])
+}
+
 // Taking the entries of a finished stretch is as good as taking all of its records.
 pub proof fn entering_counts_all(fleet: Fleet, before: Fleet, digest: Digest) {
   spec names = digest.all_names()
@@ -101,5 +117,46 @@ proof fn positions_are_names(
 
   prove every name: List<u8> {
     names[..numbering.size].has(name) or fleet.account(name) == before.account(name)
+  }
+}
+
+// A run of entries that only changed statuses, from `start` to `end`, joins those before it.
+proof fn statuses_join(
+  first: Fleet,
+  middle: Fleet,
+  last: Fleet,
+  digest: Digest,
+  start: Int,
+  end: Int,
+) {
+  spec names = digest.all_names()
+  spec numbering = last.numberings[digest.source]
+  spec (earlier, run) = (digest.entries[..start], digest.entries[start..end])
+
+  require 0 <= start <= end <= digest.entries.size, digest.source < last.numberings.size
+  require last.positions == middle.positions, last.terms() == middle.terms()
+  require have_entered(last.members, middle.members, numbering, run, last.terms())
+
+  claim if digest.has_distinct_names()
+      and last.has_begun_numbering(digest)
+      and middle.has_entered(first, names, earlier) {
+    last.has_entered(first, names, digest.entries[..end])
+  }
+
+  if digest.has_distinct_names()
+      and last.has_begun_numbering(digest)
+      and middle.has_entered(first, names, earlier) {
+    prove is_one_to_one(numbering)
+    positions_are_names(last, middle, numbering, names, run)
+    prove every number in 0..names.size {
+      last.account(names[number]) == accounts.of_entries(
+        first.account(names[number]),
+        digest.entries[..end],
+        number,
+        last.terms(),
+      )
+    } by {
+      accounts.entries_join(first.account(names[number]), earlier, run, number, last.terms())
+    }
   }
 }
