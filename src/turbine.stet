@@ -3,6 +3,7 @@ part proofs/turbine
 
 import ./accounts { Account }
 import ./blame { OnSince }
+import ./charge { Interruptions, answers_for }
 import ./chatter { Chatter, Threshold }
 import ./diary { Diary }
 import ./ledger { Ledger, Stoppage }
@@ -33,9 +34,7 @@ pub type Turbine {
   pub readonly settle: Size,
   // The latest record's word. Its faults have been on since the ledger's end, or earlier.
   pub readonly word: u64 = 0,
-  // The faults that lost the blame to one of their causes after the settling time, and have neither
-  // cleared nor had it back.
-  interrupted: u64 = 0,
+  interruptions: Interruptions = Interruptions.new(),
   on_since: OnSince = [0; bit_count],
   pub readonly stoppage: Stoppage? = none,
   pub readonly ledger: Ledger,
@@ -45,35 +44,27 @@ pub type Turbine {
   // For each fault, how many finished stoppages it began, and how often it was handed the blame.
   pub readonly began: [Int; bit_count] = [0; bit_count],
   pub readonly took_over: [Int; bit_count] = [0; bit_count],
-  // For each fault that's interrupted, the one that was charged just before.
-  charged_before: [Bit; bit_count] = [0; bit_count],
 }
   claim (@stoppage is none) == (@word & @legend.faults == 0)
   claim if @stoppage is some(stoppage) { blame.is_fair(@legend, @word, stoppage.holder) }
   claim if @stoppage is some(stoppage) { blame.is_root(@legend, @word, stoppage.holder) }
   claim if @stoppage is some(stoppage) { stoppage.since <= @ledger.end }
   claim if @stoppage is some(stoppage) and @ledger.end - stoppage.since <= @settle {
-    @interrupted == 0
+    @interruptions.faults == 0
   }
   claim every bit in 0..bit_count { finished_seconds(@ledger, @stoppage, bit) >= 0 }
   claim if @stoppage is some(stoppage) { answers_for(@legend, stoppage.charged, stoppage.holder) }
   claim every bit in 0..bit_count {
-    if has(@interrupted, bit) {
+    if @interruptions.charge_on_return(bit) is some(earlier) {
       has(@word & @legend.faults, bit)
         and @stoppage?.holder != bit
-        and answers_for(@legend, @charged_before[bit], bit)
+        and answers_for(@legend, earlier, bit)
     }
   }
   claim if @diary is some(diary) { is_diary_of(diary, @ledger) }
 
-// Where the charge would go back to, if this fault were handed the blame.
 pub spec fn Turbine.charge_on_return(self, fault: Bit) -> Bit? {
-  if has(@interrupted, fault) { @charged_before[fault] } else { none }
-}
-
-// Whether the one is the other, or is among its causes.
-pub spec fn answers_for(legend: Legend, charged: Bit, blamed: Bit) -> Bool {
-  charged == blamed or has(legend.causes[blamed], charged)
+  @interruptions.charge_on_return(fault)
 }
 
 // Whether its months add up to the ledger's totals, and lie within its time.
@@ -454,7 +445,7 @@ fn Turbine.stop_watching(edit self, is_period_over: Bool, edit events: List<Even
   }
 
   @stoppage = none
-  @interrupted = 0
+  @interruptions.end_all()
   @word = 0
 }
 
@@ -464,7 +455,7 @@ fn Turbine.change_word(edit self, word: u64, was_watched: Bool, edit events: Lis
   note_rises(edit @on_since, edges.rising, time)
   if was_watched { @chatter.count(time, edges) }
   @word = word
-  @interrupted &= word
+  @interruptions.end_cleared(word)
 
   if word & @legend.faults == 0 {
     ended = @stoppage else return
@@ -492,22 +483,16 @@ fn Turbine.change_word(edit self, word: u64, was_watched: Bool, edit events: Lis
       events.push(Event { time, step: :corrected(before.holder, holder) })
     }
     some(before) => {
-      charged = if has(@interrupted, holder) {
-        @charged_before[holder]
-      } else {
-        charge_after_handover(@legend, before.charged, holder)
-      }
+      charged = charge.after_handover(@legend, @interruptions, before.charged, holder)
 
       // This step keeps the search short.
       prove answers_for(@legend, charged, holder)
 
-      // A holder that's still on can only have lost the blame to one of its causes.
-      if has(word, before.holder) and time - before.since > @settle {
-        @interrupted |= words.only(before.holder)
-        @charged_before[before.holder] = before.charged
+      if is_interruption(@settle, before, time, word) {
+        @interruptions.begin(before.holder, before.charged)
       }
 
-      @interrupted &= ~words.only(holder)
+      @interruptions.end(holder)
       @stoppage = Stoppage { ..before, holder, charged }
       @took_over[holder] += 1
       events.push(Event { time, step: :handover(before.holder, holder) })
@@ -546,7 +531,8 @@ fn is_correction(
     and has(legend.causes[stoppage.holder], holder)
 }
 
-// A trip that stays latched after its cause has cleared is still that cause's doing.
-fn charge_after_handover(legend: Legend, charged: Bit, holder: Bit) -> Bit {
-  if has(legend.causes[holder], charged) { charged } else { holder }
+// For a holder that has just lost the blame. If it's still on, one of its causes must have taken
+// it.
+fn is_interruption(settle: Size, stoppage: Stoppage, time: Second, word: u64) -> Bool {
+  has(word, stoppage.holder) and time - stoppage.since > settle
 }
