@@ -15,6 +15,10 @@ pub spec fn Interruptions.charge_on_return(self, fault: Bit) -> Bit? {
   if has(@faults, fault) { @charged_before[fault] } else { none }
 }
 
+pub spec fn Interruptions.are_on_in(self, word: u64) -> Bool {
+  every bit in 0..bit_count { not has(@faults, bit) or has(word, bit) }
+}
+
 // Whether the one is the other, or is among its causes.
 pub spec fn answers_for(legend: Legend, charged: Bit, blamed: Bit) -> Bool {
   charged == blamed or has(legend.causes[blamed], charged)

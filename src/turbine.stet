@@ -449,55 +449,106 @@ fn Turbine.stop_watching(edit self, is_period_over: Bool, edit events: List<Even
   @word = 0
 }
 
+// Takes a new word, at the ledger's end. Each kind of step sets the word itself, since that and the
+// stoppage always have to agree.
 fn Turbine.change_word(edit self, word: u64, was_watched: Bool, edit events: List<Event>) {
-  time = @ledger.end
-  edges = words.edges(@word, word)
-  note_rises(edit @on_since, edges.rising, time)
-  if was_watched { @chatter.count(time, edges) }
-  @word = word
+  @note_edges(word, was_watched)
   @interruptions.end_cleared(word)
-
   if word & @legend.faults == 0 {
-    ended = @stoppage else return
-    @stoppage = none
-    @began[ended.first_cause] += 1
-    events.push(Event { time, step: :restarted(ended) })
+    @run(word, edit events)
     return
   }
 
   holder = blame.choose(@legend, word, @on_since, @stoppage?.holder)
   match @stoppage {
-    none => {
-      if edit @diary is some(diary) { diary.begin_stoppage() }
-      @stoppage = Stoppage { since: time, first_cause: holder, holder, charged: holder }
-      events.push(Event {
-        time,
-        step: if was_watched { :stopped(holder) } else { :found_stopped(holder) },
-      })
-    }
-    some(before) if before.holder == holder => {}
-    some(before) if is_correction(@legend, @settle, before, time, holder) => {
-      @ledger.correct_first_cause(before, holder)
-      if edit @diary is some(diary) { diary.move_charge(before.first_cause, holder) }
-      @stoppage = Stoppage { ..before, first_cause: holder, holder, charged: holder }
-      events.push(Event { time, step: :corrected(before.holder, holder) })
-    }
-    some(before) => {
-      charged = charge.after_handover(@legend, @interruptions, before.charged, holder)
-
-      // This step keeps the search short.
-      prove answers_for(@legend, charged, holder)
-
-      if is_interruption(@settle, before, time, word) {
-        @interruptions.begin(before.holder, before.charged)
-      }
-
-      @interruptions.end(holder)
-      @stoppage = Stoppage { ..before, holder, charged }
-      @took_over[holder] += 1
-      events.push(Event { time, step: :handover(before.holder, holder) })
-    }
+    none => @begin_stoppage(word, holder, was_watched, edit events)
+    some(before) if before.holder == holder => @word = word
+    some(before) if is_correction(@legend, @settle, before, @ledger.end, holder) =>
+      @correct_first_cause(word, before, holder, edit events)
+    some(before) => @hand_over(word, before, holder, edit events)
   }
+}
+
+// An edge only counts toward chatter if the turbine was watched as it came.
+inline fn Turbine.note_edges(edit self, word: u64, was_watched: Bool) {
+  edges = words.edges(@word, word)
+  note_rises(edit @on_since, edges.rising, @ledger.end)
+  if was_watched { @chatter.count(@ledger.end, edges) }
+}
+
+// Takes a word with no fault, which is a restart if the turbine was stopped.
+inline fn Turbine.run(edit self, word: u64, edit events: List<Event>) {
+  proved require word & @legend.faults == 0, @interruptions.are_on_in(word)
+
+  @word = word
+  ended = @stoppage else return
+  @stoppage = none
+  @began[ended.first_cause] += 1
+  events.push(Event { time: @ledger.end, step: :restarted(ended) })
+}
+
+inline fn Turbine.begin_stoppage(
+  edit self,
+  word: u64,
+  holder: Bit,
+  was_watched: Bool,
+  edit events: List<Event>,
+) {
+  proved require @stoppage is none,
+    blame.is_root(@legend, word, holder),
+    @interruptions.are_on_in(word)
+
+  if edit @diary is some(diary) { diary.begin_stoppage() }
+  @word = word
+  @stoppage = Stoppage { since: @ledger.end, first_cause: holder, holder, charged: holder }
+  events.push(Event {
+    time: @ledger.end,
+    step: if was_watched { :stopped(holder) } else { :found_stopped(holder) },
+  })
+}
+
+inline fn Turbine.correct_first_cause(
+  edit self,
+  word: u64,
+  before: Stoppage,
+  cause: Bit,
+  edit events: List<Event>,
+) {
+  proved require @stoppage == before, blame.is_root(@legend, word, cause)
+  proved require @ledger.end - before.since <= @settle
+
+  @ledger.correct_first_cause(before, cause)
+  if edit @diary is some(diary) { diary.move_charge(before.first_cause, cause) }
+  @word = word
+  @stoppage = Stoppage { ..before, first_cause: cause, holder: cause, charged: cause }
+  events.push(Event { time: @ledger.end, step: :corrected(before.holder, cause) })
+}
+
+inline fn Turbine.hand_over(
+  edit self,
+  word: u64,
+  before: Stoppage,
+  holder: Bit,
+  edit events: List<Event>,
+) {
+  proved require @stoppage == before,
+    blame.is_root(@legend, word, holder),
+    @interruptions.are_on_in(word)
+
+  charged = charge.after_handover(@legend, @interruptions, before.charged, holder)
+
+  // This step keeps the search short.
+  prove answers_for(@legend, charged, holder)
+
+  if is_interruption(@settle, before, @ledger.end, word) {
+    @interruptions.begin(before.holder, before.charged)
+  }
+
+  @interruptions.end(holder)
+  @word = word
+  @stoppage = Stoppage { ..before, holder, charged }
+  @took_over[holder] += 1
+  events.push(Event { time: @ledger.end, step: :handover(before.holder, holder) })
 }
 
 inline fn note_rises(edit on_since: OnSince, rising: u64, time: Second) {
