@@ -152,6 +152,9 @@ pub fn Turbine.new(
 }
 
 // Takes the next record. The last one's word held until now, unless there's a gap between them.
+//
+// Its claims say what one record does to the time, the blame, the first cause, the charge and the
+// months, in that order. The rules' numbers are those in NOTES.md.
 pub inline fn Turbine.observe(
   edit self,
   time: Second,
@@ -164,10 +167,16 @@ pub inline fn Turbine.observe(
   spec is_gap = gap is :if_over(most) and elapsed > most
   spec was_stopped = old (@word & @legend.faults) != 0
   claim identical(@legend, old @legend) and @settle == old @settle
+
+  // ---- Time (rules 1 and 5)
+
+  // The seconds since the last record are unknown after a gap, and otherwise go by its word.
   claim @word == word and @ledger.start == old @ledger.start and @ledger.end == time
   claim @ledger.unknown == old @ledger.unknown + if is_gap { elapsed } else { 0 }
   claim @ledger.stopped
     == old @ledger.stopped + if was_stopped and not is_gap { elapsed } else { 0 }
+
+  // ---- Blame (rules 2, 3 and 4)
 
   // The stopped seconds all go to the fault that held the blame, and no others do.
   claim every bit in 0..bit_count {
@@ -192,6 +201,8 @@ pub inline fn Turbine.observe(
     @stoppage is some(now)
       and (now.holder == before.holder or has(@legend.causes[before.holder], now.holder))
   }
+
+  // ---- First causes (rules 8 and 9)
 
   // A stoppage's first cause is chosen as it begins, or is found after a gap.
   claim if (is_gap or not was_stopped) and @stoppage is some(now) {
@@ -219,7 +230,7 @@ pub inline fn Turbine.observe(
     now.first_cause == now.holder
   }
 
-  // So the crew isn't sent to a fault that's still on, if its cause was reported in time.
+  // So a fault that's still on isn't reported as the first cause, if its own cause came in time.
   claim if not is_gap
       and old @stoppage is some(before)
       and time - before.since <= @settle
@@ -261,6 +272,8 @@ pub inline fn Turbine.observe(
       == if (is_gap or @stoppage is none) and (old @stoppage)?.first_cause == bit { 1 } else { 0 }
   }
 
+  // ---- Charges (rules 12 and 15)
+
   // A corrected first cause always takes the charge, and an interrupted fault brings back the one
   // from before. Otherwise it stays while the blame is with a consequence of the charged fault, or
   // else goes with the blame.
@@ -290,6 +303,8 @@ pub inline fn Turbine.observe(
       @charge_on_return(fault) == (old self).charge_on_return(fault)
     }
   }
+
+  // ---- Months (rules 11 and 12)
 
   // Each second goes to its own month, and a stopped one to the fault that was charged. Only a
   // correction moves any, and those are all that this stoppage had charged to the old first cause.
