@@ -46,13 +46,22 @@ pub type Rota {
   seat_count: Size = 0,
   pub readonly size: Size = 0,
   last_offset: Size = 0,
-  // The earliest and the latest of the turbines' last records.
-  earliest: Int = 0,
-  latest: Int = 0,
   row: ProofOnly<Row> = proof_only(Row {}),
 }
 
 pub fn Rota.new() -> Rota { Rota {} }
+
+// The earliest and the latest second of a round's records.
+data Span { earliest: Int, latest: Int }
+
+// Whether no turbine can have a step back or a gap between the two rounds.
+inline fn Span.follows(self, previous: Span, max_gap: Size) -> Bool {
+  @earliest >= previous.latest and @latest - previous.earliest <= max_gap
+}
+
+// Whether it begins in the second where the previous round ended. Only then can a turbine have two
+// records in one second, whose fractions have to be compared.
+inline fn Span.shares_second_with(self, previous: Span) -> Bool { @earliest == previous.latest }
 
 // The lines that were taken, their bytes, and the turbine of the last.
 pub data Taken { line_count: Size, size: Size, last: u32 }
@@ -83,7 +92,7 @@ pub simd fn Rota.take_rounds(
   // A copy can stay in registers.
   pattern = copy time_pattern
   var taken = Taken { line_count: 0, size: 0, last }
-  if not @lay_out(known, last, pattern.size, text.size - window) { return taken }
+  var previous = @lay_out(known, last, pattern.size, text.size - window) else return taken
 
   // For the proof, `reached` is how many lines were taken of a round that wasn't finished.
   spec (turbines, offsets) = (@row.turbines, @row.offsets)
@@ -99,16 +108,16 @@ pub simd fn Rota.take_rounds(
 
     // The trail has every line of the earlier rounds, and none of this one.
     invariant poll.has_reached(0, @row.words, trail, entries)
-    invariant are_within(poll.before, @earliest, @latest)
+    invariant are_within(poll.before, previous)
     invariant stop == 0 and reached == 0 and round_count >= 0 and at == round_count * @size
     invariant trail.records.size == old trail.records.size + round_count * @seat_count
 
     round = text[at..at + @size + window]
-    previous_end = @latest
-    if not @check(round, pattern, max_gap) { break }
+    span = @scan(round, pattern) else break
+    if not span.follows(previous, max_gap) { break }
     if pattern.has_fraction()
-        and @earliest == previous_end
-        and not @keeps_order_in_second(text, at, pattern, known) {
+        and span.shares_second_with(previous)
+        and not @keeps_order_in_second(text, at, span.earliest, pattern, known) {
       break
     }
 
@@ -125,6 +134,7 @@ pub simd fn Rota.take_rounds(
 
     spec poll = Poll { ..poll, before: poll.now }
     spec round_count += 1
+    previous = span
     at += @size
   }
 
@@ -193,14 +203,14 @@ inline fn read_fraction(pattern: Pattern, text: [u8], offset: Int) -> Fraction {
   pattern.fraction_of(text[offset..offset + window])
 }
 
-// Seats the turbines that follow `last`, until it's reached again. Returns false if they make no
-// round that fits the room.
-inline fn Rota.lay_out(edit self, known: [Track], last: u32, time_size: Size, room: Int) -> Bool {
+// Seats the turbines that follow `last`, until it's reached again, and returns the span of their
+// last records. Returns none if they make no round that fits the room.
+inline fn Rota.lay_out(edit self, known: [Track], last: u32, time_size: Size, room: Int) -> Span? {
   proved require time_size > 0
-  claim if result { @is_laid_out() }
-  claim if result { @is_copied_from(known) }
-  claim if result { is_distinct(@row.turbines) }
-  claim if result { @row.is_from(known, @earliest, @latest) }
+  claim if result is not none { @is_laid_out() }
+  claim if result is not none { @is_copied_from(known) }
+  claim if result is not none { is_distinct(@row.turbines) }
+  claim if result is some(span) { @row.is_from(known, span.earliest, span.latest) }
 
   spec var row = Row {}
   var turbine = last, count = 0, size = 0, offset = 0
@@ -222,7 +232,7 @@ inline fn Rota.lay_out(edit self, known: [Track], last: u32, time_size: Size, ro
     offset = size
     size += time_size + track.tail_size
     if count == known.size or size > room or track.is_absent() or not track.can_match() {
-      return false
+      return none
     }
 
     seat = count % bench_size
@@ -230,7 +240,7 @@ inline fn Rota.lay_out(edit self, known: [Track], last: u32, time_size: Size, ro
     edit bench = @benches[count / bench_size]
     bench.seat_count = seat + 1
     bench.turbines[seat] = turbine
-    bench.offsets[seat] = u32.of(offset) else return false
+    bench.offsets[seat] = u32.of(offset) else return none
     bench.tails[seat] = track.tail
     bench.line_masks[seat] = u32(track.line_mask)
     bench.words[seat] = track.word
@@ -245,7 +255,7 @@ inline fn Rota.lay_out(edit self, known: [Track], last: u32, time_size: Size, ro
     count += 1
   }
 
-  if count < min_seats { return false }
+  if count < min_seats { return none }
 
   // No turbine has two seats.
   prove every j in 0..count {
@@ -257,28 +267,21 @@ inline fn Rota.lay_out(edit self, known: [Track], last: u32, time_size: Size, ro
 
   @row = proof_only(row)
   (@seat_count, @bench_count) = (count, count.ceil_div(bench_size))
-  (@size, @last_offset, @earliest, @latest) = (size, offset, earliest, latest)
+  (@size, @last_offset) = (size, offset)
   edit bench = @benches[@bench_count - 1]
   bench.offsets[bench.seat_count..].fill(u32(offset))
   bench.line_masks[bench.seat_count..].fill(0)
-  true
+  Span { earliest, latest }
 }
 
-// Returns whether each seat's line has a time that fits, in order, with no room for a gap. It also
-// finds the tails that are new.
-inline fn Rota.check(edit self, round: [u8], pattern: Pattern, max_gap: Size) -> Bool {
+// Marks the seats whose tails are new, and returns the round's span. Returns none unless each
+// seat's line has a time that fits, and those are in order.
+inline fn Rota.scan(edit self, round: [u8], pattern: Pattern) -> Span? {
   proved require @is_laid_out(), pattern.is_orderly(), round.size == @size + window
   claim @is_laid_out()
-  claim if result {
-    are_within(times_at(pattern, round, @row.offsets), @earliest, @latest)
-  }
-
-  claim if result {
-    @earliest >= old @latest and @latest - old @earliest <= max_gap
-  }
-
-  claim if result { @has_changes_in_seats(@bench_count) }
-  claim if result {
+  claim if result is some(span) { are_within(times_at(pattern, round, @row.offsets), span) }
+  claim if result is not none { @has_changes_in_seats(@bench_count) }
+  claim if result is not none {
     every number in 0..@bench_count {
       @benches[number].is_compared(round, pattern, @benches[number].changed)
     }
@@ -315,7 +318,7 @@ inline fn Rota.check(edit self, round: [u8], pattern: Pattern, max_gap: Size) ->
       line = round[offset..offset + window]
       pattern.gather(line, edit excess)
       next_key = pattern.order_key(line)
-      if next_key < key { return false }
+      if next_key < key { return none }
       key = next_key
       bench.same[seat] = masks.bitmask_x32(k => line[pattern.size + k] == bench.tails[seat][k])
     }
@@ -323,23 +326,22 @@ inline fn Rota.check(edit self, round: [u8], pattern: Pattern, max_gap: Size) ->
     bench.changed = masks.bitmask_x64(seat => ~bench.same[seat] & bench.line_masks[seat] != 0)
   }
 
-  if not pattern.all_fit(excess) { return false }
+  if not pattern.all_fit(excess) { return none }
   (first, final) = (read_time(pattern, round, 0), read_time(pattern, round, @last_offset))
   prove every i in 0..offsets.size { first <= time_at(pattern, round, offsets[i]) <= final } by {
     lines_are_in_order(pattern, round, offsets[0], offsets[i])
   }
 
-  if first < @latest or final - @earliest > max_gap { return false }
-  (@earliest, @latest) = (first, final)
-  true
+  Span { earliest: first, latest: final }
 }
 
-// For a round at `at` that begins in the second where the last one ended. Returns whether no line's
-// fraction goes back from its turbine's last in that second.
+// For a round at `at` that begins in `second`. Returns whether no line's fraction goes back from
+// its turbine's last in that second.
 inline fn Rota.keeps_order_in_second(
   self,
   text: [u8],
   at: Int,
+  second: Int,
   pattern: Pattern,
   known: [Track],
 ) -> Bool {
@@ -358,8 +360,13 @@ inline fn Rota.keeps_order_in_second(
       }
 
       if pattern.fraction_of(line) >= fraction { continue }
-      second = if at > 0 { read_time(pattern, text, offset - @size) } else { known[turbine].time }
-      if second == @earliest { return false }
+      last_second = if at > 0 {
+        read_time(pattern, text, offset - @size)
+      } else {
+        known[turbine].time
+      }
+
+      if last_second == second { return false }
     }
   }
 

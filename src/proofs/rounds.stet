@@ -172,7 +172,7 @@ spec fn fits_at(pattern: Pattern, text: [u8], offset: Int) -> Bool {
   0 <= offset <= text.size - window and pattern.admits(text[offset..offset + window])
 }
 
-// What `check` knows of the first `count` lines.
+// What `scan` knows of the first `count` lines.
 spec fn are_checked(
   pattern: Pattern,
   text: [u8],
@@ -206,8 +206,8 @@ spec fn times_at(pattern: Pattern, text: [u8], offsets: [Int]) -> [Int] {
   offsets.map(offset => time_at(pattern, text, offset))
 }
 
-spec fn are_within(times: [Int], earliest: Int, latest: Int) -> Bool {
-  every i in 0..times.size { earliest <= times[i] <= latest }
+spec fn are_within(times: [Int], span: Span) -> Bool {
+  every i in 0..times.size { span.earliest <= times[i] <= span.latest }
 }
 
 // One round: each seat's turbine, and the times of its last record and of its line. `start` is the
