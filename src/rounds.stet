@@ -10,7 +10,7 @@ import masks
 import ./entry { Entry }
 import ./records { name_in }
 import ./scanner
-import ./seconds { Fraction }
+import ./seconds { Instant }
 import ./stamps { Pattern }
 import ./stories { Trail }
 import ./tracks { Track, tail_width, window }
@@ -155,7 +155,7 @@ pub simd fn Rota.take_rounds(
         }
   }
 
-  // Each turbine's last line is in the round that was begun, or else in the one before.
+  // Brings each track up to the last of its turbine's lines that was taken.
   taken.line_count = at / @size * @seat_count
   taken.size = at + stop
   for number, bench in @benches[..@bench_count] {
@@ -181,12 +181,11 @@ pub simd fn Rota.take_rounds(
       if offset < stop {
         taken.line_count += 1
         taken.last = turbine
-        known[turbine].time = read_time(pattern, text, at + offset)
-        known[turbine].fraction = read_fraction(pattern, text, at + offset)
-      } else if at > 0 {
-        known[turbine].time = read_time(pattern, text, at - @size + offset)
-        known[turbine].fraction = read_fraction(pattern, text, at - @size + offset)
       }
+
+      next_round = if offset < stop { at + @size } else { at }
+      latest = @instant_before(text, next_round, offset, pattern, known[turbine])
+      (known[turbine].time, known[turbine].fraction) = (latest.second, latest.fraction)
     }
   }
 
@@ -199,8 +198,22 @@ inline fn read_time(pattern: Pattern, text: [u8], offset: Int) -> Int {
   pattern.time_of(text[offset..offset + window])
 }
 
-inline fn read_fraction(pattern: Pattern, text: [u8], offset: Int) -> Fraction {
-  pattern.fraction_of(text[offset..offset + window])
+// Returns the time of a turbine's record before its line in the round at `at`. That's at the same
+// offset in the round before, or else in its track, if this is the text's first round.
+inline fn Rota.instant_before(
+  self,
+  text: [u8],
+  at: Int,
+  offset: Int,
+  pattern: Pattern,
+  track: Track,
+) -> Instant {
+  if at == 0 { return track.instant() }
+  start = at - @size + offset
+  Instant {
+    second: read_time(pattern, text, start),
+    fraction: pattern.fraction_of(text[start..start + window]),
+  }
 }
 
 // Seats the turbines that follow `last`, until it's reached again, and returns the span of their
@@ -348,25 +361,13 @@ inline fn Rota.keeps_order_in_second(
   first_key = pattern.order_key(text[at..at + window])
   for bench in @benches[..@bench_count] {
     for seat in 0..bench.seat_count {
-      (turbine, offset) = (bench.turbines[seat], at + bench.offsets[seat])
-      line = text[offset..offset + window]
+      (turbine, offset) = (bench.turbines[seat], Int(bench.offsets[seat]))
+      line = text[at + offset..at + offset + window]
 
       // The lines are in order, so the rest are from later seconds too.
       if pattern.order_key(line) != first_key { return true }
-      fraction = if at > 0 {
-        read_fraction(pattern, text, offset - @size)
-      } else {
-        known[turbine].fraction
-      }
-
-      if pattern.fraction_of(line) >= fraction { continue }
-      last_second = if at > 0 {
-        read_time(pattern, text, offset - @size)
-      } else {
-        known[turbine].time
-      }
-
-      if last_second == second { return false }
+      before = @instant_before(text, at, offset, pattern, known[turbine])
+      if pattern.fraction_of(line) < before.fraction and before.second == second { return false }
     }
   }
 
