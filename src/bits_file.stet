@@ -11,10 +11,10 @@ import ./words { Bit }
 pub data Invalid { line: Int, reason: Text }
 
 // A declaration whose consequences haven't been looked up yet.
-type Entry { line: Int, bit: Bit, name: Text, priority: Priority?, consequences: List<Text> }
+type Unresolved { line: Int, bit: Bit, name: Text, priority: Priority?, consequences: List<Text> }
 
 // The lines so far. Only declarations are kept, and there can be no more of those than bits.
-pub type Draft { entries: List<Entry> = [], line_count: Int = 0 }
+pub type Draft { unresolved: List<Unresolved> = [], line_count: Int = 0 }
 
 pub fn Draft.new() -> Draft { Draft {} }
 
@@ -27,28 +27,28 @@ pub fn Draft.add(edit self, bytes: [u8]) {
 
   fields = line.cut('#').0.words().list()
   if fields.is_empty() { return }
-  entry = parse_entry(@line_count, fields)
-  if @entries.first_where(other => other.bit == entry.bit or other.name == entry.name)
+  declared = parse_fields(@line_count, fields)
+  if @unresolved.first_where(other => other.bit == declared.bit or other.name == declared.name)
       is some(first) {
-    what = if first.bit == entry.bit { "bit {entry.bit}" } else { "the name {entry.name}" }
-    fail Invalid { line: entry.line, reason: "{what} was already declared on line {first.line}" }
+    what = if first.bit == declared.bit { "bit {declared.bit}" } else { "the name {declared.name}" }
+    fail Invalid { line: declared.line, reason: "{what} was already declared on line {first.line}" }
   }
 
-  @entries.push(entry)
+  @unresolved.push(declared)
 }
 
 pub fn Draft.finish(self) -> Legend {
-  declarations = @entries.map(entry => Declaration {
-    bit: entry.bit,
-    name: entry.name,
-    priority: entry.priority,
-    consequences: consequence_mask(entry, @entries),
+  declarations = @unresolved.map(declared => Declaration {
+    bit: declared.bit,
+    name: declared.name,
+    priority: declared.priority,
+    consequences: consequence_mask(declared, @unresolved),
   })
 
-  Legend(declarations) catch Conflict(conflict) { fail explain(conflict, @entries) }
+  Legend(declarations) catch Conflict(conflict) { fail explain(conflict, @unresolved) }
 }
 
-fn parse_entry(line: Int, fields: [Str]) -> Entry {
+fn parse_fields(line: Int, fields: [Str]) -> Unresolved {
   [number, name, rank, ..] = fields
     else fail Invalid { line, reason: "expected a bit's number, its name and its priority" }
 
@@ -65,22 +65,22 @@ fn parse_entry(line: Int, fields: [Str]) -> Entry {
     }
   }
 
-  Entry { line, bit, name, priority, consequences: fields[3..].map(field => "{field}") }
+  Unresolved { line, bit, name, priority, consequences: fields[3..].map(field => "{field}") }
 }
 
 fn parse_bit(text: Str) -> Bit? { Bit.of(try text.parse_digits(10)) }
 
 fn is_mask(field: Str) -> Bool { field.get(0) is some(first) and first.is_digit() }
 
-fn consequence_mask(entry: Entry, entries: [Entry]) -> u64 {
+fn consequence_mask(declared: Unresolved, unresolved: [Unresolved]) -> u64 {
   var mask = u64(0)
-  for field in entry.consequences {
+  for field in declared.consequences {
     mask |= if is_mask(field) {
       parse_mask(field)
-        else fail Invalid { line: entry.line, reason: "a mask is up to 64 bits after 0x or 0b" }
+        else fail Invalid { line: declared.line, reason: "a mask is up to 64 bits after 0x or 0b" }
     } else {
-      named = entries.first_where(other => other.name == field)
-        else fail Invalid { line: entry.line, reason: "no bit is named {field}" }
+      named = unresolved.first_where(other => other.name == field)
+        else fail Invalid { line: declared.line, reason: "no bit is named {field}" }
 
       words.only(named.bit)
     }
@@ -94,7 +94,7 @@ fn parse_mask(field: Str) -> u64? {
   if field.bytes.all(byte => byte.is_digit()) { none } else { words.parse(field) }
 }
 
-fn explain(conflict: Conflict, entries: [Entry]) -> Invalid {
+fn explain(conflict: Conflict, unresolved: [Unresolved]) -> Invalid {
   (bit, problem) = match conflict {
     :status_has_consequences(bit) => (bit, "isn't a fault, so it can't have consequences")
     :consequence_is_no_fault(bit, other) =>
@@ -102,6 +102,6 @@ fn explain(conflict: Conflict, entries: [Entry]) -> Invalid {
     :own_consequence(bit) => (bit, "is its own consequence, directly or through other faults")
   }
 
-  entry = entries.first_where(each => each.bit == bit) else panic("the bit was declared")
-  Invalid { line: entry.line, reason: "{entry.name} {problem}" }
+  declared = unresolved.first_where(each => each.bit == bit) else panic("the bit was declared")
+  Invalid { line: declared.line, reason: "{declared.name} {problem}" }
 }

@@ -52,7 +52,7 @@ pub spec fn Diary.latest(self, month: Month, fault: Bit) -> Int {
   if @stoppage_page <= at < @pages.size { @pages[at].latest[fault] } else { 0 }
 }
 
-pub spec fn Diary.is_blank(self) -> Bool {
+pub spec fn Diary.is_empty(self) -> Bool {
   every month: Month {
     @running(month) == 0
       and every fault: Bit { @charged(month, fault) == 0 and @latest(month, fault) == 0 }
@@ -70,7 +70,7 @@ pub spec fn Diary.is_like(self, other: Diary) -> Bool {
 }
 
 pub fn Diary.new(start: Second) -> Diary {
-  claim result.all_running() == 0 and result.all_stopped() == 0 and result.is_blank()
+  claim result.all_running() == 0 and result.all_stopped() == 0 and result.is_empty()
 
   first = months.of(start)
   Diary { start, end: start, first, page_end: months.start(first + 1) }

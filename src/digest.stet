@@ -46,7 +46,7 @@ pub spec fn Digest.is_whole(self, max_gap: Int) -> Bool {
   @trail.used.size == 0 and @trail.is_all_told_by(@entries, max_gap)
 }
 
-pub spec fn Digest.is_blank(self) -> Bool {
+pub spec fn Digest.is_empty(self) -> Bool {
   @entries.size == 0
     and @line_count == 0
     and @trail == Trail {}
@@ -74,7 +74,7 @@ inline fn Digest.note_fraction(edit self, fraction: Fraction) {
 
 // Empties it for a new stretch, and keeps its memory.
 pub fn Digest.reset(edit self) {
-  claim @is_blank()
+  claim @is_empty()
 
   @clear()
   @trail = proof_only(Trail {})

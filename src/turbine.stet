@@ -143,7 +143,7 @@ pub fn Turbine.new(
   claim every bit in 0..bit_count { result.began[bit] == 0 and result.took_over[bit] == 0 }
   claim every fault: Bit { result.charge_on_return(fault) is none }
   claim (result.diary is not none) == is_monthly
-  claim if result.diary is some(diary) { diary.is_blank() }
+  claim if result.diary is some(diary) { diary.is_empty() }
 
   diary = if is_monthly { some(Diary(time)) } else { none }
   var turbine = Turbine { legend, settle, ledger: Ledger(time), diary, chatter: Chatter(threshold) }
