@@ -46,7 +46,7 @@ pub spec fn of_records(start: Account, records: [Reading], turbine: Int, terms: 
 
 pub spec fn Account.only_changes_statuses(self, entry: Entry, terms: Terms) -> Bool {
   @is_open
-    and not entry.is_break()
+    and not entry.is_boundary()
     and entry.word != @word
     and entry.word & terms.faults == @word & terms.faults
 }

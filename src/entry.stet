@@ -11,7 +11,10 @@ pub type Kind =
   // It's its turbine's first in the stretch, or comes after a gap, or is out of order. The fleet
   // has to tell which, so no record was left out since the last entry. This has its line in the
   // digest, counting from 1.
-  | break_at(Size)
+  | break_at(LineNumber)
+
+// Any that leaves room in a u32 for its code.
+pub type LineNumber = Size where it < (1 << 32) - least_break_code
 
 // A Kind would make an entry 32 bytes and not 24, and a wider entry has cost up to a tenth more
 // time. So it's kept as a code, which only this file knows.

@@ -173,14 +173,16 @@ fn Fleet.take_entries(edit self, digest: Digest, tell: fn(Str, Event)) {
   }
 
   var at = 0
-  loop {
+  while at < digest.entries.size {
     invariant 0 <= at <= digest.entries.size and @keeps_positions(old self)
     invariant if is_next { @has_begun_numbering(digest) }
     invariant if is_next { @has_entered(old self, names, digest.entries[..at]) }
 
-    spec (before, start) = (self, at)
-    at += @change_statuses(digest.source, digest.entries[at..])
-    proof statuses_join(old self, before, self, digest, start, at)
+    if not digest.entries[at].is_boundary() {
+      spec (before, start) = (self, at)
+      at += @change_statuses(digest.source, digest.entries[at..])
+      proof statuses_join(old self, before, self, digest, start, at)
+    }
 
     entry = digest.entries.get(at) else break
     if entry.turbine == @numberings[digest.source].size { @number_turbine(digest, at) }
@@ -196,14 +198,14 @@ fn Fleet.take_entries(edit self, digest: Digest, tell: fn(Str, Event)) {
 }
 
 // Takes entries for as long as they change statuses and nothing else, as most do. Returns how many
-// it took. A digester ends each run of such entries with one that only moves the time on.
+// it took. Their turbines' ledgers fall behind, until the catch-up at the latest.
 simd fn Fleet.change_statuses(edit self, source: Size, entries: [Entry]) -> Size {
   require source < @numberings.size
   spec numbering = old @numberings[source]
   spec terms = (old self).terms()
   claim result <= entries.size
   claim have_entered(@members, old @members, numbering, entries[..result], terms)
-  claim if entries.get(result) is some(next) and not next.is_break() {
+  claim if entries.get(result) is some(next) and not next.is_boundary() {
     next.turbine < numbering.size
       and not @members[numbering[next.turbine]].turbine.account().only_changes_statuses(next, terms)
   }
@@ -216,7 +218,7 @@ simd fn Fleet.change_statuses(edit self, source: Size, entries: [Entry]) -> Size
     invariant count == at
     invariant have_entered(members, old @members, numbering, entries[..at], terms)
 
-    if entry.is_break() { break }
+    if entry.is_boundary() { break }
     edit turbine = members[positions[entry.turbine]].turbine
     if entry.word == turbine.word or entry.word & faults != turbine.word & faults { break }
     turbine.change_statuses(entry.time, entry.word)
