@@ -7,7 +7,7 @@ import ./words { Bit, bit_count, has }
 pub type Interruptions {
   pub readonly faults: u64 = 0,
   // For each of those, the fault that was charged just before.
-  charged_before: [Bit; bit_count] = [0; bit_count],
+  pub readonly charged_before: [Bit; bit_count] = [0; bit_count],
 }
 
 // Where the charge would go back to, if this fault were handed the blame.

@@ -177,6 +177,12 @@ pub simd fn Rota.take_rounds(
         == at / @size * @seat_count + min(number * bench_size + seat, reached)
 
       (turbine, offset) = (bench.turbines[seat], Int(bench.offsets[seat]))
+
+      // These steps keep the search short.
+      spec place = number * bench_size + seat
+      prove turbines[place] == turbine and offsets[place] == offset
+      prove @row.words[place] == bench.words[seat]
+
       known[turbine].set_word(bench.words[seat], bench.tails[seat])
       if offset < stop {
         taken.line_count += 1

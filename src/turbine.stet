@@ -50,15 +50,15 @@ pub type Turbine {
   claim if @stoppage is some(stoppage) { blame.is_root(@legend, @word, stoppage.holder) }
   claim if @stoppage is some(stoppage) { stoppage.since <= @ledger.end }
   claim if @stoppage is some(stoppage) and @ledger.end - stoppage.since <= @settle {
-    @interruptions.faults == 0
+    every bit in 0..bit_count { not has(@interruptions.faults, bit) }
   }
   claim every bit in 0..bit_count { finished_seconds(@ledger, @stoppage, bit) >= 0 }
   claim if @stoppage is some(stoppage) { answers_for(@legend, stoppage.charged, stoppage.holder) }
   claim every bit in 0..bit_count {
-    if @interruptions.charge_on_return(bit) is some(earlier) {
+    if has(@interruptions.faults, bit) {
       has(@word & @legend.faults, bit)
         and @stoppage?.holder != bit
-        and answers_for(@legend, earlier, bit)
+        and answers_for(@legend, @interruptions.charged_before[bit], bit)
     }
   }
   claim if @diary is some(diary) { is_diary_of(diary, @ledger) }

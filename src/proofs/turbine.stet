@@ -45,6 +45,15 @@ pub fn shortcuts_change_nothing(
 
   plain.observe(second.0, second.1, gap: :ruled_out, edit plain_events)
   fast.observe(second.0, second.1, gap: :ruled_out, edit fast_events)
+
+  // These steps keep the search short.
+  prove every bit in 0..bit_count {
+    not has(fast.legend.faults, bit) or plain.on_since[bit] == fast.on_since[bit]
+  }
+
+  prove plain.stoppage?.holder == fast.stoppage?.holder
+  prove plain.stoppage?.first_cause == fast.stoppage?.first_cause
+  prove plain.stoppage?.charged == fast.stoppage?.charged
   prove plain.stoppage == fast.stoppage
   prove plain.ledger == fast.ledger
   prove plain.began == fast.began and plain.took_over == fast.took_over
