@@ -292,9 +292,9 @@ inline fn Fleet.observe(edit self, position: Int, entry: Entry, tell: fn(Str, Ev
   }
 
   edit member = @members[position]
+  gap: Gap = if entry.is_break() { :if_over(@max_gap) } else { :ruled_out }
 
   // A new turbine sees its first record again here, which changes nothing.
-  gap: Gap = if entry.is_break() { :if_over(@max_gap) } else { :ruled_out }
   member.turbine.observe(entry.time, entry.word, gap, edit @events)
   @seen |= entry.word
   for event in @events { tell(member.name, event) }
@@ -345,11 +345,7 @@ pub fn Fleet.finish(take self, until: Second?, tell: fn(Str, Event)) -> Findings
   latest = try members.map(member => member.turbine.ledger.end).max()
   end = until else latest
   if latest > end { fail EndsTooEarly { latest } }
-  for at, edit member in members {
-    invariant every done in members[..at] {
-      done.turbine.ledger.start == start and done.turbine.ledger.end == end
-    }
-
+  for edit member in members {
     var events = List<Event>()
     member.turbine.close(start, end, @max_gap, holds_last_word: until is not none, edit events)
     for event in events { tell(member.name, event) }

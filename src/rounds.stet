@@ -56,6 +56,12 @@ data Span { earliest: Int, latest: Int }
 
 // Whether no turbine can have a step back or a gap between the two rounds.
 inline fn Span.follows(self, previous: Span, max_gap: Size) -> Bool {
+  claim every now in @earliest..=@latest {
+    every before in previous.earliest..=previous.latest {
+      if result { 0 <= now - before <= max_gap }
+    }
+  }
+
   @earliest >= previous.latest and @latest - previous.earliest <= max_gap
 }
 
@@ -311,8 +317,6 @@ inline fn Rota.scan(edit self, round: [u8], pattern: Pattern) -> Span? {
   spec offsets = @row.offsets
   var excess = [u8(0); stamps.width], key = u64(0)
   for number, edit bench in @benches[..@bench_count] {
-    invariant @is_laid_out() and @has_changes_in_seats(number)
-
     // The earlier benches' lines have all been compared with their tails.
     invariant every done in 0..number {
       @benches[done].is_compared(round, pattern, @benches[done].changed)

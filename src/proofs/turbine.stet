@@ -39,10 +39,6 @@ pub fn shortcuts_change_nothing(
     plain.charge_on_return(fault) == fast.charge_on_return(fault)
   }
 
-  prove every bit in 0..bit_count {
-    not has(fast.legend.faults, bit) or plain.on_since[bit] == fast.on_since[bit]
-  }
-
   plain.observe(second.0, second.1, gap: :ruled_out, edit plain_events)
   fast.observe(second.0, second.1, gap: :ruled_out, edit fast_events)
 
@@ -51,12 +47,8 @@ pub fn shortcuts_change_nothing(
     not has(fast.legend.faults, bit) or plain.on_since[bit] == fast.on_since[bit]
   }
 
-  prove plain.stoppage?.holder == fast.stoppage?.holder
-  prove plain.stoppage?.first_cause == fast.stoppage?.first_cause
-  prove plain.stoppage?.charged == fast.stoppage?.charged
   prove plain.stoppage == fast.stoppage
   prove plain.ledger == fast.ledger
-  prove plain.began == fast.began and plain.took_over == fast.took_over
   proof_only(fast.is_like(plain) and fast_events == plain_events)
 }
 
