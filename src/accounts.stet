@@ -1,4 +1,5 @@
 // What a turbine's totals have to be, given all of its records, and why its entries give the same.
+// This module is only for proofs.
 part proofs/accounts
 
 import ./entry { Entry }

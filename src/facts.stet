@@ -1,4 +1,5 @@
-// Lets a function make a claim partway through, about values that its callers never see.
+// Lets a function make a claim partway through, about values that its callers never see. This
+// module is only for proofs.
 
 pub inline fn holds(fact: ProofOnly<Bool>) {
   proved require fact

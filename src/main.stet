@@ -2,6 +2,7 @@
 //
 // The command line, the messages and the exit codes. Its part inquiry.stet reads the logs. No other
 // module reads a file or prints, though crew.stet uses ports to share the work among cores.
+// DESIGN.md has a map of the rest.
 part inquiry
 
 import cli

@@ -1,4 +1,5 @@
-// What it means for a digest's entries to stand for all the records of a stretch of a log.
+// What it means for a digest's entries to stand for all the records of a stretch of a log. This
+// module is only for proofs.
 //
 // A turbine's story is what's left of its records without their repeats. It can be worked out from
 // the records, or from the entries, and a digester has to prove that the two are the same.
