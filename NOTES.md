@@ -45,6 +45,7 @@ Neither SPEC.md nor README.md gives these.
   from that record, and its faults are taken to have come on together, with no rise counted. No fall
   is counted across a gap either.
 - With `--until`, every turbine's last word holds, even if WHEN is the second of the latest record.
+  A stoppage that it lengthens is listed at WHEN, as one that's still going on as the period ends.
 
 **Blame and charges**
 - Priority only breaks ties: between faults in a stoppage's first record, and at a handover between
@@ -63,9 +64,9 @@ Neither SPEC.md nor README.md gives these.
   are, and so is a CR at either end of any line. A lone CR with text on both sides of it is refused
   in a log's comment, and in any line of BITS.
 - The limit of 1 MiB before a line feed is also for comments and for BITS. Names have no other.
-- A fraction is only compared with that of the turbine's previous record, in any log. So one with no
-  fraction, or a leap second, lets the next have any. The refusal gives the whole second. WHEN's
-  fraction is never compared.
+- A fraction is compared as a number, and only with that of the turbine's previous record, in any
+  log. A record with no fraction, or in a leap second, is never compared, and lets the next have
+  any. The refusal gives the whole second. WHEN's fraction is never compared.
 - A bit that isn't declared stops nothing, and the report names it if it was ever on.
 - A file of over 512 KB is read up to the size that it had when it was opened. If it's found to have
   shrunk, the run fails with exit code 2.
