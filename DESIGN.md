@@ -14,8 +14,8 @@ README.md says what the program does, and NOTES.md has its rules. Every file nam
    collects the results in order. Any other log is read on one core, as it comes. Either way, the
    lines that one digester reads in a row are a *stretch*.
 3. **digest** boils a stretch down to the records that tell something new, since most only repeat
-   their turbine's last word. Each that's kept is an **entry**. It knows nothing of faults, or of
-   other stretches. It has three ways to read a line, and they give the same outcome:
+   their turbine's last word. Each that's kept is an **entry**. A digester knows nothing of faults,
+   or of other stretches. It has three ways to read a line, and they give the same outcome:
    - **rounds** is the fastest. It takes a whole round of polls at once, while the turbines keep to
      one order.
    - `Digester.skim` compares one line with its turbine's latest, which **tracks** remembers. Both
